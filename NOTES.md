@@ -1,0 +1,20 @@
+# Notes
+
+## Open questions about the spec
+- **What is the notation?** SPEC.md describes it but doesn't define it. It's taken to be SVG's path
+  data (M, L, H, V, C, S, Q, T, A and Z, in lower case for relative), with one path on each line.
+- **Does it have exponents?** SPEC.md speaks only of decimals. Exporters do write `1e-7`, so that's
+  read, but it's written back as a plain decimal, which any reader knows. That can be longer.
+- **May an arc's flags run together?** They're taken to be single characters and not numbers, as in
+  SVG, so `a5 5 0 0 1 9 9` is written `a5 5 0 019 9`.
+- **How exact is exact?** Constant memory needs a limit, and SPEC.md gives none. It's 24 decimal
+  places, and coordinates from -10,000,000,000 up to but not including 10,000,000,000.
+
+## Rules that must always hold
+1. Every endpoint and curve control point keeps exactly its value. Nothing is rounded, and no move
+   is added, dropped or turned into another kind.
+2. A shorthand curve is used only when its implied control point is the true one.
+3. A separator is dropped only where the numbers still read back the same.
+4. A path never gets longer, unless it had exponents, and the savings that are reported are real.
+5. A path that can't be read exactly is refused, with its line and column. It's never guessed at.
+6. Memory doesn't grow with the input, however long a path or a number is.
