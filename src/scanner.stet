@@ -1,0 +1,240 @@
+// Reads commands from bytes that arrive in chunks of any size. The grammar is the table `rule`.
+
+import arrays
+import ./command { Letter, Operands, Slot }
+import ./number
+
+pub table Mistake  | message: Str {
+  unexpected_byte  | "this character isn't part of the notation"
+  no_first_move    | "a path has to start with M or m"
+  expected_command | "expected a command letter"
+  expected_number  | "expected a number"
+  expected_flag    | "expected an arc's flag, which is 0 or 1"
+  expected_digit   | "expected a digit"
+  too_many_digits  | "the number has more digits than can be kept exactly"
+}
+
+pub type State =
+  | path_start
+  | closed         // after Z, which takes no numbers
+  | complete       // after a command's last number
+  | before_number  // after a letter or a comma
+  | between_numbers
+  | before_flag    // after a comma
+  | between_flags  // after an arc's rotation or its first flag
+  | sign
+  | whole
+  | bare_point  // after a point that has no digit before it
+  | fraction
+  | exponent_mark
+  | exponent_sign
+  | exponent
+
+pub type Class = space | comma | newline | bit | digit | sign | point | e | move | letter | other
+
+// `repeat` and `end_number` leave their byte to be read again in the next state.
+pub type Action =
+  | go(State)
+  | refuse(Mistake)
+  | take_letter
+  | repeat
+  | take_sign
+  | take_whole_digit
+  | take_fraction_digit
+  | take_exponent_sign
+  | take_exponent_digit
+  | end_number
+  | take_flag
+  | end_path
+
+pub table class_of(byte: u8) -> Class {
+  ' ' or '\t' or '\r' => :space
+  ','                 => :comma
+  '\n'                => :newline
+  '0' or '1'          => :bit
+  '2'..='9'           => :digit
+  '+' or '-'          => :sign
+  '.'                 => :point
+  'E' or 'e'          => :e
+  'M' or 'm'          => :move
+  else                => if command.letter_of(byte) is none { :other } else { :letter }
+}
+
+pub table rule(state: State, class: Class) -> Action {
+  _                                  | :other         => :refuse(:unexpected_byte)
+
+  // Inside a number. A sign or a second point ends it, as a separator would.
+  :sign or :whole                    | :bit or :digit => :take_whole_digit
+  :bare_point or :fraction           | :bit or :digit => :take_fraction_digit
+  :sign                              | :point         => :go(:bare_point)
+  :whole                             | :point         => :go(:fraction)
+  :whole or :fraction                | :e             => :go(:exponent_mark)
+  :exponent_mark                     | :sign          => :take_exponent_sign
+  :exponent_mark or :exponent_sign   | :bit or :digit => :take_exponent_digit
+  :exponent                          | :bit or :digit => :take_exponent_digit
+  :whole or :fraction or :exponent   | _              => :end_number
+  :sign or :bare_point               | _              => :refuse(:expected_digit)
+  :exponent_mark or :exponent_sign   | _              => :refuse(:expected_digit)
+
+  // Inside a command.
+  _                                  | :space         => :go(state)
+  :between_numbers                   | :comma         => :go(:before_number)
+  :before_number or :between_numbers | :sign          => :take_sign
+  :before_number or :between_numbers | :bit or :digit => :take_whole_digit
+  :before_number or :between_numbers | :point         => :go(:bare_point)
+  :before_number or :between_numbers | _              => :refuse(:expected_number)
+  :between_flags                     | :comma         => :go(:before_flag)
+  :before_flag or :between_flags     | :bit           => :take_flag
+  :before_flag or :between_flags     | _              => :refuse(:expected_flag)
+
+  // Between commands.
+  _                                  | :newline       => :end_path
+  _                                  | :move          => :take_letter
+  :path_start                        | _              => :refuse(:no_first_move)
+  _                                  | :letter        => :take_letter
+  :closed                            | _              => :refuse(:expected_command)
+  :complete                          | _              => :repeat
+}
+
+// The tables above, worked out for every byte when the program is built.
+const state_count = State.all.size
+
+const actions: [[Action; 256]; state_count] = arrays.filled_by(state => {
+  arrays.filled_by(byte => rule(State.all[state], class_of(u8(byte))))
+})
+
+const letters: [Letter?; 256] = arrays.filled_by(byte => command.letter_of(u8(byte)))
+
+// A number that can be kept has at most 35 digits, apart from zeros at either end.
+const digits_limit: i128 = 100_000_000_000_000_000_000_000_000_000_000_000
+
+// No input is long enough for its zeros to make up for an exponent this large.
+const exponent_limit = 100_000_000_000_000_000
+
+// The number that's being read, which is `digits` times ten to the power of `shift` and `exponent`.
+type Numeral {
+  is_negative: Bool = false,
+  digits: i128 = 0,
+  shift: Int = 0,
+  is_exponent_negative: Bool = false,
+  exponent: Int = 0,
+}
+
+fn Numeral.add_digit(edit self, byte: u8) {
+  if @digits < digits_limit {
+    @digits = @digits * 10 + (byte - '0')
+  } else if byte == '0' {
+    @shift += 1
+  } else {
+    fail Mistake.too_many_digits
+  }
+}
+
+fn Numeral.add_exponent_digit(edit self, byte: u8) {
+  if @exponent >= exponent_limit { fail Mistake.too_many_digits }
+  @exponent = @exponent * 10 + (byte - '0')
+}
+
+fn Numeral.value(self) -> number.Number {
+  exponent = if @is_exponent_negative { -@exponent } else { @exponent }
+  number.from_digits(@is_negative, @digits, @shift + exponent)
+}
+
+pub type Event = command | end_of_path
+
+// After a `command` event, `letter` and `operands` hold that command.
+pub type Scanner {
+  pub readonly letter: Letter = Letter { verb: :move, is_relative: false },
+  pub readonly operands: Operands = Operands {},
+  state: State = :path_start,
+  slot: Slot = 0,
+  has_first_flag: Bool = false,
+  numeral: Numeral = Numeral {},
+}
+
+pub fn Scanner.new() -> Scanner { Scanner {} }
+
+// Reads from `at` to the next event, or returns none at the end of the chunk. If it fails, `at` is
+// the byte that showed the problem, and the scanner can't go on.
+pub fn Scanner.next(edit self, chunk: [u8], edit at: Size) -> Event? {
+  while at < chunk.size {
+    byte = chunk[at]
+    match actions[Int(@state)][byte] {
+      :go(state) => @state = state
+      :refuse(mistake) => fail mistake
+      :take_letter => {
+        @begin(letters[byte] else panic("the table only takes a command's letter"))
+        if @state is :closed {
+          at += 1
+          return :command
+        }
+      }
+      :repeat => {
+        @begin(@letter.implied() else panic("the table never repeats Z"))
+        @state = :between_numbers
+        continue
+      }
+      :take_sign => {
+        @numeral.is_negative = byte == '-'
+        @state = :sign
+      }
+      :take_whole_digit => {
+        @numeral.add_digit(byte)
+        @state = :whole
+      }
+      :take_fraction_digit => {
+        @numeral.add_digit(byte)
+        @numeral.shift -= 1
+        @state = :fraction
+      }
+      :take_exponent_sign => {
+        @numeral.is_exponent_negative = byte == '-'
+        @state = :exponent_sign
+      }
+      :take_exponent_digit => {
+        @numeral.add_exponent_digit(byte)
+        @state = :exponent
+      }
+      :end_number => {
+        @add_number(@numeral.value())
+        @numeral = Numeral {}
+        if @state is :complete { return :command }
+        continue
+      }
+      :take_flag => @add_flag(byte == '1')
+      :end_path => {
+        @state = :path_start
+        at += 1
+        return :end_of_path
+      }
+    }
+
+    at += 1
+  }
+
+  none
+}
+
+fn Scanner.begin(edit self, letter: Letter) {
+  @letter = letter
+  @slot = letter.verb.first_slot
+  @state = if letter.verb is :close { :closed } else { :before_number }
+}
+
+fn Scanner.add_number(edit self, value: number.Number) {
+  @operands.slots[@slot] = value
+  @slot += 1
+  @state = if @slot == @letter.verb.end_slot {
+    :complete
+  } else if @letter.verb is :arc and @slot == command.endpoint {
+    :between_flags
+  } else {
+    :between_numbers
+  }
+}
+
+fn Scanner.add_flag(edit self, flag: Bool) {
+  if @has_first_flag { @operands.is_clockwise = flag } else { @operands.is_large_arc = flag }
+  @state = if @has_first_flag { :between_numbers } else { :between_flags }
+  @has_first_flag = not @has_first_flag
+}
