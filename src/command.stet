@@ -30,6 +30,14 @@ pub table Verb     | capital: u8 | first_slot: Slot | end_slot: Slot {
   close            | 'Z'         | 6                | 6
 }
 
+// Returns the verb that this one is a shorthand for, or else itself.
+pub table long_form(verb: Verb) -> Verb {
+  :horizontal or :vertical => :line
+  :smooth_cubic            => :cubic
+  :smooth_quadratic        => :quadratic
+  else                     => verb
+}
+
 pub data Letter { verb: Verb, is_relative: Bool }
 
 // The slots that a command doesn't use may hold anything, as may the flags of all but an arc.
