@@ -1,0 +1,84 @@
+// Writes commands with as few letters and separators as will read back the same.
+
+import ./command { Letter, Operands, Verb }
+import ./digits { Digits, Lead }
+
+// What has just been written. It's `open` after a letter or a flag, which nothing can run into.
+pub type Tail = open | whole | fraction
+
+// What goes between two numbers.
+pub type Joint = nothing | space | point
+
+// After a fraction, `.0` is no longer than a space and `0`, and lets the next fraction run on.
+pub table joint(tail: Tail, lead: Lead) -> Joint {
+  :open     | _      => :nothing
+  _         | :minus => :nothing
+  :fraction | :point => :nothing
+  :fraction | :zero  => :point
+  _         | _      => :space
+}
+
+fn tail_after(before: Joint, digits: Digits) -> Tail {
+  if digits.has_point() or before is :point { :fraction } else { :whole }
+}
+
+fn has_flags_before(verb: Verb, slot: Int) -> Bool { verb is :arc and slot == command.endpoint }
+
+// A space, since a flag would run into the number before it, and then the two flags.
+const flags_size = 3
+
+pub data Extent { size: Int, tail: Tail }
+
+// Returns how many bytes a command's operands would take after `tail`, and how they would end.
+pub fn measure(verb: Verb, operands: Operands, tail: Tail) -> Extent {
+  var extent = Extent { size: 0, tail }
+  for slot in verb.first_slot..verb.end_slot {
+    if has_flags_before(verb, slot) {
+      extent = Extent { size: extent.size + flags_size, tail: :open }
+    }
+
+    digits = Digits(operands.slots[slot])
+    before = joint(extent.tail, digits.lead())
+    extent.size += Int(before is not :nothing) + digits.size()
+    extent.tail = tail_after(before, digits)
+  }
+
+  extent
+}
+
+pub type Writer { output: List<u8> = [], implied: Letter? = none, tail: Tail = :open }
+
+pub fn Writer.new() -> Writer { Writer {} }
+
+pub fn Writer.bytes(self) -> [u8] { @output }
+
+// Leaves out the letter whenever it's implied, since a separator is never longer.
+pub fn Writer.write(edit self, letter: Letter, operands: Operands) {
+  if @implied != letter {
+    @output.push(letter.byte())
+    @tail = :open
+  }
+
+  for slot in letter.verb.first_slot..letter.verb.end_slot {
+    if has_flags_before(letter.verb, slot) {
+      @output.extend([' ', '0' + u8(operands.is_large_arc), '0' + u8(operands.is_clockwise)])
+      @tail = :open
+    }
+
+    digits = Digits(operands.slots[slot])
+    before = joint(@tail, digits.lead())
+    if before is not :nothing {
+      @output.push(if before is :point { '.' } else { ' ' })
+    }
+
+    digits.write(edit @output)
+    @tail = tail_after(before, digits)
+  }
+
+  @implied = letter.implied()
+}
+
+pub fn Writer.end_path(edit self) {
+  @output.push('\n')
+  @implied = none
+}

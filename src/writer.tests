@@ -1,0 +1,77 @@
+import ./number { Number }
+import ./scanner { Scanner }
+
+// Writes the same commands again.
+fn respell(path: Str) -> Text {
+  var reader = Scanner.new(), writer = Writer.new(), at: Size = 0
+  while reader.next("{path}\n", edit at) is some(:command) {
+    writer.write(reader.letter, reader.operands)
+  }
+
+  writer.bytes().utf8_lossy()
+}
+
+test respell {
+  "M +01.50, 2.0 L 3 4 L 5 6"                   => "M1.5 2 3 4 5 6"
+  "M 1 2 M 3 4 l 5 6 z z"                       => "M1 2M3 4l5 6zz"
+  "m 1 -2 l -3 -0"                              => "m1-2-3 0"
+  "M 1.5 0.5 L 1 0.5"                           => "M1.5.5 1 .5"
+  "M 0.5 0 L 0 0.5"                             => "M.5.0.0.5"
+  "M 1 0 L 0.5 0"                               => "M1 0 .5.0"
+  "M 0 0 a 1 1 0.5 0 1 0 0.5 a 1 1 0 1 0 0.5 0" => "M0 0a1 1 .5 010 .5 1 1 0 10.5.0"
+}
+
+// Each kind of number that the separators depend on.
+table Sample | digits: Int | exponent: Int {
+  zero       | 0           | 0
+  one        | 1           | 0
+  ten        | 1           | 1
+  half       | 5           | -1
+  tiny       | 1           | -24
+  mixed      | 15          | -1
+  minus_one  | -1          | 0
+  minus_half | -5          | -1
+}
+
+fn Sample.value(self) -> Number { number.from_digits(@digits < 0, @digits.abs(), @exponent) }
+
+data Written { letter: Letter, samples: [Sample; 6], is_large_arc: Bool, is_clockwise: Bool }
+
+fn Written.operands(self) -> Operands {
+  var operands = Operands { is_large_arc: @is_large_arc, is_clockwise: @is_clockwise }
+  for slot, sample in @samples { operands.slots[slot] = sample.value() }
+  operands
+}
+
+test "what's written reads back the same, and is as long as it measured" (commands: List<Written>) {
+  var writer = Writer.new()
+  writer.write(Letter { verb: :move, is_relative: false }, Operands {})
+  for written in commands {
+    is_implied = writer.implied == written.letter
+    tail = if is_implied { writer.tail } else { :open }
+    extent = measure(written.letter.verb, written.operands(), tail)
+    size_before = writer.bytes().size
+    writer.write(written.letter, written.operands())
+    expect writer.bytes().size - size_before == Int(not is_implied) + extent.size
+    expect writer.tail == extent.tail
+  }
+
+  writer.end_path()
+  var reader = Scanner.new(), at: Size = 0
+  expect reader.next(writer.bytes(), edit at) == :command
+  for written in commands {
+    verb = written.letter.verb
+    expect reader.next(writer.bytes(), edit at) == :command
+    expect reader.letter == written.letter
+    for slot in verb.first_slot..verb.end_slot {
+      expect reader.operands.slots[slot] == written.samples[slot].value()
+    }
+
+    if verb is :arc {
+      expect reader.operands.is_large_arc == written.is_large_arc
+      expect reader.operands.is_clockwise == written.is_clockwise
+    }
+  }
+
+  expect reader.next(writer.bytes(), edit at) == :end_of_path
+}
