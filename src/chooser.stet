@@ -1,0 +1,117 @@
+// Chooses a letter for each move, so that the whole path is as short as it can be.
+//
+// A move's letter only affects the next move, by letting it leave out its own letter, and that
+// saves at most one byte. So a form that's a byte longer than the best can never catch up, and only
+// ties need lookahead. Tied moves are held until a later move has a single best form, and are then
+// decided from last to first.
+
+import ./command { Letter, Verb }
+import ./pen { Move }
+import ./writer { Tail, Writer }
+
+// After this many ties in a row, they're decided anyway, which can cost one byte.
+pub const lookahead = 16
+
+type LetterSet { bits: u32 = 0 }
+
+fn bit_of(letter: Letter) -> u32 { u32(1) << (2 * Int(letter.verb) + Int(letter.is_relative)) }
+
+fn LetterSet.of(letter: Letter) -> LetterSet { LetterSet { bits: bit_of(letter) } }
+
+fn LetterSet.is_empty(self) -> Bool { @bits == 0 }
+
+fn LetterSet.is_single(self) -> Bool { @bits.count_ones() == 1 }
+
+// Keeps the letters after which `next` can be left out.
+fn LetterSet.implying(self, next: Letter) -> LetterSet {
+  implying = match next.verb {
+    :move | :close => 0
+    :line => bit_of(next) | bit_of(Letter { ..next, verb: :move })
+    else => bit_of(next)
+  }
+
+  LetterSet { bits: @bits & implying }
+}
+
+fn LetterSet.pick(self, preferred: Letter) -> Letter {
+  if @bits & bit_of(preferred) != 0 { return preferred }
+  first = @bits.trailing_zeros()
+  Letter { verb: Verb.all[first / 2], is_relative: first % 2 == 1 }
+}
+
+// The letters that the shortest spellings of the path so far give to its last move.
+type Ties { letters: LetterSet = LetterSet {}, ending_in_fraction: LetterSet = LetterSet {} }
+
+// Returns the tail that `next` would follow in the best of those spellings.
+fn Ties.tail_before(self, next: Letter) -> Tail {
+  if @letters.implying(next).is_empty() { return :open }
+  if @ending_in_fraction.implying(next).is_empty() { :whole } else { :fraction }
+}
+
+fn Ties.add(edit self, letter: Letter, tail: Tail) {
+  @letters.bits |= bit_of(letter)
+  if tail is :fraction { @ending_in_fraction.bits |= bit_of(letter) }
+}
+
+// A shorthand drops at least two bytes, so its long form never needs to be tried.
+fn Ties.after(self, move: Move) -> Ties {
+  var ties = Ties {}, shortest = Int.max_value()
+  for form in 0..if move.is_still { 4 } else { 2 } {
+    letter = Letter {
+      verb: if form < 2 { move.verb } else { :vertical },
+      is_relative: form % 2 == 1,
+    }
+
+    tail = @tail_before(letter)
+    extent = writer.measure(letter.verb, move.operands(letter), tail)
+    size = Int(tail is :open) + extent.size
+    if size < shortest { (ties, shortest) = (Ties {}, size) }
+    if size == shortest { ties.add(letter, extent.tail) }
+  }
+
+  ties
+}
+
+// `original` is the letter that the input had.
+type Held { move: Move, original: Letter, letters: LetterSet }
+
+pub type Chooser { ties: Ties = Ties {}, held: List<Held> = [] }
+
+pub fn Chooser.new() -> Chooser { Chooser {} }
+
+pub fn Chooser.add(edit self, move: Move, original: Letter, edit output: Writer) {
+  @ties = @ties.after(move)
+  @held.push(Held { move, original, letters: @ties.letters })
+  if @ties.letters.is_single() or @held.size == lookahead { @decide(edit output) }
+}
+
+pub fn Chooser.end_path(edit self, edit output: Writer) {
+  @decide(edit output)
+  @ties = Ties {}
+  output.end_path()
+}
+
+// Writes the moves that are held. A tie that nothing breaks goes to the input's own letter, so
+// running out of lookahead can't make a path longer than it was.
+fn Chooser.decide(edit self, edit output: Writer) {
+  var next: Letter? = none
+  for index in reverse 0..@held.size {
+    edit held = @held[index]
+    if next is some(letter) and not held.letters.implying(letter).is_empty() {
+      held.letters = held.letters.implying(letter)
+    }
+
+    chosen = held.letters.pick(held.original)
+    held.letters = LetterSet.of(chosen)
+    next = chosen
+  }
+
+  for held in @held {
+    letter = held.letters.pick(held.original)
+    output.write(letter, held.move.operands(letter))
+    @ties.letters = held.letters
+  }
+
+  @ties.ending_in_fraction.bits &= @ties.letters.bits
+  @held.clear()
+}
