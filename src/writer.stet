@@ -52,6 +52,9 @@ pub fn Writer.new() -> Writer { Writer {} }
 
 pub fn Writer.bytes(self) -> [u8] { @output }
 
+// Forgets the first bytes, once they've been passed on.
+pub fn Writer.discard(edit self, count: Size) { @output.remove_range(0, count) }
+
 // Leaves out the letter whenever it's implied, since a separator is never longer.
 pub fn Writer.write(edit self, letter: Letter, operands: Operands) {
   if @implied != letter {
