@@ -1,15 +1,19 @@
 import cli
 import io
 import system
+import ./savings { Savings }
 import ./shortener { Refusal, Shortener }
 
 // Shortens drawing paths, one on each line, without changing any coordinate.
 data Options {
   file: cli.FileOrDash?,  // the paths to read, or else standard input
   out: cli.FileOrDash?,   // save the result there, all or nothing, and don't print it
+  quiet: Bool,            // don't report the savings
 }
 
-Options is cli.Cli { file as "FILE", out as "-o --out FILE" }
+Options is cli.Cli {
+  file as "FILE", out as "-o --out FILE", quiet as "-q --quiet"
+}
 
 // Keeps a failure to read apart from a failure to write, which has another exit code.
 type Unreadable { error: io.Error }
@@ -31,7 +35,7 @@ fn shorten(edit stream: Shortener, file: Path?, emit: fn([u8]) fails io.Error) {
   stream.drain(emit)
 }
 
-fn run(options: Options) {
+fn run(options: Options) -> Savings {
   var stream = Shortener.new()
   file = options.file?.path()
   if options.out?.path() is some(out) {
@@ -40,11 +44,13 @@ fn run(options: Options) {
     // This isn't buffered, so each path comes out as soon as its line has come in.
     shorten(edit stream, file, bytes => io.write_stdout(bytes))
   }
+
+  stream.savings
 }
 
 fn main() -> u8 {
   options = cli.read<Options>("shorten") catch e { return cli.report(e) }
-  run(options) catch failure {
+  saved = run(options) catch failure {
     return match failure {
       Refusal(refusal) => {
         reason = system.unquoted_line(refusal.reason)
@@ -55,5 +61,6 @@ fn main() -> u8 {
     }
   }
 
+  if not options.quiet { io.print_error(saved.summary()) }
   0
 }

@@ -4,6 +4,7 @@ import server/scenarios { start_command }
 
 const icon = "M 12,2 L 12,22 C 12,22 20.50,18 20.50,12 C 20.50,6 12,2 12,2 Z\n"
 const short_icon = "M12 2V22s8.5-4 8.5-10S12 2 12 2Z\n"
+const icon_savings = "63 -> 33 bytes, saved 30 (47.6%)\n"
 
 fn with_tool(scene: fn()) {
   files = [("icon", icon), ("bad", "M 1 1\nM 2 2 L 3\nM 4 4\n"), ("old", "M0 0\n")]
@@ -12,17 +13,18 @@ fn with_tool(scene: fn()) {
 
 test "it reads a file or standard input" with scenarios {
   with_tool(() => {
-    expected = CommandResult { stdout: short_icon }
+    expected = CommandResult { stdout: short_icon, stderr: icon_savings }
     expect run_command("icon") == expected
     expect run_command("", input: icon) == expected
     expect run_command("- --out -", input: icon) == expected
+    expect run_command("icon -q") == CommandResult { stdout: short_icon }
     expect run_command("--help").stdout.contains("usage")
   })
 }
 
 test "it can save the result, even over its input" with scenarios {
   with_tool(() => {
-    expect run_command("icon -o icon") == CommandResult {}
+    expect run_command("icon -o icon") == CommandResult { stderr: icon_savings }
     expect read_file("icon") == short_icon
   })
 }

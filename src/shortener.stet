@@ -3,6 +3,7 @@
 import ./chooser { Chooser }
 import ./number
 import ./pen { Pen }
+import ./savings { Savings }
 import ./scanner { Scanner }
 import ./writer { Writer }
 
@@ -13,11 +14,11 @@ pub data Refusal { line: Int, column: Int, reason: Text }
 const max_held_bytes = 1 << 16
 
 pub type Shortener {
+  pub readonly savings: Savings = Savings {},
   scanner: Scanner = Scanner.new(),
   pen: Pen = Pen.new(),
   chooser: Chooser = Chooser.new(),
   writer: Writer = Writer.new(),
-  bytes_read: Int = 0,
   line: Int = 1,
   line_start: Int = 0,
   ready_size: Size = 0,  // how many of the writer's bytes can be passed on
@@ -36,10 +37,10 @@ pub fn Shortener.feed(edit self, chunk: [u8]) fails Refusal {
       pen.OutOfRange(_) => "a point is 10 billion or more from the origin"
     }
 
-    fail Refusal { line: @line, column: @bytes_read + at - @line_start + 1, reason }
+    fail Refusal { line: @line, column: @savings.bytes_in + at - @line_start + 1, reason }
   }
 
-  @bytes_read += chunk.size
+  @savings.bytes_in += chunk.size
   if @writer.bytes().size - @ready_size > max_held_bytes { @ready_size = @writer.bytes().size }
 }
 
@@ -54,7 +55,7 @@ fn Shortener.shorten(edit self, chunk: [u8], edit at: Size) {
         @chooser.end_path(edit @writer)
         @pen = Pen.new()
         @line += 1
-        @line_start = @bytes_read + at
+        @line_start = @savings.bytes_in + at
         @ready_size = @writer.bytes().size
       }
     }
@@ -63,15 +64,18 @@ fn Shortener.shorten(edit self, chunk: [u8], edit at: Size) {
 
 // Ends the input. If its last line has no newline, then nor does the output's.
 pub fn Shortener.finish(edit self) fails Refusal {
-  if @line_start == @bytes_read { return }
+  if @line_start == @savings.bytes_in { return }
+
+  // The newline that ends the path is neither counted nor passed on.
   @feed("\n")
-  @bytes_read -= 1
+  @savings.bytes_in -= 1
   @ready_size -= 1
 }
 
 // Passes on the output that's ready.
 pub fn Shortener.drain<E>(edit self, emit: fn([u8]) fails E) fails E {
   emit(@writer.bytes()[..@ready_size])
+  @savings.bytes_out += @ready_size
   @writer.discard(@ready_size)
   @ready_size = 0
 }

@@ -7,6 +7,7 @@ fn shorten_in_chunks(input: [u8], chunk_size: Int) -> Text {
 
   stream.finish()
   stream.drain(bytes => output.extend(bytes))
+  expect stream.savings == Savings { bytes_in: input.size, bytes_out: output.size }
   output.utf8_lossy()
 }
 
