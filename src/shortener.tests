@@ -1,3 +1,6 @@
+import random
+import ./model { Stroke }
+
 fn shorten_in_chunks(input: [u8], chunk_size: Int) -> Text {
   var stream = Shortener.new(), output = List<u8>()
   for chunk in input.chunks(chunk_size) {
@@ -41,4 +44,65 @@ test "a long path is passed on before it ends" {
   }
 
   expect passed_on > 100_000
+}
+
+// Few values, so that points often line up and forms often tie, or else any count of digits.
+table Grid | places: Int | max_digits: Int {
+  units    | 0           | 1
+  halves   | 1           | 1
+  icon     | 2           | 4
+  fine     | 24          | 30
+}
+
+fn Grid.draw(self, edit rng: random.Rng) -> i128 {
+  var value = i128(0)
+  for _ in 0..rng.below(@max_digits + 2) { value = value * 10 + rng.below(10) }
+  if self is :halves { value = value % 5 * 5 }
+  if self is :fine { value -= value % i128(10.pow(rng.below(19))) }
+  for _ in @places..24 { value *= 10 }
+  if rng.below(2) == 0 { -value } else { value }
+}
+
+fn draw_path(edit rng: random.Rng, grid: Grid, count: Int) -> List<Stroke> {
+  letters = "MLHVCSQTAZmlhvcsqtaz"
+  var strokes = List<Stroke>(), letter: u8 = 'M'
+  for _ in 0..count {
+    strokes.push(
+      model.stroke_after(strokes, model.spelling_with(letter, () => grid.draw(edit rng)))
+    )
+    if rng.below(2) == 0 { letter = letters[rng.below(letters.size)] }
+  }
+
+  strokes
+}
+
+// Writes each stroke with any letter that draws it, so that shorthands have to be found.
+fn any_text(edit rng: random.Rng, strokes: [Stroke]) -> Text {
+  var text = ""
+  for count, stroke in strokes {
+    spellings = model.spellings_after(strokes[..count], stroke)
+    text.add(spellings[rng.below(spellings.size)].loose_text())
+  }
+
+  text
+}
+
+test "the output draws the same points, and no spelling is shorter" (seed: Int, grid: Grid) {
+  var rng = random.new(seed)
+  for count in [2, 5, 9, chooser.lookahead] {
+    strokes = draw_path(edit rng, grid, count)
+    output = shorten_in_chunks(any_text(edit rng, strokes), 1 + rng.below(200))
+    expect model.read_path(output) == strokes
+    expect output.size == model.shortest_text(strokes).size
+    expect shorten_in_chunks(output, 1000) == output
+  }
+}
+
+test "a long path that's already as short as can be stays so" (seed: Int, grid: Grid) {
+  var rng = random.new(seed)
+  strokes = draw_path(edit rng, grid, 3 * chooser.lookahead)
+  shortest = model.shortest_text(strokes)
+  output = shorten_in_chunks(shortest, 1000)
+  expect model.read_path(output) == strokes
+  expect output.size == shortest.size
 }

@@ -1,0 +1,207 @@
+// A slow, plain version of the notation, which shares nothing with the program. A number is one
+// integer, in units of the 24th place. It reads only valid paths with no exponents.
+
+// What a command draws. `kind` is M, L, C, Q, A or Z, and `points` has absolute x's and y's. For an
+// arc, `shape` has the radii, the rotation and the flags.
+pub data Stroke { kind: u8, shape: List<i128>, points: List<i128> }
+
+pub data Spelling { letter: u8, numbers: List<i128> }
+
+const unit: i128 = 1_000_000_000_000_000_000_000_000
+
+table operand_count(capital: u8) -> Int {
+  'Z'               => 0
+  'H' or 'V'        => 1
+  'M' or 'L' or 'T' => 2
+  'S' or 'Q'        => 4
+  'C'               => 6
+  else              => 7
+}
+
+fn is_flag(letter: u8, index: Int) -> Bool { letter.upper_ascii() == 'A' and index is 3 | 4 }
+
+fn repeated(letter: u8) -> u8 {
+  if letter == 'M' { 'L' } else if letter == 'm' { 'l' } else { letter }
+}
+
+fn read_number(text: Str, edit at: Int) -> i128 {
+  is_negative = text[at] == '-'
+  if is_negative { at += 1 }
+  var value = i128(0), place = unit
+  while text.get(at) is some(byte) and byte.is_digit() {
+    value = value * 10 + unit * (byte - '0')
+    at += 1
+  }
+
+  if text.get(at) == '.' {
+    at += 1
+    while text.get(at) is some(byte) and byte.is_digit() {
+      place /= 10
+      value += place * (byte - '0')
+      at += 1
+    }
+  }
+
+  if is_negative { -value } else { value }
+}
+
+pub fn read_path(text: Str) -> List<Stroke> {
+  var strokes = List<Stroke>(), at = 0, letter = u8(0)
+  while at < text.size {
+    letter = if text[at].is_letter() { text[at] } else { repeated(letter) }
+    if text[at].is_letter() { at += 1 }
+    var numbers = List<i128>()
+    for index in 0..operand_count(letter.upper_ascii()) {
+      if text[at] == ' ' { at += 1 }
+      if is_flag(letter, index) {
+        numbers.push(unit * (text[at] - '0'))
+        at += 1
+      } else {
+        numbers.push(read_number(text, edit at))
+      }
+    }
+
+    strokes.push(stroke_after(strokes, Spelling { letter, numbers }))
+  }
+
+  strokes
+}
+
+fn pen_after(strokes: [Stroke]) -> List<i128> {
+  last = strokes.last() else return [0, 0]
+  copy last.points.last_items(2)
+}
+
+fn mirrored_after(strokes: [Stroke], kind: u8) -> List<i128> {
+  pen = pen_after(strokes)
+  if strokes.last() is some(last) and last.kind == kind {
+    control = last.points.last_items(4)
+    return [2 * pen[0] - control[0], 2 * pen[1] - control[1]]
+  }
+
+  pen
+}
+
+pub fn stroke_after(strokes: [Stroke], spelling: Spelling) -> Stroke {
+  pen = pen_after(strokes)
+  capital = spelling.letter.upper_ascii()
+  shape = copy spelling.numbers.first_items(if capital == 'A' { 5 } else { 0 })
+  var given = copy spelling.numbers[shape.size..]
+  if spelling.letter != capital {
+    for index in 0..given.size {
+      given[index] += pen[if capital == 'V' { 1 } else { index % 2 }]
+    }
+  }
+
+  match capital {
+    'H' => Stroke { kind: 'L', shape, points: [given[0], pen[1]] }
+    'V' => Stroke { kind: 'L', shape, points: [pen[0], given[0]] }
+    'S' => Stroke { kind: 'C', shape, points: mirrored_after(strokes, 'C') + given }
+    'T' => Stroke { kind: 'Q', shape, points: mirrored_after(strokes, 'Q') + given }
+    'Z' => {
+      start = strokes.last_where(stroke => stroke.kind == 'M') else panic("a path starts with M")
+      Stroke { kind: 'Z', shape, points: start.points }
+    }
+    else => Stroke { kind: capital, shape, points: given }
+  }
+}
+
+// Tries all twenty letters, and keeps those that draw the stroke.
+pub fn spellings_after(strokes: [Stroke], stroke: Stroke) -> List<Spelling> {
+  pen = pen_after(strokes)
+  var found = List<Spelling>()
+  for letter in "MLHVCSQTAZmlhvcsqtaz".bytes {
+    capital = letter.upper_ascii()
+    if capital == 'Z' and strokes.is_empty() { continue }
+    var numbers = copy stroke.shape
+    for index, value in stroke.points {
+      numbers.push(if letter == capital { value } else { value - pen[index % 2] })
+    }
+
+    if capital == 'H' { _ = numbers.pop() }
+    if numbers.size < operand_count(capital) { continue }
+    spelling = Spelling { letter, numbers: copy numbers.last_items(operand_count(capital)) }
+    if stroke_after(strokes, spelling) == stroke { found.push(spelling) }
+  }
+
+  found
+}
+
+fn number_text(value: i128) -> Text {
+  if value == 0 { return "0" }
+  whole = if value.abs() < unit { "" } else { (value.abs() / unit).text() }
+  fraction = (value.abs() % unit).text().pad_start(24, '0')
+  "{if value < 0 { "-" } else { "" }}{whole}{".{fraction}".trim_end_chars("0").trim_suffix(".")}"
+}
+
+pub fn Spelling.loose_text(self) -> Text {
+  "{Char(@letter)}{@numbers.map(value => number_text(value)).join(" ")}"
+}
+
+// A start of a path, with its last letter, and its last number unless a letter or a flag came
+// later.
+type Draft { text: Text, letter: u8, last_number: Text }
+
+fn Draft.then(self, word: Str, is_flag_word: Bool) -> Draft {
+  runs_on = @last_number.is_empty() or word[0] == '-' or (word[0] == '.' and @last_number.has('.'))
+  text = "{@text}{if runs_on { "" } else { " " }}{word}"
+  Draft { text, letter: @letter, last_number: if is_flag_word { "" } else { word } }
+}
+
+// Keeps the shortest of the drafts that can go on in the same ways.
+fn shortest_drafts(drafts: [Draft]) -> List<Draft> {
+  var best = Map<(u8, Bool), Draft>()
+  for draft in drafts {
+    edit kept = best.get_or_insert((draft.letter, draft.last_number.has('.')), draft)
+    if draft.text.size < kept.text.size { kept = draft }
+  }
+
+  best.values()
+}
+
+// Searches every letter, with and without writing it, and each number with and without a point.
+pub fn shortest_text(strokes: [Stroke]) -> Text {
+  var drafts: List<Draft> = [Draft { text: "", letter: 0, last_number: "" }]
+  for count, stroke in strokes {
+    var longer = List<Draft>()
+    for spelling in spellings_after(strokes[..count], stroke) {
+      letter = spelling.letter
+      var open =
+        drafts.map(draft => Draft { text: "{draft.text}{Char(letter)}", letter, last_number: "" })
+      for draft in drafts {
+        if repeated(draft.letter) == letter and stroke.kind != 'Z' {
+          open.push(Draft { ..draft, letter })
+        }
+      }
+
+      for index, value in spelling.numbers {
+        var words: List<Text> = [number_text(value)]
+        if not is_flag(letter, index) and value % unit == 0 {
+          words.push(if value == 0 { ".0" } else { "{words[0]}." })
+        }
+
+        open = shortest_drafts(
+          open.flat_map(draft => words.map(word => draft.then(word, is_flag(letter, index))))
+        )
+      }
+
+      longer.append(open)
+    }
+
+    drafts = shortest_drafts(longer)
+  }
+
+  shortest = drafts.min_by(draft => draft.text.size) else panic("every stroke has a spelling")
+  shortest.text
+}
+
+// Makes a command from the numbers that `next_number` gives.
+pub fn spelling_with(letter: u8, next_number: fn() -> i128) -> Spelling {
+  var numbers = List<i128>()
+  for index in 0..operand_count(letter.upper_ascii()) {
+    value = next_number()
+    numbers.push(if not is_flag(letter, index) { value } else if value > 0 { unit } else { 0 })
+  }
+
+  Spelling { letter, numbers }
+}
