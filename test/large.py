@@ -1,0 +1,59 @@
+#!/usr/bin/env python3
+"""Pipes large inputs through the built program, and checks its output and its peak memory."""
+import hashlib
+import os
+import subprocess
+import threading
+
+
+def peak_kilobytes(process):
+    with open(f"/proc/{process.pid}/status") as status:
+        return next(int(line.split()[1]) for line in status if line.startswith("VmHWM"))
+
+
+def run(head, body, count, tail):
+    """Returns the output's digest and the peak memory, for an input with `count` bodies."""
+    process = subprocess.Popen(
+        [os.environ["PROGRAM"], "--quiet"], stdin=subprocess.PIPE, stdout=subprocess.PIPE
+    )
+    digest = hashlib.sha256()
+
+    def read_output():
+        while chunk := process.stdout.read(1 << 16):
+            digest.update(chunk)
+
+    reader = threading.Thread(target=read_output)
+    reader.start()
+    process.stdin.write(head)
+    for _ in range(count):
+        process.stdin.write(body)
+    process.stdin.flush()
+    peak = peak_kilobytes(process)
+    process.stdin.write(tail)
+    process.stdin.close()
+    reader.join()
+    assert process.wait() == 0
+    return digest.digest(), peak
+
+
+def check(name, given, expected):
+    """`given` and `expected` are a head, a body that's repeated, and a tail."""
+    repeats = 1_000_000 // len(given[1])
+    peaks = []
+    for megabytes in (2, 100):
+        digest, peak = run(given[0], given[1] * repeats, megabytes, given[2])
+        wanted = expected[0] + expected[1] * repeats * megabytes + expected[2]
+        assert digest == hashlib.sha256(wanted).digest(), f"{name}: wrong output"
+        peaks.append(peak)
+    assert peaks[1] < peaks[0] + 2048, f"{name}: memory grew from {peaks[0]} to {peaks[1]} KB"
+    print(f"{name}: {peaks[1]} KB")
+
+
+check("many paths", (b"", b"M 10,10 L 20,10 Z\n", b""), (b"", b"M10 10H20Z\n", b""))
+check(
+    "one path",
+    (b"M 100.5 100.5", b" C 101 101 99 99 100.6 100.7 L 100.5 100.5", b"\n"),
+    (b"M100.5 100.5", b"c.5.5-1.5-1.5.1.2l-.1-.2", b"\n"),
+)
+check("one run of ties", (b"M0 0", b" H 1 V 1 H 0 V 0 Z", b""), (b"M0 0", b"H1V1H0V0Z", b""))
+check("one number", (b"M1.5", b"0", b" 2\n"), (b"M1.5", b"", b" 2\n"))
