@@ -1,6 +1,9 @@
 // The shortest decimal for a number, which has no plus sign and no zero at either end.
+//
+// Signs and counts of digits are too random to predict, so this avoids branching on them.
 
-import ./number { Number, high_places, high_scale, low_scale }
+import ./number { Number, high_scale, low_scale }
+import ./octet
 
 // How a number starts. Zero is apart because it can also be written `.0`.
 pub type Lead = minus | point | zero | digit
@@ -8,52 +11,77 @@ pub type Lead = minus | point | zero | digit
 // A number's sign, and the digits of its absolute value.
 pub type Digits {
   is_negative: Bool,
-  whole: Int,
-  fraction: Int,  // the first 8 places
-  rest: Int,      // the other 16
+  whole: Size,
+  fraction: u64,     // the first 8 places, as an octet
+  rest: number.Low,  // the other 16
+  places: Int,
 }
 
-pub fn Digits.new(value: Number) -> Digits {
+pub inline fn Digits.new(value: Number) -> Digits {
   is_negative = value.high < 0
-  var high: Int = value.high, rest: Int = value.low
-  if is_negative {
-    high = -high - Int(rest > 0)
-    rest = if rest > 0 { low_scale - rest } else { 0 }
+  var high = value.high.abs(), rest = value.low
+  if (rest != 0) & is_negative {
+    high -= 1
+    rest = low_scale - rest
   }
 
-  Digits { is_negative, whole: high / high_scale, fraction: high % high_scale, rest }
+  fraction = octet.spread(high % high_scale)
+  places = if rest == 0 { octet.significant_count(fraction) } else { places_with(rest) }
+  Digits { is_negative, whole: high / high_scale, fraction, rest, places }
 }
 
-pub fn Digits.has_point(self) -> Bool { @fraction != 0 or @rest != 0 }
+fn places_with(rest: number.Low) -> Int {
+  if rest % high_scale == 0 {
+    return 8 + octet.significant_count(octet.spread(rest / high_scale))
+  }
+
+  16 + octet.significant_count(octet.spread(rest % high_scale))
+}
+
+pub fn Digits.has_point(self) -> Bool { @places > 0 }
 
 pub fn Digits.lead(self) -> Lead {
-  if @is_negative { return :minus }
-  if @whole != 0 { :digit } else if @has_point() { :point } else { :zero }
+  unsigned = if @whole != 0 { Lead.digit } else if @has_point() { :point } else { :zero }
+  if @is_negative { :minus } else { unsigned }
+}
+
+fn Digits.whole_size(self) -> Int {
+  (u64(@whole) | 1).ilog10() + 1 - Int((@whole == 0) & @has_point())
 }
 
 // The count of bytes that `write` adds.
 pub fn Digits.size(self) -> Int {
-  whole_size = if @whole == 0 { Int(not @has_point()) } else { u64(@whole).ilog10() + 1 }
-  Int(@is_negative) + whole_size + Int(@has_point()) + @places()
+  Int(@is_negative) + @whole_size() + Int(@has_point()) + @places
 }
 
-fn Digits.places(self) -> Int {
-  if not @has_point() { return 0 }
-  var last = if @rest == 0 { @fraction } else { @rest }
-  var places = if @rest == 0 { high_places } else { number.max_places }
-  while last % 10 == 0 {
-    last /= 10
-    places -= 1
+// Stores every part in full, and then steps over just the bytes that belong.
+pub inline fn Digits.write(self, edit output: List<u8>) {
+  var at = output.size
+  output.grow_by(40, '-')
+  at += Int(@is_negative)
+
+  var whole_size = @whole_size()
+  if whole_size > 8 {
+    store_last(edit output, at, @whole / high_scale, whole_size - 8)
+    at += whole_size - 8
+    whole_size = 8
   }
 
-  places
+  store_last(edit output, at, @whole % high_scale, whole_size)
+  at += whole_size
+
+  output[at] = '.'
+  at += Int(@has_point())
+  output.store_le64(at, @fraction | octet.ascii_zeros)
+  if @rest != 0 {
+    store_last(edit output, at + 8, @rest / high_scale, 8)
+    store_last(edit output, at + 16, @rest % high_scale, 8)
+  }
+
+  output.truncate(at + @places)
 }
 
-pub fn Digits.write(self, edit output: List<u8>) {
-  if @is_negative { output.push('-') }
-  if @whole != 0 or not @has_point() { output.extend_number(@whole, 10) }
-  if @has_point() {
-    output.push('.')
-    output.extend("{@fraction.zero_pad(8)}{@rest.zero_pad(16)}".bytes[..@places()])
-  }
+// Stores the last `count` digits of `value`, and fills the rest of eight bytes with its others.
+inline fn store_last(edit output: [u8], at: Int, value: octet.Value, count: Int) {
+  output.store_le64(at, (octet.spread(value) | octet.ascii_zeros).rotate_left(8 * count))
 }
