@@ -16,3 +16,24 @@ pub fn spread(value: Value) -> u64 {
 
 // Counts the digits up to the last one that isn't zero.
 pub fn significant_count(digits: u64) -> Int { 8 - digits.leading_zeros() / 8 }
+
+// The digits that some text starts with, moved to the start of an octet and followed by zeros.
+pub data Run { digits: u64, count: Int where 0 <= it <= 8 }
+
+// Finds the digits at the start of eight bytes of text.
+pub fn leading_run(text: u64) -> Run {
+  digits = text ^ ascii_zeros
+
+  // Adding 0x76 sets a byte's top bit if it's above 9. A carry can only spoil the bytes after one
+  // that isn't a digit.
+  others = ((digits +% 0x7676_7676_7676_7676) | digits) & 0x8080_8080_8080_8080
+  before_others = (others & (u64(0) -% others)) >> 7
+  Run { digits: digits & (before_others -% 1), count: others.trailing_zeros() / 8 }
+}
+
+// The reverse of `spread`.
+pub fn gather(digits: u64) -> Int {
+  twos = (digits *% 10 +% (digits >> 8)) & 0x00ff_00ff_00ff_00ff
+  fours = (twos *% 100 +% (twos >> 16)) & 0x0000_ffff_0000_ffff
+  Int((fours *% 10_000 +% (fours >> 32)) & 0xffff_ffff)
+}

@@ -1,8 +1,10 @@
 // Reads commands from bytes that arrive in chunks of any size. The grammar is the table `rule`.
+// Usual numbers take a fast path, which leaves whatever it doesn't know to the table.
 
 import arrays
 import ./command { Letter, Operands, Slot }
 import ./number
+import ./plain_number
 
 pub table Mistake  | message: Str {
   unexpected_byte  | "this character isn't part of the notation"
@@ -61,8 +63,6 @@ pub table class_of(byte: u8) -> Class {
 }
 
 pub table rule(state: State, class: Class) -> Action {
-  _                                  | :other         => :refuse(:unexpected_byte)
-
   // Inside a number. A sign or a second point ends it, as a separator would.
   :sign or :whole                    | :bit or :digit => :take_whole_digit
   :bare_point or :fraction           | :bit or :digit => :take_fraction_digit
@@ -76,8 +76,11 @@ pub table rule(state: State, class: Class) -> Action {
   :sign or :bare_point               | _              => :refuse(:expected_digit)
   :exponent_mark or :exponent_sign   | _              => :refuse(:expected_digit)
 
-  // Inside a command.
+  // Anywhere else.
+  _                                  | :other         => :refuse(:unexpected_byte)
   _                                  | :space         => :go(state)
+
+  // Inside a command.
   :between_numbers                   | :comma         => :go(:before_number)
   :before_number or :between_numbers | :sign          => :take_sign
   :before_number or :between_numbers | :bit or :digit => :take_whole_digit
@@ -158,6 +161,15 @@ pub fn Scanner.new() -> Scanner { Scanner {} }
 // the byte that showed the problem, and the scanner can't go on.
 pub fn Scanner.next(edit self, chunk: [u8], edit at: Size) -> Event? {
   while at < chunk.size {
+    if @state is :before_number | :between_numbers
+        and chunk.slice(at, at + plain_number.window_size) is some(window)
+        and plain_number.parse(window, @state is :between_numbers) is some(found) {
+      at += found.size
+      @add_number(found.value)
+      if @state is :complete { return :command }
+      continue
+    }
+
     byte = chunk[at]
     match actions[Int(@state)][byte] {
       :go(state) => @state = state

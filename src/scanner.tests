@@ -23,7 +23,9 @@ fn Scanner.command_text(self) -> Text {
 // Spells out the commands of a line, and then what was wrong with it, if anything.
 fn scan_in_chunks(line: Str, chunk_size: Int) -> Text {
   var scanner = Scanner.new(), found = List<Text>(), start = 0
-  input = "{line}\n"
+
+  // The blank lines give the fast path room to read the last number.
+  input = line + "\n".repeat(plain_number.window_size)
   for chunk in input.bytes.chunks(chunk_size) {
     var at: Size = 0
     {
@@ -46,9 +48,13 @@ fn scan_in_chunks(line: Str, chunk_size: Int) -> Text {
   found.join("; ")
 }
 
+// A chunk that's shorter than the fast path's window is read by the table alone.
 fn scan(line: Str) -> Text {
-  whole = scan_in_chunks(line, line.size + 1)
-  for chunk_size in [1, 2, 7] { expect scan_in_chunks(line, chunk_size) == whole }
+  whole = scan_in_chunks(line, line.size + plain_number.window_size)
+  for chunk_size in [1, 2, 7, plain_number.window_size + 1] {
+    expect scan_in_chunks(line, chunk_size) == whole
+  }
+
   whole
 }
 
@@ -89,7 +95,7 @@ test "the longest number keeps every digit" {
 
 test scan {
   "L1 2"                     => "no_first_move at 0"
-  "M1 2#"                    => "unexpected_byte at 4"
+  "M1 2#"                    => "M 1 2; unexpected_byte at 4"
   "M1"                       => "expected_number at 2"
   "M1L2 3"                   => "expected_number at 2"
   "M,1 2"                    => "expected_number at 1"
@@ -110,4 +116,24 @@ test scan {
 
 test "a digit that there's no room for is refused" {
   expect scan("M1.{"0".repeat(40)}1 0") == "too_many_digits at 43"
+}
+
+test "the fast path agrees with the table on any count of digits" {
+  digits = "918273645091827364509182736450"
+  for whole_count in 0..=12 {
+    for places in 0..=26 {
+      for sign in ["", "-"] {
+        _ = scan(
+          "M0 {sign}{digits[..whole_count]}.{digits[..places]}.5 {sign}{digits[..whole_count]}"
+        )
+      }
+    }
+  }
+}
+
+test "the fast path agrees with the table on any character in or around a number" {
+  path = "M1.5,-23.123456789 4 5"
+  for at in 1..path.size {
+    for code in 0..256 { _ = scan("{path[..at]}{Char(u8(code))}{path[at..]}") }
+  }
 }
