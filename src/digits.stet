@@ -12,8 +12,8 @@ pub type Lead = minus | point | zero | digit
 pub type Digits {
   is_negative: Bool,
   whole: Size,
-  fraction: u64,     // the first 8 places, as an octet
-  rest: number.Low,  // the other 16
+  fraction: octet.Value,  // the first 8 places
+  rest: number.Low,       // the other 16
   places: Int,
 }
 
@@ -25,17 +25,15 @@ pub inline fn Digits.new(value: Number) -> Digits {
     rest = low_scale - rest
   }
 
-  fraction = octet.spread(high % high_scale)
+  fraction = high % high_scale
   places = if rest == 0 { octet.significant_count(fraction) } else { places_with(rest) }
   Digits { is_negative, whole: high / high_scale, fraction, rest, places }
 }
 
 fn places_with(rest: number.Low) -> Int {
-  if rest % high_scale == 0 {
-    return 8 + octet.significant_count(octet.spread(rest / high_scale))
-  }
+  if rest % high_scale == 0 { return 8 + octet.significant_count(rest / high_scale) }
 
-  16 + octet.significant_count(octet.spread(rest % high_scale))
+  16 + octet.significant_count(rest % high_scale)
 }
 
 pub fn Digits.has_point(self) -> Bool { @places > 0 }
@@ -72,7 +70,7 @@ pub inline fn Digits.write(self, edit output: List<u8>) {
 
   output[at] = '.'
   at += Int(@has_point())
-  output.store_le64(at, @fraction | octet.ascii_zeros)
+  store_last(edit output, at, @fraction, 8)
   if @rest != 0 {
     store_last(edit output, at + 8, @rest / high_scale, 8)
     store_last(edit output, at + 16, @rest % high_scale, 8)

@@ -1,5 +1,7 @@
 // Eight decimal digits in one word, with a digit in each byte and the first in the lowest.
 
+import arrays
+
 pub const ascii_zeros: u64 = 0x3030_3030_3030_3030
 
 pub type Value = Int where 0 <= it < 100_000_000
@@ -14,8 +16,15 @@ pub fn spread(value: Value) -> u64 {
   tens | ((twos -% tens *% 10) <<% 8)
 }
 
-// Counts the digits up to the last one that isn't zero.
-pub fn significant_count(digits: u64) -> Int { 8 - digits.leading_zeros() / 8 }
+const significant_counts: [u8; 10_000] =
+  arrays.filled_by(group => { u8(group.zero_pad(4).trim_end_chars("0").size) })
+
+// Counts the value's eight digits up to the last one that isn't zero.
+pub fn significant_count(value: Value) -> Int {
+  in_first = Int(significant_counts[value / 10_000])
+  in_second = Int(significant_counts[value % 10_000])
+  if in_second == 0 { in_first } else { 4 + in_second }
+}
 
 // The digits that some text starts with, moved to the start of an octet and followed by zeros.
 pub data Run { digits: u64, count: Int where 0 <= it <= 8 }

@@ -8,7 +8,7 @@ test "every group of four digits is spread into its bytes, and gathered again" {
 }
 
 test "zeros at the end aren't counted" (value: Value) {
-  expect significant_count(spread(value)) == value.zero_pad(8).trim_end_chars("0").size
+  expect significant_count(value) == value.zero_pad(8).trim_end_chars("0").size
 }
 
 test "a run of digits ends at any other byte" {

@@ -1,5 +1,6 @@
 // Writes commands with as few letters and separators as will read back the same.
 
+import arrays
 import ./command { Letter, Operands, Verb }
 import ./digits { Digits, Lead }
 
@@ -7,7 +8,11 @@ import ./digits { Digits, Lead }
 pub type Tail = open | whole | fraction
 
 // What goes between two numbers.
-pub type Joint = nothing | space | point
+pub table Joint | size: Int | byte: u8 {
+  nothing       | 0         | 0
+  space         | 1         | ' '
+  point         | 1         | '.'
+}
 
 // After a fraction, `.0` is no longer than a space and `0`, and lets the next fraction run on.
 pub table joint(tail: Tail, lead: Lead) -> Joint {
@@ -18,8 +23,15 @@ pub table joint(tail: Tail, lead: Lead) -> Joint {
   _         | _      => :space
 }
 
+// The same table as an array, since its branches would be unpredictable.
+const joints: [[Joint; Lead.all.size]; Tail.all.size] = arrays.filled_by(tail => {
+  arrays.filled_by(lead => joint(Tail.all[tail], Lead.all[lead]))
+})
+
+fn joint_before(digits: Digits, tail: Tail) -> Joint { joints[Int(tail)][Int(digits.lead())] }
+
 fn tail_after(before: Joint, digits: Digits) -> Tail {
-  if digits.has_point() or before is :point { :fraction } else { :whole }
+  if digits.has_point() | (before is :point) { :fraction } else { :whole }
 }
 
 fn has_flags_before(verb: Verb, slot: Int) -> Bool { verb is :arc and slot == command.endpoint }
@@ -38,8 +50,8 @@ pub fn measure(verb: Verb, operands: Operands, tail: Tail) -> Extent {
     }
 
     digits = Digits(operands.slots[slot])
-    before = joint(extent.tail, digits.lead())
-    extent.size += Int(before is not :nothing) + digits.size()
+    before = joint_before(digits, extent.tail)
+    extent.size += before.size + digits.size()
     extent.tail = tail_after(before, digits)
   }
 
@@ -69,10 +81,11 @@ pub fn Writer.write(edit self, letter: Letter, operands: Operands) {
     }
 
     digits = Digits(operands.slots[slot])
-    before = joint(@tail, digits.lead())
-    if before is not :nothing {
-      @output.push(if before is :point { '.' } else { ' ' })
-    }
+    before = joint_before(digits, @tail)
+
+    // This too avoids a branch.
+    @output.push(before.byte)
+    @output.truncate(@output.size - 1 + before.size)
 
     digits.write(edit @output)
     @tail = tail_after(before, digits)
