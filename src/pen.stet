@@ -17,6 +17,10 @@ pub fn Move.operands(self, letter: Letter) -> read Operands {
   if letter.is_relative { @relative } else { @absolute }
 }
 
+spec fn Move.offers(self, letter: Letter) -> Bool {
+  letter.verb == @verb or (@is_still and letter.verb is :vertical)
+}
+
 // An x and a y, so that a slot's axis is `slot % 2`.
 type Point = [Coordinate; 2]
 
@@ -31,8 +35,76 @@ pub type Pen {
 
 pub fn Pen.new() -> Pen { Pen {} }
 
+// What a command means: the exact, absolute value of one slot of its long form.
+spec fn Pen.meaning(self, letter: Letter, operands: Operands, slot: Int) -> Int {
+  require 0 <= slot < command.slot_count
+
+  verb = letter.verb
+  here = @position[slot % 2].units()
+  if verb.first_slot <= slot < verb.end_slot {
+    is_offset = letter.is_relative and (verb is not :arc or slot >= endpoint)
+    return operands.slots[slot].units() + if is_offset { here } else { 0 }
+  }
+
+  match (verb, @last_verb) {
+    (:close, _) => @subpath_start[slot % 2].units()
+    (:smooth_cubic, :cubic) | (:smooth_quadratic, :quadratic) =>
+      2 * here - @control[slot % 2].units()
+    else => here
+  }
+}
+
+spec fn Pen.draws_same(self, a: Letter, of_a: Operands, b: Letter, of_b: Operands) -> Bool {
+  verb = command.long_form(a.verb)
+  command.long_form(b.verb) == verb
+    and of_a.is_large_arc == of_b.is_large_arc
+    and of_a.is_clockwise == of_b.is_clockwise
+    and every slot in verb.first_slot..verb.end_slot {
+      @meaning(a, of_a, slot) == @meaning(b, of_b, slot)
+    }
+}
+
+// Whether `after` is where the command leaves this pen.
+spec fn Pen.leads_to(self, letter: Letter, operands: Operands, after: Pen) -> Bool {
+  verb = command.long_form(letter.verb)
+  after.last_verb == verb
+    and after.subpath_start == (if verb is :move { after.position } else { @subpath_start })
+    and every axis in 0..2 {
+      after.position[axis].units() == @meaning(letter, operands, endpoint + axis)
+        and (verb is not :cubic | :quadratic
+          or after.control[axis].units() == @meaning(letter, operands, last_control + axis))
+    }
+}
+
+spec fn Pen.stays_in_range(self, letter: Letter, operands: Operands) -> Bool {
+  verb = command.long_form(letter.verb)
+  (verb is :close or @has_point_in_range(letter, operands, endpoint))
+    and (verb is not :cubic | :quadratic or @has_point_in_range(letter, operands, last_control))
+    and (verb is not :cubic or @has_point_in_range(letter, operands, first_control))
+}
+
+spec fn Pen.has_point_in_range(self, letter: Letter, operands: Operands, x_slot: Int) -> Bool {
+  require 0 <= x_slot <= endpoint
+
+  number.is_in_range(@meaning(letter, operands, x_slot))
+    and number.is_in_range(@meaning(letter, operands, x_slot + 1))
+}
+
 // Moves the pen by one command. It fails if any point, even an implied one, is out of range.
 pub fn Pen.trace(edit self, letter: Letter, operands: Operands) -> Move fails OutOfRange {
+  // Every form keeps each endpoint and control point exactly, including those that it only implies.
+  claim if succeeds {
+    every form: Letter {
+      if result.offers(form) {
+        (old self).draws_same(letter, operands, form, result.operands(form))
+      }
+    }
+  }
+
+  // The next command starts from the right place, and only a point out of range is refused.
+  claim if succeeds { (old self).leads_to(letter, operands, self) }
+  claim succeeds == (old self).stays_in_range(letter, operands)
+
   verb = command.long_form(letter.verb)
   var move = Move { verb, is_still: false, absolute: operands, relative: operands }
   var end = @subpath_start

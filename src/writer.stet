@@ -3,6 +3,7 @@
 import arrays
 import ./command { Letter, Operands, Verb }
 import ./digits { Digits, Lead }
+import ./scanner
 
 // What has just been written. It's `open` after a letter or a flag, which nothing can run into.
 pub type Tail = open | whole | fraction
@@ -21,6 +22,32 @@ pub table joint(tail: Tail, lead: Lead) -> Joint {
   :fraction | :point => :nothing
   :fraction | :zero  => :point
   _         | _      => :space
+}
+
+// Whether the scanner's table ends a number that has this tail when it meets this byte.
+spec fn is_ended_by(tail: Tail, byte: u8) -> Bool {
+  state: scanner.State = if tail is :fraction { :fraction } else { :whole }
+  scanner.rule(state, scanner.class_of(byte)) is :end_number
+}
+
+spec fn can_start(lead: Lead, byte: u8) -> Bool {
+  match lead {
+    :minus => byte == '-'
+    :point => byte == '.'
+    :zero => byte == '0'
+    :digit => '1' <= byte <= '9'
+  }
+}
+
+// No number runs into the one before it.
+pub proof fn numbers_stay_apart(tail: Tail, lead: Lead, first_byte: u8) {
+  require tail is not :open, can_start(lead, first_byte)
+
+  spec between = joint(tail, lead)
+  claim is_ended_by(tail, if between is :nothing { first_byte } else { between.byte })
+
+  // A point that's put in front of a number doesn't change its value.
+  claim if between is :point { lead is :zero }
 }
 
 // The same table as an array, since its branches would be unpredictable.
