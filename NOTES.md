@@ -18,3 +18,17 @@
 4. A path never gets longer, unless it had exponents, and the savings that are reported are real.
 5. A path that can't be read exactly is refused, with its line and column. It's never guessed at.
 6. Memory doesn't grow with the input, however long a path or a number is.
+
+## Other rules
+- Each line starts with its pen at 0,0, so a path can't be wrapped over several lines.
+- Blank lines are kept. CR counts as a space, so CR LF becomes LF. No final newline is added.
+- A comma may only stand between two operands. A byte-order mark is refused.
+- Where forms are equally short, the input's own letter is kept, so a second run changes nothing.
+- After a fraction, zero is written `.0`, so that `.5 0 .5` becomes `.5.0.5`.
+- An implied control point has to be in range too. An offset, a radius or a rotation has to be under
+  20 billion in size, and an exponent can have at most 18 digits after its leading zeros.
+- The first refused path stops the run. The paths before it have been printed, and none of it has,
+  unless more than 64 KB of its output was ready.
+- A refusal's column counts bytes, and for a range or a precision it's just past the number or the
+  command.
+- The savings count every byte, including newlines, and the percentage is rounded down.
