@@ -1,7 +1,5 @@
 // Eight decimal digits in one word, with a digit in each byte and the first in the lowest.
 
-import arrays
-
 pub const ascii_zeros: u64 = 0x3030_3030_3030_3030
 
 pub type Value = Int where 0 <= it < 100_000_000
@@ -16,8 +14,8 @@ pub fn spread(value: Value) -> u64 {
   tens | ((twos -% tens *% 10) <<% 8)
 }
 
-const significant_counts: [u8; 10_000] =
-  arrays.filled_by(group => { u8(group.zero_pad(4).trim_end_chars("0").size) })
+const significant_counts =
+  List.filled_by(10_000, group => u8(group.zero_pad(4).trim_end_chars("0").size))
 
 // Counts the value's eight digits up to the last one that isn't zero.
 pub fn significant_count(value: Value) -> Int {

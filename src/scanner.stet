@@ -1,7 +1,6 @@
 // Reads commands from bytes that arrive in chunks of any size. The grammar is the table `rule`.
 // Usual numbers take a fast path, which leaves whatever it doesn't know to the table.
 
-import arrays
 import ./command { Letter, Operands, Slot }
 import ./number
 import ./plain_number
@@ -100,13 +99,19 @@ pub table rule(state: State, class: Class) -> Action {
 }
 
 // The tables above, worked out for every byte when the program is built.
-const state_count = State.all.size
+const actions = all_actions()
+const letters = List.filled_by(256, byte => command.letter_of(u8(byte)))
 
-const actions: [[Action; 256]; state_count] = arrays.filled_by(state => {
-  arrays.filled_by(byte => rule(State.all[state], class_of(u8(byte))))
-})
+fn all_actions() -> [[Action; 256]; State.all.size] {
+  var all_states = [[Action.end_path; 256]; State.all.size]
+  for state in State.all {
+    for byte in 0..256 {
+      all_states[Int(state)][byte] = rule(state, class_of(u8(byte)))
+    }
+  }
 
-const letters: [Letter?; 256] = arrays.filled_by(byte => command.letter_of(u8(byte)))
+  all_states
+}
 
 // A number that can be kept has at most 35 digits, apart from zeros at either end.
 const digits_limit: i128 = 100_000_000_000_000_000_000_000_000_000_000_000

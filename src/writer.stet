@@ -1,6 +1,5 @@
 // Writes commands with as few letters and separators as will read back the same.
 
-import arrays
 import ./command { Letter, Operands, Verb }
 import ./digits { Digits, Lead }
 import ./scanner
@@ -51,9 +50,16 @@ pub proof fn numbers_stay_apart(tail: Tail, lead: Lead, first_byte: u8) {
 }
 
 // The same table as an array, since its branches would be unpredictable.
-const joints: [[Joint; Lead.all.size]; Tail.all.size] = arrays.filled_by(tail => {
-  arrays.filled_by(lead => joint(Tail.all[tail], Lead.all[lead]))
-})
+const joints = all_joints()
+
+fn all_joints() -> [[Joint; Lead.all.size]; Tail.all.size] {
+  var all_tails = [[Joint.space; Lead.all.size]; Tail.all.size]
+  for tail in Tail.all {
+    for lead in Lead.all { all_tails[Int(tail)][Int(lead)] = joint(tail, lead) }
+  }
+
+  all_tails
+}
 
 fn joint_before(digits: Digits, tail: Tail) -> Joint { joints[Int(tail)][Int(digits.lead())] }
 
