@@ -7,7 +7,7 @@ pub data Stroke { kind: u8, shape: List<i128>, points: List<i128> }
 
 pub data Spelling { letter: u8, numbers: List<i128> }
 
-const unit: i128 = 1_000_000_000_000_000_000_000_000
+pub const unit: i128 = 1_000_000_000_000_000_000_000_000
 
 table operand_count(capital: u8) -> Int {
   'Z'               => 0
@@ -18,9 +18,9 @@ table operand_count(capital: u8) -> Int {
   else              => 7
 }
 
-fn is_flag(letter: u8, index: Int) -> Bool { letter.upper_ascii() == 'A' and index is 3 | 4 }
+pub fn is_flag(letter: u8, index: Int) -> Bool { letter.upper_ascii() == 'A' and index is 3 | 4 }
 
-fn repeated(letter: u8) -> u8 {
+pub fn repeated(letter: u8) -> u8 {
   if letter == 'M' { 'L' } else if letter == 'm' { 'l' } else { letter }
 }
 
@@ -127,7 +127,7 @@ pub fn spellings_after(strokes: [Stroke], stroke: Stroke) -> List<Spelling> {
   found
 }
 
-fn number_text(value: i128) -> Text {
+pub fn number_text(value: i128) -> Text {
   if value == 0 { return "0" }
   whole = if value.abs() < unit { "" } else { (value.abs() / unit).text() }
   fraction = (value.abs() % unit).text().pad_start(24, '0')

@@ -1,5 +1,6 @@
 import random
 import ./model { Stroke }
+import ./speller { Style }
 
 fn shorten_in_chunks(input: [u8], chunk_size: Int) -> Text {
   var stream = Shortener.new(), output = List<u8>()
@@ -105,4 +106,54 @@ test "a long path that's already as short as can be stays so" (seed: Int, grid: 
   output = shorten_in_chunks(shortest, 1000)
   expect model.read_path(output) == strokes
   expect output.size == shortest.size
+}
+
+test "commas, signs, padding and exponents change nothing" (seed: Int, grid: Grid, style: Style) {
+  var rng = random.new(seed)
+  for count in [1, 4, 12] {
+    check_path(edit rng, draw_path(edit rng, grid, count), style)
+  }
+}
+
+fn check_path(edit rng: random.Rng, strokes: [Stroke], style: Style) {
+  input = speller.any_text(edit rng, strokes, style)
+  output = shorten_in_chunks(input, 1 + rng.below(200))
+  expect model.read_path(output) == strokes
+  expect output.size == model.shortest_text(strokes).size
+  expect style is :exponents or output.size <= input.size
+}
+
+const ten_billion = 10_000_000_000 * model.unit
+
+// A multiple of 5 billion, or a step away from one, so that sums and mirror images are too.
+fn draw_near_limit(edit rng: random.Rng) -> i128 {
+  step = [0, 0, 1, 10_000_000_000_000_000, model.unit][rng.below(5)]
+  multiple = [0, 1, 2, 2, 2, 4][rng.below(6)] * ten_billion / 2
+  (multiple + step * (rng.below(3) - 1)) * (1 - 2 * rng.below(2))
+}
+
+fn Stroke.is_in_range(self) -> Bool {
+  @points.all(value => -ten_billion <= value < ten_billion)
+    and @shape.all(value => value.abs() < 2 * ten_billion)
+}
+
+test "near the limits, a path is kept exactly, or refused if it's past them" (
+  seed: Int,
+  style: Style,
+) {
+  var rng = random.new(seed), strokes = List<Stroke>()
+  while strokes.size < 8 {
+    letters = if strokes.is_empty() { "Mm" } else { "MLHVCSQTAZmlhvcsqtaz" }
+    letter = letters[rng.below(letters.size)]
+    spelling = model.spelling_with(letter, () => draw_near_limit(edit rng))
+    stroke = model.stroke_after(strokes, spelling)
+    if stroke.is_in_range() {
+      strokes.push(stroke)
+    } else {
+      input = speller.any_text(edit rng, strokes + [stroke], style)
+      expect shorten_in_chunks(input, 1 + rng.below(200)) fails Refusal { line: 1, .. }
+    }
+  }
+
+  check_path(edit rng, strokes, style)
 }

@@ -1,0 +1,87 @@
+// Writes a path in any of the ways that the notation allows, for tests that read it back.
+
+import random
+import ./model { Spelling, Stroke }
+
+// A `tidy` path has no optional byte but its letters, so it's hard to shorten.
+pub type Style = tidy | padded | exponents
+
+fn one_of(edit rng: random.Rng, texts: [Str]) -> Text { texts[rng.below(texts.size)] }
+
+// Now and then there are more than the fast path or the table's digits have room for.
+fn padding(edit rng: random.Rng) -> Text { "0".repeat([0, 0, 0, 1, 2, 7, 16, 45][rng.below(8)]) }
+
+fn number_text(edit rng: random.Rng, value: i128, style: Style) -> Text {
+  if style is :tidy { return model.number_text(value) }
+
+  has_exponent = style is :exponents and rng.below(2) == 0
+  exponent = if has_exponent { rng.below(81) - 40 } else { 0 }
+  digits = "{value.abs().text().pad_start(70, '0')}{"0".repeat(20)}"
+  point_at = digits.size - 44 - exponent
+  var whole = padding(edit rng) + digits[..point_at].trim_start_chars("0")
+  fraction = digits[point_at..].trim_end_chars("0") + padding(edit rng)
+  if whole.is_empty() and fraction.is_empty() { whole = "0" }
+
+  is_negative = value < 0 or (value == 0 and rng.below(4) == 0)
+  sign = if is_negative { "-" } else { one_of(edit rng, ["", "", "+"]) }
+  point = if fraction.is_empty() { one_of(edit rng, ["", "", "."]) } else { "." }
+  decimal = "{sign}{whole}{point}{fraction}"
+  if not has_exponent { return decimal }
+
+  mark = one_of(edit rng, ["e", "E"])
+  exponent_sign = if exponent < 0 { "-" } else { one_of(edit rng, ["", "+"]) }
+  "{decimal}{mark}{exponent_sign}{padding(edit rng)}{exponent.abs()}"
+}
+
+// `last_number` is empty after a letter or a flag.
+type Speller { style: Style, text: Text = "", letter: u8 = 0, last_number: Text = "" }
+
+fn Speller.add_spaces(edit self, edit rng: random.Rng) {
+  if @style is not :tidy {
+    @text.add(one_of(edit rng, ["", "", "", " ", " ", "\t", " \r "]))
+  }
+}
+
+fn Speller.add_word(edit self, edit rng: random.Rng, word: Str) {
+  size_before = @text.size
+  follows_letter = @text[size_before - 1].is_letter()
+  @add_spaces(edit rng)
+  if @style is not :tidy and not follows_letter and rng.below(3) == 0 {
+    @text.add(",")
+    @add_spaces(edit rng)
+  }
+
+  takes_no_point = @last_number.has('.') or @last_number.lower_ascii().has('e')
+  runs_on = @last_number.is_empty() or word[0] is '-' | '+' or (word[0] == '.' and takes_no_point)
+  if @text.size == size_before and not runs_on { @text.add(" ") }
+  @text.add(word)
+}
+
+fn Speller.add(edit self, edit rng: random.Rng, spelling: Spelling) {
+  is_implied = model.repeated(@letter) == spelling.letter and not spelling.numbers.is_empty()
+  if not is_implied or rng.below(4) == 0 {
+    @add_spaces(edit rng)
+    @text.push_char(Char(spelling.letter))
+    @last_number = ""
+  }
+
+  @letter = spelling.letter
+  for index, value in spelling.numbers {
+    is_flag = model.is_flag(spelling.letter, index)
+    word = number_text(edit rng, value, if is_flag { :tidy } else { @style })
+    @add_word(edit rng, word)
+    @last_number = if is_flag { "" } else { word }
+  }
+}
+
+// Gives each stroke any letter that draws it.
+pub fn any_text(edit rng: random.Rng, strokes: [Stroke], style: Style) -> Text {
+  var speller = Speller { style }
+  for count, stroke in strokes {
+    spellings = model.spellings_after(strokes[..count], stroke)
+    speller.add(edit rng, spellings[rng.below(spellings.size)])
+  }
+
+  speller.add_spaces(edit rng)
+  speller.text
+}
