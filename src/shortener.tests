@@ -123,6 +123,35 @@ fn check_path(edit rng: random.Rng, strokes: [Stroke], style: Style) {
   expect style is :exponents or output.size <= input.size
 }
 
+// Nearly every stroke has two shortest spellings, so that the lookahead often runs out.
+fn draw_tied_path(edit rng: random.Rng, count: Int) -> List<Stroke> {
+  letters = ["HV", "L", "LHVM", "LHVMTS"][rng.below(4)]
+  step = [1, 10, 100][rng.below(3)] * model.unit / 10
+  var strokes = List<Stroke>()
+  while strokes.size < count {
+    letter = if strokes.is_empty() { 'M' } else { letters[rng.below(letters.size)] }
+    spelling = model.spelling_with(letter, () => step * (rng.below(13) - 6))
+    stroke = model.stroke_after(strokes, spelling)
+    sizes = model.spellings_after(strokes, stroke).map(form => form.loose_text().size).sorted()
+    if sizes[0] == sizes[1] or rng.below(100) == 0 { strokes.push(stroke) }
+  }
+
+  strokes
+}
+
+test "runs of ties lose no move, cost at most a byte each, and lengthen nothing" (seed: Int) {
+  var rng = random.new(seed)
+  runs = 3
+  strokes = draw_tied_path(edit rng, runs * chooser.lookahead + 2)
+  shortest = model.shortest_text(strokes)
+  for input in [shortest, speller.any_text(edit rng, strokes, :tidy)] {
+    output = shorten_in_chunks(input, 1000)
+    expect model.read_path(output) == strokes
+    expect output.size <= min(input.size, shortest.size + runs)
+    expect shorten_in_chunks(output, 1000) == output
+  }
+}
+
 const ten_billion = 10_000_000_000 * model.unit
 
 // A multiple of 5 billion, or a step away from one, so that sums and mirror images are too.

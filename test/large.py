@@ -55,5 +55,11 @@ check(
     (b"M 100.5 100.5", b" C 101 101 99 99 100.6 100.7 L 100.5 100.5", b"\n"),
     (b"M100.5 100.5", b"c.5.5-1.5-1.5.1.2l-.1-.2", b"\n"),
 )
-check("one run of ties", (b"M0 0", b" H 1 V 1 H 0 V 0 Z", b""), (b"M0 0", b"H1V1H0V0Z", b""))
+check("many subpaths", (b"M0 0", b" H 1 V 1 H 0 V 0 Z", b""), (b"M0 0", b"H1V1H0V0Z", b""))
+
+# Only a tie keeps the input's own letter, so the two outputs show that each of these moves is one.
+for square in (b" H 10 V 10 H -10 V -10", b" h 20 v 20 h -20 v -20"):
+    terse = square.replace(b" ", b"")
+    check(f"one run of ties, {terse.decode()}", (b"M-10-10", square, b""), (b"M-10-10", terse, b""))
+
 check("one number", (b"M1.5", b"0", b" 2\n"), (b"M1.5", b"", b" 2\n"))
