@@ -17,7 +17,7 @@ pub const high_limit = 2 * coordinate_limit
 
 pub type High = Int where -high_limit <= it < high_limit
 pub type Low = Int where 0 <= it < low_scale
-pub data Number { high: High, low: Low }
+pub data Number { high: High, low: Low } where high > -high_limit or low > 0
 pub type Coordinate = Number where -coordinate_limit <= it.high < coordinate_limit
 
 pub const zero: Coordinate = Number { high: 0, low: 0 }
@@ -50,13 +50,36 @@ pub fn offset_between(from: Coordinate, to: Coordinate) -> Number {
   Number { high: to.high - from.high - borrow, low: to.low - from.low + borrow * low_scale }
 }
 
+// `digits` times ten to the power of `power`, or none if that isn't a whole number.
+pub spec fn shifted(digits: Int, power: Int) -> Int? {
+  decreases power.abs()
+  claim if digits == 0 { result == 0 }
+  claim if digits >= 0 and power >= 0 { result is some(value) and value >= digits }
+
+  if power == 0 { return digits }
+  if power > 0 { return shifted(digits * 10, power - 1) }
+  if digits % 10 == 0 { shifted(digits / 10, power + 1) } else { none }
+}
+
 // Returns `digits` times ten to the power of `exponent`, exactly or not at all.
 pub fn from_digits(is_negative: Bool, digits: i128, exponent: Int) -> Number fails Unrepresentable {
   require digits >= 0
 
+  spec exact = shifted(digits, exponent + max_places)
+  claim match exact {
+    none => fails :too_precise
+    some(size) => if size >= high_limit * low_scale {
+      fails :too_large
+    } else {
+      succeeds and result.units() == if is_negative { -size } else { size }
+    }
+  }
+
   if digits == 0 { return zero }
   var units = digits, power = exponent
   while power < -max_places {
+    invariant units > 0, shifted(units, power + max_places) == exact
+
     if units % 10 != 0 { fail :too_precise }
     units /= 10
     power += 1
@@ -64,6 +87,8 @@ pub fn from_digits(is_negative: Bool, digits: i128, exponent: Int) -> Number fai
 
   limit = i128(high_limit) * low_scale
   while power > -max_places and units < limit {
+    invariant units > 0, power >= -max_places, shifted(units, power + max_places) == exact
+
     units *= 10
     power -= 1
   }
