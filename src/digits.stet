@@ -2,7 +2,10 @@
 //
 // Signs and counts of digits are too random to predict, so this avoids branching on them.
 
+part proofs/digits
+
 import ./number { Number, high_scale, low_scale }
+import ./numeral { Numeral }
 import ./octet
 
 // How a number starts. Zero is apart because it can also be written `.0`.
@@ -16,8 +19,33 @@ pub type Digits {
   rest: number.Low,       // the other 16
   places: Int,
 }
+  claim @whole < 20_000_000_000, 0 <= @places <= number.max_places, @places <= 8 or @rest != 0
+  claim every i in @places..number.max_places { padded_places(@fraction, @rest)[i] == '0' }
+
+spec fn eight_digits(value: octet.Value) -> [u8] { octet.text_of(octet.spread(value)) }
+
+spec fn sixteen_digits(value: number.Low) -> [u8] {
+  eight_digits(value / high_scale) + eight_digits(value % high_scale)
+}
+
+spec fn padded_places(fraction: octet.Value, rest: number.Low) -> [u8] {
+  eight_digits(fraction) + sixteen_digits(rest)
+}
+
+// The pieces of the text that `write` adds.
+pub spec fn Digits.numeral(self) -> Numeral {
+  Numeral {
+    part: if @has_point() { :fraction } else { :whole },
+    is_negative: @is_negative,
+    whole: sixteen_digits(@whole)[16 - @whole_size()..],
+    fraction: padded_places(@fraction, @rest)[..@places],
+  }
+}
 
 pub inline fn Digits.new(value: Number) -> Digits {
+  // The text has exactly the number's value.
+  claim result.numeral().is_plain(), result.numeral().units() == value.units()
+
   is_negative = value.high < 0
   var high = value.high.abs(), rest = value.low
   if (rest != 0) & is_negative {
@@ -27,10 +55,22 @@ pub inline fn Digits.new(value: Number) -> Digits {
 
   fraction = high % high_scale
   places = if rest == 0 { octet.significant_count(fraction) } else { places_with(rest) }
-  Digits { is_negative, whole: high / high_scale, fraction, rest, places }
+  proof if rest == 0 {
+    zeros_after(fraction, places)
+    zeros_after(0, 0)
+  }
+
+  digits = Digits { is_negative, whole: high / high_scale, fraction, rest, places }
+  proof has_its_value(digits)
+  digits
 }
 
 fn places_with(rest: number.Low) -> Int {
+  claim 8 <= result <= number.max_places
+  claim every i in result - 8..16 { sixteen_digits(rest)[i] == '0' }
+
+  proof zeros_after(rest / high_scale, octet.significant_count(rest / high_scale))
+  proof zeros_after(rest % high_scale, octet.significant_count(rest % high_scale))
   if rest % high_scale == 0 { return 8 + octet.significant_count(rest / high_scale) }
 
   16 + octet.significant_count(rest % high_scale)
@@ -44,16 +84,24 @@ pub fn Digits.lead(self) -> Lead {
 }
 
 fn Digits.whole_size(self) -> Int {
+  claim 0 <= result <= 11, @whole < pow10(result)
+  claim (result == 0) == (@whole == 0 and @has_point())
+  claim if @whole == 0 { result <= 1 } else { @whole >= pow10(result - 1) } by { cases result }
+
   (u64(@whole) | 1).ilog10() + 1 - Int((@whole == 0) & @has_point())
 }
 
 // The count of bytes that `write` adds.
 pub fn Digits.size(self) -> Int {
+  claim result == @numeral().plain_text().size
+
   Int(@is_negative) + @whole_size() + Int(@has_point()) + @places
 }
 
 // Stores every part in full, and then steps over just the bytes that belong.
 pub inline fn Digits.write(self, edit output: List<u8>) {
+  claim output == old output + @numeral().plain_text()
+
   var at = output.size
   output.grow_by(40, '-')
   at += Int(@is_negative)
@@ -81,5 +129,12 @@ pub inline fn Digits.write(self, edit output: List<u8>) {
 
 // Stores the last `count` digits of `value`, and fills the rest of eight bytes with its others.
 inline fn store_last(edit output: [u8], at: Int, value: octet.Value, count: Int) {
-  output.store_le64(at, (octet.spread(value) | octet.ascii_zeros).rotate_left(8 * count))
+  proved require 0 <= count <= 8
+  claim output.size == old output.size, output[..at] == (old output)[..at]
+  claim output[at..at + count] == eight_digits(value)[8 - count..]
+
+  word = (octet.spread(value) | octet.ascii_zeros).rotate_left(8 * count)
+  output.store_le64(at, word)
+  proof octet.last_come_first(octet.spread(value), count)
+  prove every i in 0..8 { output[at + i] == octet.byte_of(word, i) }
 }

@@ -1,5 +1,9 @@
 // Eight decimal digits in one word, with a digit in each byte and the first in the lowest.
 
+part proofs/octet
+
+import ./numeral
+
 pub const ascii_zeros: u64 = 0x3030_3030_3030_3030
 
 pub type Value = Int where 0 <= it < 100_000_000
@@ -12,6 +16,13 @@ pub spec fn byte_of(word: u64, index: Int) -> u8 {
 
 pub spec fn has_only_digits(word: u64) -> Bool {
   every i in 0..8 { byte_of(word, i) <= 9 }
+}
+
+pub spec fn text_of(word: u64) -> [u8] {
+  claim result.size == 8
+  claim every i in 0..8 { result[i] == byte_of(word, i) | '0' }
+
+  range_list(0, 8).map(i => byte_of(word, i) | '0')
 }
 
 // The number that the eight digits spell.

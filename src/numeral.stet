@@ -1,0 +1,85 @@
+// What the text of one number means. Only claims use this, so it's plain and slow.
+
+part proofs/numeral
+
+import ./number
+
+pub spec type Part = start | whole | fraction | exponent_mark | exponent
+
+// The text of a number, or of its start, cut into pieces.
+pub spec data Numeral {
+  part: Part = :start,  // the piece that the next digit would join
+  is_negative: Bool = false,
+  whole: List<u8> = [],
+  fraction: List<u8> = [],
+  is_exponent_negative: Bool = false,
+  exponent: List<u8> = [],
+}
+
+pub spec fn Numeral.digits(self) -> [u8] { @whole + @fraction }
+
+// Returns none if the byte can't be the next one in this number.
+pub spec fn Numeral.then(self, byte: u8) -> Numeral? {
+  match (@part, byte) {
+    (:start, '+' | '-') => Numeral { ..self, part: :whole, is_negative: byte == '-' }
+    (:start | :whole, '0'..='9') => Numeral { ..self, part: :whole, whole: @whole + [byte] }
+    (:start | :whole, '.') => Numeral { ..self, part: :fraction }
+    (:fraction, '0'..='9') => Numeral { ..self, fraction: @fraction + [byte] }
+    (:whole | :fraction, 'e' | 'E') if @digits().size > 0 => Numeral {
+      ..self,
+      part: :exponent_mark,
+    }
+    (:exponent_mark, '+' | '-') => Numeral {
+      ..self,
+      part: :exponent,
+      is_exponent_negative: byte == '-',
+    }
+    (:exponent_mark | :exponent, '0'..='9') => Numeral {
+      ..self,
+      part: :exponent,
+      exponent: @exponent + [byte],
+    }
+    else => none
+  }
+}
+
+pub spec fn Numeral.read(self, text: [u8]) -> Numeral? {
+  last = text.last() else return self
+  (try @read(text[..text.size - 1])).then(last)
+}
+
+// The exact value, in units of the 24th place. It's none if the text is unfinished, or needs more
+// places, or is 20 billion or more in size.
+pub spec fn Numeral.units(self) -> Int? {
+  if @digits().size == 0 { return none }
+  if @part is :exponent_mark | :exponent and @exponent.size == 0 { return none }
+
+  exponent = if @is_exponent_negative { -value_of(@exponent) } else { value_of(@exponent) }
+  size = try number.shifted(value_of(@digits()), exponent - @fraction.size + 24)
+  if size >= 20_000_000_000 * one { return none }
+  if @is_negative { -size } else { size }
+}
+
+pub const one: i128 = 1_000_000_000_000_000_000_000_000
+
+pub spec fn value_of(digits: [u8]) -> Int { value_of_digits(digits, 10) }
+
+pub spec fn is_digits(text: [u8]) -> Bool {
+  every i in 0..text.size { '0' <= text[i] <= '9' }
+}
+
+// A number that has no plus sign and no exponent.
+pub spec fn Numeral.is_plain(self) -> Bool {
+  (@part is :fraction or (@part is :whole and @fraction.size == 0))
+    and is_digits(@whole)
+    and is_digits(@fraction)
+    and @digits().size > 0
+    and not @is_exponent_negative
+    and @exponent.size == 0
+}
+
+pub spec fn Numeral.plain_text(self) -> [u8] {
+  sign: [u8] = if @is_negative { ['-'] } else { [] }
+  point: [u8] = if @part is :fraction { ['.'] } else { [] }
+  sign + @whole + point + @fraction
+}

@@ -1,0 +1,132 @@
+part of numeral
+
+pub proof fn value_of_join(a: [u8], b: [u8]) {
+  claim value_of(a + b) == value_of(a) * pow10(b.size) + value_of(b)
+
+  if b.size > 0 { value_of_join(a, b[..b.size - 1]) }
+}
+
+pub proof fn value_fits(digits: [u8]) {
+  require is_digits(digits)
+  claim value_of(digits) < pow10(digits.size)
+
+  if digits.size > 0 { value_fits(digits[..digits.size - 1]) }
+}
+
+proof fn value_of_zeros(zeros: [u8]) {
+  require every i in 0..zeros.size { zeros[i] == '0' }
+  claim value_of(zeros) == 0
+
+  if zeros.size > 0 { value_of_zeros(zeros[..zeros.size - 1]) }
+}
+
+pub proof fn drop_leading_zeros(digits: [u8], from: Int) {
+  require 0 <= from <= digits.size, every i in 0..from { digits[i] == '0' }
+  claim value_of(digits[from..]) == value_of(digits)
+
+  value_of_zeros(digits[..from])
+  value_of_join(digits[..from], digits[from..])
+  prove digits[..from] + digits[from..] == digits
+}
+
+pub proof fn drop_trailing_zeros(digits: [u8], to: Int) {
+  require 0 <= to <= digits.size, every i in to..digits.size { digits[i] == '0' }
+  claim value_of(digits[..to]) * pow10(digits.size - to) == value_of(digits)
+
+  value_of_zeros(digits[to..])
+  value_of_join(digits[..to], digits[to..])
+  prove digits[..to] + digits[to..] == digits
+}
+
+pub proof fn shifted_left(digits: Int, count: Int, power: Int) {
+  require count >= 0
+  decreases count
+  claim number.shifted(digits * pow10(count), power) == number.shifted(digits, power + count)
+
+  if count > 0 {
+    shifted_left(digits, count - 1, power + 1)
+    shifted_once(digits * pow10(count - 1), power)
+  }
+}
+
+proof fn shifted_once(digits: Int, power: Int) {
+  claim number.shifted(digits * 10, power) == number.shifted(digits, power + 1)
+}
+
+// `places` is the fraction with zeros after it.
+pub proof fn plain_value(numeral: Numeral, places: [u8]) {
+  require numeral.is_plain(), places.size == 24, numeral.fraction.is_prefix_of(places)
+  require every i in numeral.fraction.size..24 { places[i] == '0' }
+
+  spec size = value_of(numeral.whole) * one + value_of(places)
+  claim if size < 20_000_000_000 * one {
+    numeral.units() == if numeral.is_negative { -size } else { size }
+  }
+
+  count = numeral.fraction.size
+  value_of_join(numeral.whole, numeral.fraction)
+  drop_trailing_zeros(places, count)
+  pow10_of_sum(count, 24 - count)
+  prove pow10(24) == one
+  prove places[..count] == numeral.fraction
+  prove value_of(numeral.digits()) * pow10(24 - count) == size
+  shifted_left(value_of(numeral.digits()), 24 - count, 0)
+}
+
+pub proof fn read_join(numeral: Numeral, a: [u8], b: [u8]) {
+  claim numeral.read(a + b) == if numeral.read(a) is some(middle) { middle.read(b) } else { none }
+
+  if b.size > 0 { read_join(numeral, a, b[..b.size - 1]) }
+}
+
+proof fn read_whole(numeral: Numeral, digits: [u8]) {
+  require numeral.part is :start | :whole, is_digits(digits)
+  claim numeral.read(digits) == Numeral {
+    ..numeral,
+    part: if digits.size > 0 { :whole } else { numeral.part },
+    whole: numeral.whole + digits,
+  }
+
+  if digits.size > 0 { read_whole(numeral, digits[..digits.size - 1]) }
+}
+
+proof fn read_fraction(numeral: Numeral, digits: [u8]) {
+  require numeral.part is :fraction, is_digits(digits)
+  claim numeral.read(digits) == Numeral { ..numeral, fraction: numeral.fraction + digits }
+
+  if digits.size > 0 { read_fraction(numeral, digits[..digits.size - 1]) }
+}
+
+pub proof fn plain_text_reads_back(numeral: Numeral) {
+  require numeral.is_plain()
+  claim Numeral {}.read(numeral.plain_text()) == numeral
+
+  sign: [u8] = if numeral.is_negative { ['-'] } else { [] }
+  signed = if numeral.is_negative {
+    Numeral { part: :whole, is_negative: true }
+  } else {
+    Numeral {}
+  }
+
+  prove Numeral {}.read(sign) == signed
+  read_whole(signed, numeral.whole)
+  read_join(Numeral {}, sign, numeral.whole)
+  if numeral.part is :fraction {
+    pointed = Numeral { ..numeral, fraction: [] }
+    prove Numeral {}.read(sign + numeral.whole + ['.']) == pointed
+    read_fraction(pointed, numeral.fraction)
+    read_join(Numeral {}, sign + numeral.whole + ['.'], numeral.fraction)
+  } else {
+    prove numeral.plain_text() == sign + numeral.whole
+  }
+}
+
+pub proof fn keep_last(digits: [u8], count: Int) {
+  require 0 <= count <= digits.size, value_of(digits) < pow10(count)
+  claim value_of(digits[digits.size - count..]) == value_of(digits)
+
+  from = digits.size - count
+  value_of_join(digits[..from], digits[from..])
+  prove digits[..from] + digits[from..] == digits
+  prove value_of(digits[..from]) == 0
+}
