@@ -28,5 +28,6 @@ proof fn has_its_value(digits: Digits) {
   octet.text_has_its_value(octet.spread(digits.fraction))
   numeral.value_of_join(eight_digits(digits.fraction), sixteen_digits(digits.rest))
   prove pow10(16) == low_scale
-  numeral.plain_value(digits.numeral(), padded_places(digits.fraction, digits.rest))
+  numeral.drop_trailing_zeros(padded_places(digits.fraction, digits.rest), digits.places)
+  numeral.plain_value(digits.numeral())
 }

@@ -53,22 +53,20 @@ proof fn shifted_once(digits: Int, power: Int) {
   claim number.shifted(digits * 10, power) == number.shifted(digits, power + 1)
 }
 
-// `places` is the fraction with zeros after it.
-pub proof fn plain_value(numeral: Numeral, places: [u8]) {
-  require numeral.is_plain(), places.size == 24, numeral.fraction.is_prefix_of(places)
-  require every i in numeral.fraction.size..24 { places[i] == '0' }
+pub spec fn fraction_units(digits: [u8]) -> Int { value_of(digits) * pow10(24 - digits.size) }
 
-  spec size = value_of(numeral.whole) * one + value_of(places)
+pub proof fn plain_value(numeral: Numeral) {
+  require numeral.is_plain(), numeral.fraction.size <= 24
+
+  spec size = value_of(numeral.whole) * one + fraction_units(numeral.fraction)
   claim if size < 20_000_000_000 * one {
     numeral.units() == if numeral.is_negative { -size } else { size }
   }
 
   count = numeral.fraction.size
   value_of_join(numeral.whole, numeral.fraction)
-  drop_trailing_zeros(places, count)
   pow10_of_sum(count, 24 - count)
   prove pow10(24) == one
-  prove places[..count] == numeral.fraction
   prove value_of(numeral.digits()) * pow10(24 - count) == size
   shifted_left(value_of(numeral.digits()), 24 - count, 0)
 }

@@ -20,3 +20,12 @@ pub proof fn last_come_first(word: u64, count: Int) {
     cases count
   }
 }
+
+pub proof fn first_come_last(word: u64, count: Int) {
+  require 0 <= count < 8
+  claim every i in 0..8 {
+    byte_of(word.rotate_right(8 * count), i) == byte_of(word, (i + count) % 8)
+  } by {
+    cases count
+  }
+}
