@@ -1,5 +1,6 @@
 // The commands of the notation.
 
+import ./notation { Command }
 import ./number { Number }
 
 // A command's numbers go in six slots, by what they mean, so each shorthand is a part of the slots
@@ -45,6 +46,29 @@ pub data Operands {
   slots: [Number; slot_count] = [number.zero; slot_count],
   is_large_arc: Bool = false,
   is_clockwise: Bool = false,
+}
+
+// The operand that comes at this position in the text.
+pub spec fn Operands.value(self, verb: Verb, index: Int) -> Int {
+  if verb is :arc and index == 3 { return Int(@is_large_arc) }
+  if verb is :arc and index == 4 { return Int(@is_clockwise) }
+
+  slot = verb.first_slot + index - if verb is :arc and index > 4 { 2 } else { 0 }
+  if 0 <= slot < slot_count { @slots[slot].units() } else { 0 }
+}
+
+// How many operands come before this slot in the text, if the flags are counted after it.
+pub spec fn count_before(verb: Verb, slot: Int) -> Int {
+  slot - verb.first_slot + if verb is :arc and slot > endpoint { 2 } else { 0 }
+}
+
+// The command that these operands stand for.
+pub spec fn Letter.with_operands(self, operands: Operands) -> Command {
+  claim result.letter == self, result.values.size == notation.operand_count(@verb)
+  claim every i in 0..result.values.size { result.values[i] == operands.value(@verb, i) }
+
+  values = range_list(0, notation.operand_count(@verb)).map(i => operands.value(@verb, i))
+  Command { letter: self, values }
 }
 
 pub fn Letter.byte(self) -> u8 {

@@ -19,6 +19,8 @@ Options is cli.Cli {
 type Unreadable { error: io.Error }
 
 fn shorten(edit stream: Shortener, file: Path?, emit: fn([u8]) fails io.Error) {
+  proved require stream.is_in_step()
+
   var input = io.reader_or_stdin(file) catch error { fail Unreadable { error } }
   {
     while (input.next() catch error { fail Unreadable { error } }) is some(chunk) {

@@ -60,6 +60,14 @@ pub spec fn Numeral.units(self) -> Int? {
   if @is_negative { -size } else { size }
 }
 
+// Whether it's refused before its end. No number in range has 37 digits between the zeros at its
+// ends, so only the limit of 18 digits in an exponent refuses any more than `units` does.
+pub spec fn Numeral.is_overlong(self) -> Bool {
+  if @part is :exponent { return value_of(@exponent) >= 1_000_000_000_000_000_000 }
+
+  @digits().size > 36 and value_of(@digits()) >= 1_000_000_000_000 * one and @digits().last() != '0'
+}
+
 pub const one: i128 = 1_000_000_000_000_000_000_000_000
 
 pub spec fn value_of(digits: [u8]) -> Int { value_of_digits(digits, 10) }

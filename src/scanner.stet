@@ -1,8 +1,12 @@
 // Reads commands from bytes that arrive in chunks of any size. The grammar is the table `rule`.
 // Usual numbers take a fast path, which leaves whatever it doesn't know to the table.
 
+part proofs/scanner
+
 import ./command { Letter, Operands, Slot }
-import ./number
+import ./notation { Item, Reader }
+import ./number { Number }
+import ./numeral
 import ./plain_number
 
 pub table Mistake  | message: Str {
@@ -103,9 +107,22 @@ const actions = all_actions()
 const letters = List.filled_by(256, byte => command.letter_of(u8(byte)))
 
 fn all_actions() -> [[Action; 256]; State.all.size] {
+  claim every state: State { is_row(result[Int(state)], state, 256) }
+
   var all_states = [[Action.end_path; 256]; State.all.size]
-  for state in State.all {
+  for done, state in State.all {
+    invariant every earlier: State {
+      Int(earlier) >= done or is_row(all_states[Int(earlier)], earlier, 256)
+    }
+
+    prove Int(state) == done
     for byte in 0..256 {
+      invariant every earlier: State {
+        Int(earlier) >= done or is_row(all_states[Int(earlier)], earlier, 256)
+      }
+
+      invariant is_row(all_states[done], state, byte)
+
       all_states[Int(state)][byte] = rule(state, class_of(u8(byte)))
     }
   }
@@ -143,7 +160,7 @@ fn Numeral.add_exponent_digit(edit self, byte: u8) {
   @exponent = @exponent * 10 + (byte - '0')
 }
 
-fn Numeral.value(self) -> number.Number {
+fn Numeral.value(self) -> Number {
   exponent = if @is_exponent_negative { -@exponent } else { @exponent }
   number.from_digits(@is_negative, @digits, @shift + exponent)
 }
@@ -158,78 +175,156 @@ pub type Scanner {
   slot: Slot = 0,
   has_first_flag: Bool = false,
   numeral: Numeral = Numeral {},
+  pub readonly reader: ProofOnly<Reader> = proof_only(Reader {}),
 }
 
-pub fn Scanner.new() -> Scanner { Scanner {} }
+// Whether the scanner is where its `reader` is. That holds until it fails.
+pub spec fn Scanner.is_in_step(self) -> Bool { @agrees_with(@reader) and not @has_just_repeated() }
+
+// Whether the event is all that its `reader` has found since it had `before`.
+pub spec fn Scanner.reports(self, event: Event?, before: [Item]) -> Bool {
+  match event {
+    some(:command) => @reader.items == before + [:command(@letter.with_operands(@operands))]
+      and (@letter.verb is :move or not notation.is_path_start(before))
+    some(:end_of_path) => @reader.items == before + [:end_of_path]
+    none => @reader.items == before
+  }
+}
+
+pub fn Scanner.new() -> Scanner {
+  claim result.is_in_step(), result.reader == Reader {}
+
+  Scanner {}
+}
 
 // Reads from `at` to the next event, or returns none at the end of the chunk. If it fails, `at` is
 // the byte that showed the problem, and the scanner can't go on.
 pub fn Scanner.next(edit self, chunk: [u8], edit at: Size) -> Event? {
+  proved require @is_in_step(), at <= chunk.size
+
+  // It follows the notation, by the table or by the fast path, and refuses only what that does.
+  spec at_the_end = (old @reader).read(chunk[old at..])
+  claim if fails { at_the_end is none }
+  claim if succeeds {
+    @is_in_step() and at <= chunk.size and @reader.read(chunk[at..]) == at_the_end
+  }
+
+  // Each event is the next thing that the text spells, and every number has the value of its text.
+  spec before = old @reader.items
+  claim if succeeds {
+    @reports(result, before) and (result is not none or at == chunk.size)
+  }
+
   while at < chunk.size {
+    invariant at <= chunk.size, @agrees_with(@reader), @reader.items == before
+    invariant @reader.read(chunk[at..]) == at_the_end
+    invariant if at < chunk.size { @may_meet(chunk[at]) } else { not @has_just_repeated() }
+
     if @state is :before_number | :between_numbers
         and chunk.slice(at, at + plain_number.window_size) is some(window)
         and plain_number.parse(window, @state is :between_numbers) is some(found) {
+      spec start = Int(chunk[at] == ' ' or (chunk[at] == ',' and @state is :between_numbers))
+      proof skip_number(@reader, chunk, at, start, found.size, found.value)
       at += found.size
       @add_number(found.value)
       if @state is :complete { return :command }
       continue
     }
 
-    byte = chunk[at]
-    match actions[Int(@state)][byte] {
-      :go(state) => @state = state
-      :refuse(mistake) => fail mistake
-      :take_letter => {
-        @begin(letters[byte] else panic("the table only takes a command's letter"))
-        if @state is :closed {
-          at += 1
-          return :command
-        }
-      }
-      :repeat => {
-        @begin(@letter.implied() else panic("the table never repeats Z"))
-        @state = :between_numbers
-        continue
-      }
-      :take_sign => {
-        @numeral.is_negative = byte == '-'
-        @state = :sign
-      }
-      :take_whole_digit => {
-        @numeral.add_digit(byte)
-        @state = :whole
-      }
-      :take_fraction_digit => {
-        @numeral.add_digit(byte)
-        @numeral.shift -= 1
-        @state = :fraction
-      }
-      :take_exponent_sign => {
-        @numeral.is_exponent_negative = byte == '-'
-        @state = :exponent_sign
-      }
-      :take_exponent_digit => {
-        @numeral.add_exponent_digit(byte)
-        @state = :exponent
-      }
-      :end_number => {
-        @add_number(@numeral.value())
-        @numeral = Numeral {}
-        if @state is :complete { return :command }
-        continue
-      }
-      :take_flag => @add_flag(byte == '1')
-      :end_path => {
-        @state = :path_start
-        at += 1
-        return :end_of_path
-      }
-    }
-
-    at += 1
+    spec (reader, from) = (@reader, at)
+    proof notation.read_first(reader, chunk, from)
+    event = @follow_table(chunk[at], edit at)
+    proof notation.read_first(@reader, chunk, from)
+    if event is not none { return event }
   }
 
   none
+}
+
+inline fn action_for(state: State, byte: u8) -> Action {
+  claim result == rule(state, class_of(byte))
+
+  actions[Int(state)][byte]
+}
+
+// Takes one step, which either passes the byte or leaves it to be read again.
+inline fn Scanner.follow_table(edit self, byte: u8, edit at: Size) -> Event? {
+  proved require @agrees_with(@reader), @may_meet(byte)
+
+  spec next = (old @reader).then(byte)
+  claim if fails { next is none }
+  claim if succeeds {
+    @agrees_with(@reader) and @reports(result, old @reader.items)
+  }
+
+  claim if succeeds and at != old at { at == old at + 1 and @reader == next }
+  claim if succeeds and at == old at { @reader.then(byte) == next and @may_meet(byte) }
+  claim if succeeds and @has_just_repeated() { at == old at and result is none }
+
+  proof {
+    letters_agree(byte)
+    cases @state
+  }
+
+  match action_for(@state, byte) {
+    :go(state) => @state = state
+    :refuse(mistake) => fail mistake
+    :take_letter => {
+      @begin(letters[byte] else panic("the table only takes a command's letter"))
+      if @state is :closed {
+        @pass(byte, edit at)
+        return :command
+      }
+    }
+    :repeat => {
+      @begin(@letter.implied() else panic("the table never repeats Z"))
+      @state = :between_numbers
+      return none
+    }
+    :take_sign => {
+      @numeral.is_negative = byte == '-'
+      @state = :sign
+    }
+    :take_whole_digit => {
+      proof add_digit_to(@numeral, @reader.numeral, byte)
+      @numeral.add_digit(byte)
+      @state = :whole
+    }
+    :take_fraction_digit => {
+      proof add_digit_to(@numeral, @reader.numeral, byte)
+      @numeral.add_digit(byte)
+      @numeral.shift -= 1
+      @state = :fraction
+    }
+    :take_exponent_sign => {
+      @numeral.is_exponent_negative = byte == '-'
+      @state = :exponent_sign
+    }
+    :take_exponent_digit => {
+      @numeral.add_exponent_digit(byte)
+      @state = :exponent
+    }
+    :end_number => {
+      proof has_its_value(@numeral, @reader.numeral, @state)
+      @add_number(@numeral.value())
+      @numeral = Numeral {}
+      return if @state is :complete { :command } else { none }
+    }
+    :take_flag => @add_flag(byte == '1')
+    :end_path => {
+      @state = :path_start
+      @pass(byte, edit at)
+      return :end_of_path
+    }
+  }
+
+  @pass(byte, edit at)
+  none
+}
+
+inline fn Scanner.pass(edit self, byte: u8, edit at: Size) {
+  @reader = proof_only(@reader.then(byte) else @reader)
+  at += 1
 }
 
 fn Scanner.begin(edit self, letter: Letter) {
@@ -238,7 +333,14 @@ fn Scanner.begin(edit self, letter: Letter) {
   @state = if letter.verb is :close { :closed } else { :before_number }
 }
 
-fn Scanner.add_number(edit self, value: number.Number) {
+fn Scanner.add_number(edit self, value: Number) {
+  proved require is_in_command(@state), not is_at_flag(@state), @has_place_of(@reader)
+  claim (old @reader).add(value.units()) == @reader, @has_place_of(@reader)
+  claim @state is :complete | :between_flags | :between_numbers, not @has_just_repeated()
+  claim @letter == old @letter, @numeral == old @numeral
+  claim @reports(if @state is :complete { :command } else { none }, old @reader.items)
+
+  @reader = proof_only(@reader.add(value.units()) else @reader)
   @operands.slots[@slot] = value
   @slot += 1
   @state = if @slot == @letter.verb.end_slot {

@@ -24,10 +24,20 @@ pub type Shortener {
   ready_size: Size = 0,  // how many of the writer's bytes can be passed on
 }
 
-pub fn Shortener.new() -> Shortener { Shortener {} }
+// This holds until a refusal.
+pub spec fn Shortener.is_in_step(self) -> Bool { @scanner.is_in_step() }
+
+pub fn Shortener.new() -> Shortener {
+  claim result.is_in_step()
+
+  Shortener {}
+}
 
 // Takes the next chunk of input. After a refusal, only `drain` may be called.
 pub fn Shortener.feed(edit self, chunk: [u8]) fails Refusal {
+  proved require @is_in_step()
+  claim if succeeds { @is_in_step() }
+
   var at: Size = 0
   @shorten(chunk, edit at) catch problem {
     reason = match problem {
@@ -45,7 +55,12 @@ pub fn Shortener.feed(edit self, chunk: [u8]) fails Refusal {
 }
 
 fn Shortener.shorten(edit self, chunk: [u8], edit at: Size) {
+  proved require @is_in_step(), at <= chunk.size
+  claim if succeeds { @is_in_step() }
+
   while @scanner.next(chunk, edit at) is some(event) {
+    invariant @is_in_step(), at <= chunk.size
+
     match event {
       :command => {
         move = @pen.trace(@scanner.letter, @scanner.operands)
@@ -64,6 +79,8 @@ fn Shortener.shorten(edit self, chunk: [u8], edit at: Size) {
 
 // Ends the input. If its last line has no newline, then nor does the output's.
 pub fn Shortener.finish(edit self) fails Refusal {
+  proved require @is_in_step()
+
   if @line_start == @savings.bytes_in { return }
 
   // The newline that ends the path is neither counted nor passed on.
