@@ -5,7 +5,10 @@
 // ties need lookahead. Tied moves are held until a later move has a single best form, and are then
 // decided from last to first.
 
+part proofs/chooser
+
 import ./command { Letter, Verb }
+import ./notation { Item }
 import ./pen { Move }
 import ./writer { Tail, Writer }
 
@@ -24,6 +27,8 @@ fn LetterSet.is_single(self) -> Bool { @bits.count_ones() == 1 }
 
 // Keeps the letters after which `next` can be left out.
 fn LetterSet.implying(self, next: Letter) -> LetterSet {
+  claim result.bits & ~@bits == 0
+
   implying = match next.verb {
     :move | :close => 0
     :line => bit_of(next) | bit_of(Letter { ..next, verb: :move })
@@ -34,6 +39,8 @@ fn LetterSet.implying(self, next: Letter) -> LetterSet {
 }
 
 fn LetterSet.pick(self, preferred: Letter) -> Letter {
+  claim if @bits != 0 { @bits & bit_of(result) != 0 }
+
   if @bits & bit_of(preferred) != 0 { return preferred }
   first = @bits.trailing_zeros()
   Letter { verb: Verb.all[first / 2], is_relative: first % 2 == 1 }
@@ -55,8 +62,16 @@ fn Ties.add(edit self, letter: Letter, tail: Tail) {
 
 // A shorthand drops at least two bytes, so its long form never needs to be tried.
 fn Ties.after(self, move: Move) -> Ties {
+  claim result.letters.suits(move)
+
   var ties = Ties {}, shortest = Int.max_value()
   for form in 0..if move.is_still { 4 } else { 2 } {
+    invariant if form == 0 {
+      shortest == Int.max_value() and ties.letters.bits == 0
+    } else {
+      ties.letters.suits(move)
+    }
+
     letter = Letter {
       verb: if form < 2 { move.verb } else { :vertical },
       is_relative: form % 2 == 1,
@@ -66,6 +81,7 @@ fn Ties.after(self, move: Move) -> Ties {
     extent = writer.measure(letter.verb, move.operands(letter), tail)
     size = Int(tail is :open) + extent.size
     if size < shortest { (ties, shortest) = (Ties {}, size) }
+    proof add_offered(ties.letters, move, letter)
     if size == shortest { ties.add(letter, extent.tail) }
   }
 
@@ -76,16 +92,45 @@ fn Ties.after(self, move: Move) -> Ties {
 type Held { move: Move, original: Letter, letters: LetterSet }
 
 pub type Chooser { ties: Ties = Ties {}, held: List<Held> = [] }
+  // Whatever breaks a tie, the letter is one that the move offers.
+  claim every held in @held { held.letters.suits(held.move) }
 
-pub fn Chooser.new() -> Chooser { Chooser {} }
+// The moves that haven't been written yet.
+pub spec fn Chooser.waiting(self) -> [Move] { @held.map(held => held.move) }
+
+// Whether `after` is `before`, and then one offered form of each move, in order.
+pub spec fn adds_forms(before: [Item], moves: [Move], after: [Item]) -> Bool {
+  after.size == before.size + moves.size
+    and before.is_prefix_of(after)
+    and every i in 0..moves.size { moves[i].has_form(after[before.size + i]) }
+}
+
+pub fn Chooser.new() -> Chooser {
+  claim result.waiting().size == 0
+
+  Chooser {}
+}
 
 pub fn Chooser.add(edit self, move: Move, original: Letter, edit output: Writer) {
+  // The move waits behind the others, or else they're all written.
+  spec moves = (old self).waiting() + [move]
+  claim if @waiting().size > 0 {
+    @waiting() == moves and output.items == old output.items
+  } else {
+    adds_forms(old output.items, moves, output.items)
+  }
+
+  claim if moves.size <= lookahead { @waiting().size < lookahead }
+
   @ties = @ties.after(move)
   @held.push(Held { move, original, letters: @ties.letters })
   if @ties.letters.is_single() or @held.size == lookahead { @decide(edit output) }
 }
 
 pub fn Chooser.end_path(edit self, edit output: Writer) {
+  claim @waiting().size == 0, output.items.last() == :end_of_path
+  claim adds_forms(old output.items, (old self).waiting(), output.items[..output.items.size - 1])
+
   @decide(edit output)
   @ties = Ties {}
   output.end_path()
@@ -94,20 +139,30 @@ pub fn Chooser.end_path(edit self, edit output: Writer) {
 // Writes the moves that are held. A tie that nothing breaks goes to the input's own letter, so
 // running out of lookahead can't make a path longer than it was.
 fn Chooser.decide(edit self, edit output: Writer) {
+  spec moves = (old self).waiting()
+  claim @waiting().size == 0, adds_forms(old output.items, moves, output.items)
+
   var next: Letter? = none
   for index in reverse 0..@held.size {
+    invariant holds(@held, moves)
+
     edit held = @held[index]
     if next is some(letter) and not held.letters.implying(letter).is_empty() {
+      proof part_suits(held.letters, held.letters.implying(letter), held.move)
       held.letters = held.letters.implying(letter)
     }
 
     chosen = held.letters.pick(held.original)
+    proof is_offered(held.letters, held.move, chosen)
     held.letters = LetterSet.of(chosen)
     next = chosen
   }
 
-  for held in @held {
+  for done, held in @held {
+    invariant holds(@held, moves), adds_forms(old output.items, moves[..done], output.items)
+
     letter = held.letters.pick(held.original)
+    proof is_offered(held.letters, held.move, letter)
     output.write(letter, held.move.operands(letter))
     @ties.letters = held.letters
   }

@@ -1,6 +1,7 @@
 // Follows the pen along a path, and works out the other ways to write each command.
 
 import ./command { Letter, Operands, Verb, endpoint, first_control, last_control }
+import ./notation { Item }
 import ./number { Coordinate, Number }
 
 pub type OutOfRange {}
@@ -17,8 +18,15 @@ pub fn Move.operands(self, letter: Letter) -> read Operands {
   if letter.is_relative { @relative } else { @absolute }
 }
 
-spec fn Move.offers(self, letter: Letter) -> Bool {
+pub spec fn Move.offers(self, letter: Letter) -> Bool {
   letter.verb == @verb or (@is_still and letter.verb is :vertical)
+}
+
+// Whether the item is one of the forms that this move offers.
+pub spec fn Move.has_form(self, item: Item) -> Bool {
+  item is :command(form)
+    and @offers(form.letter)
+    and form == form.letter.with_operands(@operands(form.letter))
 }
 
 // An x and a y, so that a slot's axis is `slot % 2`.

@@ -2,6 +2,7 @@
 
 import ./command { Letter, Operands, Verb }
 import ./digits { Digits, Lead }
+import ./notation { Item }
 import ./scanner
 
 // What has just been written. It's `open` after a letter or a flag, which nothing can run into.
@@ -91,7 +92,12 @@ pub fn measure(verb: Verb, operands: Operands, tail: Tail) -> Extent {
   extent
 }
 
-pub type Writer { output: List<u8> = [], implied: Letter? = none, tail: Tail = :open }
+pub type Writer {
+  output: List<u8> = [],
+  implied: Letter? = none,
+  tail: Tail = :open,
+  pub readonly items: ProofOnly<List<Item>> = proof_only([]),  // all that it was given to write
+}
 
 pub fn Writer.new() -> Writer { Writer {} }
 
@@ -102,6 +108,9 @@ pub fn Writer.discard(edit self, count: Size) { @output.remove_range(0, count) }
 
 // Leaves out the letter whenever it's implied, since a separator is never longer.
 pub fn Writer.write(edit self, letter: Letter, operands: Operands) {
+  spec written = letter.with_operands(operands)
+  claim @items == old @items + [:command(written)]
+
   if @implied != letter {
     @output.push(letter.byte())
     @tail = :open
@@ -125,9 +134,13 @@ pub fn Writer.write(edit self, letter: Letter, operands: Operands) {
   }
 
   @implied = letter.implied()
+  @items = proof_only(@items + [:command(written)])
 }
 
 pub fn Writer.end_path(edit self) {
+  claim @items == old @items + [:end_of_path]
+
   @output.push('\n')
   @implied = none
+  @items = proof_only(@items + [:end_of_path])
 }
