@@ -105,6 +105,10 @@ pub spec fn adds_forms(before: [Item], moves: [Move], after: [Item]) -> Bool {
     and every i in 0..moves.size { moves[i].has_form(after[before.size + i]) }
 }
 
+pub spec fn Chooser.can_write_to(self, output: Writer) -> Bool {
+  @waiting().size == 0 or @waiting()[0].can_follow(output.items)
+}
+
 pub fn Chooser.new() -> Chooser {
   claim result.waiting().size == 0
 
@@ -112,6 +116,9 @@ pub fn Chooser.new() -> Chooser {
 }
 
 pub fn Chooser.add(edit self, move: Move, original: Letter, edit output: Writer) {
+  proved require @can_write_to(output), @waiting().size > 0 or move.can_follow(output.items)
+  claim @can_write_to(output), output.continues(old output)
+
   // The move waits behind the others, or else they're all written.
   spec moves = (old self).waiting() + [move]
   claim if @waiting().size > 0 {
@@ -128,6 +135,8 @@ pub fn Chooser.add(edit self, move: Move, original: Letter, edit output: Writer)
 }
 
 pub fn Chooser.end_path(edit self, edit output: Writer) {
+  proved require @can_write_to(output)
+  claim output.continues(old output), output.is_at_line_start()
   claim @waiting().size == 0, output.items.last() == :end_of_path
   claim adds_forms(old output.items, (old self).waiting(), output.items[..output.items.size - 1])
 
@@ -139,6 +148,9 @@ pub fn Chooser.end_path(edit self, edit output: Writer) {
 // Writes the moves that are held. A tie that nothing breaks goes to the input's own letter, so
 // running out of lookahead can't make a path longer than it was.
 fn Chooser.decide(edit self, edit output: Writer) {
+  proved require @can_write_to(output)
+  claim output.continues(old output)
+
   spec moves = (old self).waiting()
   claim @waiting().size == 0, adds_forms(old output.items, moves, output.items)
 
@@ -160,6 +172,7 @@ fn Chooser.decide(edit self, edit output: Writer) {
 
   for done, held in @held {
     invariant holds(@held, moves), adds_forms(old output.items, moves[..done], output.items)
+    invariant output.continues(old output)
 
     letter = held.letters.pick(held.original)
     proof is_offered(held.letters, held.move, letter)

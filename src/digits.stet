@@ -34,6 +34,8 @@ spec fn padded_places(fraction: octet.Value, rest: number.Low) -> [u8] {
 
 // The pieces of the text that `write` adds.
 pub spec fn Digits.numeral(self) -> Numeral {
+  claim result.digits().size <= 35, (result.part is :fraction) == @has_point()
+
   Numeral {
     part: if @has_point() { :fraction } else { :whole },
     is_negative: @is_negative,
@@ -79,6 +81,12 @@ fn places_with(rest: number.Low) -> Int {
 pub fn Digits.has_point(self) -> Bool { @places > 0 }
 
 pub fn Digits.lead(self) -> Lead {
+  spec text = @numeral()
+  claim (result is :minus) == text.is_negative
+  claim if result is :point { text.whole.size == 0 }
+  claim if result is :zero { text == Numeral { part: :whole, whole: ['0'] } }
+
+  proof zeros_after(0, 0)
   unsigned = if @whole != 0 { Lead.digit } else if @has_point() { :point } else { :zero }
   if @is_negative { :minus } else { unsigned }
 }

@@ -22,6 +22,11 @@ pub spec fn Move.offers(self, letter: Letter) -> Bool {
   letter.verb == @verb or (@is_still and letter.verb is :vertical)
 }
 
+// A path starts with M or m.
+pub spec fn Move.can_follow(self, items: [Item]) -> Bool {
+  (@verb is :move and not @is_still) or not notation.is_path_start(items)
+}
+
 // Whether the item is one of the forms that this move offers.
 pub spec fn Move.has_form(self, item: Item) -> Bool {
   item is :command(form)
@@ -108,6 +113,8 @@ pub fn Pen.trace(edit self, letter: Letter, operands: Operands) -> Move fails Ou
       }
     }
   }
+
+  claim if succeeds and letter.verb is :move { result.can_follow([]) }
 
   // The next command starts from the right place, and only a point out of range is refused.
   claim if succeeds { (old self).leads_to(letter, operands, self) }

@@ -1,6 +1,7 @@
 // Shortens a stream of paths, one on each line, in constant memory.
 
 import ./chooser { Chooser }
+import ./notation
 import ./number
 import ./pen { Pen }
 import ./savings { Savings }
@@ -25,7 +26,13 @@ pub type Shortener {
 }
 
 // This holds until a refusal.
-pub spec fn Shortener.is_in_step(self) -> Bool { @scanner.is_in_step() }
+pub spec fn Shortener.is_in_step(self) -> Bool {
+  @scanner.is_in_step()
+    and @chooser.can_write_to(@writer)
+    and (notation.is_path_start(@scanner.reader.items)
+      or @chooser.waiting().size > 0
+      or not notation.is_path_start(@writer.items))
+}
 
 pub fn Shortener.new() -> Shortener {
   claim result.is_in_step()

@@ -1,8 +1,11 @@
 // Writes commands with as few letters and separators as will read back the same.
 
+part proofs/writer
+
 import ./command { Letter, Operands, Verb }
 import ./digits { Digits, Lead }
-import ./notation { Item }
+import ./notation { Item, Reader }
+import ./numeral { Numeral }
 import ./scanner
 
 // What has just been written. It's `open` after a letter or a flag, which nothing can run into.
@@ -54,6 +57,10 @@ pub proof fn numbers_stay_apart(tail: Tail, lead: Lead, first_byte: u8) {
 const joints = all_joints()
 
 fn all_joints() -> [[Joint; Lead.all.size]; Tail.all.size] {
+  claim every tail: Tail {
+    every lead: Lead { result[Int(tail)][Int(lead)] == joint(tail, lead) }
+  }
+
   var all_tails = [[Joint.space; Lead.all.size]; Tail.all.size]
   for tail in Tail.all {
     for lead in Lead.all { all_tails[Int(tail)][Int(lead)] = joint(tail, lead) }
@@ -62,7 +69,11 @@ fn all_joints() -> [[Joint; Lead.all.size]; Tail.all.size] {
   all_tails
 }
 
-fn joint_before(digits: Digits, tail: Tail) -> Joint { joints[Int(tail)][Int(digits.lead())] }
+fn joint_before(digits: Digits, tail: Tail) -> Joint {
+  claim result == joint(tail, digits.lead())
+
+  joints[Int(tail)][Int(digits.lead())]
+}
 
 fn tail_after(before: Joint, digits: Digits) -> Tail {
   if digits.has_point() | (before is :point) { :fraction } else { :whole }
@@ -96,34 +107,88 @@ pub type Writer {
   output: List<u8> = [],
   implied: Letter? = none,
   tail: Tail = :open,
+  pub readonly discarded: ProofOnly<List<u8>> = proof_only([]),
   pub readonly items: ProofOnly<List<Item>> = proof_only([]),  // all that it was given to write
 }
+  // The bytes read back as exactly those commands, with every letter that was left out. A reader
+  // would supply `implied` next.
+  claim reads_as(@discarded + @output, @tail, Reader { items: @items, letter: @implied })
+  claim if @implied is some(next) {
+    next.verb is not :close and not notation.is_path_start(@items)
+  }
 
-pub fn Writer.new() -> Writer { Writer {} }
+// All that has been written.
+pub spec fn Writer.text(self) -> [u8] { @discarded + @output }
+
+// Whether this is the `earlier` writer, with nothing done to it but to add bytes.
+pub spec fn Writer.continues(self, earlier: Writer) -> Bool {
+  @discarded == earlier.discarded and earlier.bytes().is_prefix_of(@bytes())
+}
+
+// Whether the text is whole lines, which spell the items.
+pub spec fn Writer.is_at_line_start(self) -> Bool {
+  Reader {}.read(@text()) == Reader { items: @items }
+}
+
+pub fn Writer.new() -> Writer {
+  claim result.text() == [], result.items == []
+
+  Writer {}
+}
 
 pub fn Writer.bytes(self) -> [u8] { @output }
 
 // Forgets the first bytes, once they've been passed on.
-pub fn Writer.discard(edit self, count: Size) { @output.remove_range(0, count) }
+pub fn Writer.discard(edit self, count: Size) {
+  claim @discarded == old @discarded + (old @output)[..count]
+  claim @text() == (old self).text(), @items == old @items
+
+  spec text = @text()
+  spec first = @output
+  @output.remove_range(0, count)
+  @discarded = proof_only(@discarded + first[..count])
+  prove @discarded + @output == text
+}
 
 // Leaves out the letter whenever it's implied, since a separator is never longer.
 pub fn Writer.write(edit self, letter: Letter, operands: Operands) {
+  proved require letter.verb is :move or not notation.is_path_start(@items)
+
   spec written = letter.with_operands(operands)
   claim @items == old @items + [:command(written)]
+  claim @continues(old self)
 
+  spec var reader = Reader { items: @items, letter: @implied }
   if @implied != letter {
+    proof add_letter(@discarded + @output, @tail, reader, letter)
+    spec reader = reader.begin(letter) else reader
     @output.push(letter.byte())
     @tail = :open
   }
 
+  prove is_partway(reader, @items, written, 0) by { cases letter.verb }
   for slot in letter.verb.first_slot..letter.verb.end_slot {
+    invariant reads_as(@discarded + @output, @tail, reader), (old @output).is_prefix_of(@output)
+    invariant is_partway(reader, @items, written, command.count_before(letter.verb, slot))
+
     if has_flags_before(letter.verb, slot) {
+      proof add_flags(
+        @discarded + @output,
+        @tail,
+        reader,
+        operands.is_large_arc,
+        operands.is_clockwise,
+      )
+      spec reader = Reader { ..reader, values: written.values[..5], mark: :nothing }
       @output.extend([' ', '0' + u8(operands.is_large_arc), '0' + u8(operands.is_clockwise)])
       @tail = :open
     }
 
     digits = Digits(operands.slots[slot])
     before = joint_before(digits, @tail)
+
+    proof add_number(@discarded + @output, @tail, reader, digits, operands.slots[slot].units())
+    spec reader = reader.add(operands.slots[slot].units()) else reader
 
     // This too avoids a branch.
     @output.push(before.byte)
@@ -139,8 +204,11 @@ pub fn Writer.write(edit self, letter: Letter, operands: Operands) {
 
 pub fn Writer.end_path(edit self) {
   claim @items == old @items + [:end_of_path]
+  claim @continues(old self), @is_at_line_start(), @bytes() == (old self).bytes() + ['\n']
 
+  proof add_byte(@text(), @tail, Reader { items: @items, letter: @implied }, '\n')
   @output.push('\n')
   @implied = none
+  @tail = :open
   @items = proof_only(@items + [:end_of_path])
 }

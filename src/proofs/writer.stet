@@ -1,0 +1,110 @@
+part of writer
+
+// Whether a reader of the text is at `expected`, once it has ended the number that `tail`
+// describes.
+spec fn reads_as(text: [u8], tail: Tail, expected: Reader) -> Bool {
+  opaque
+  Reader {}.read(text) is some(reader)
+    and reader.end_number() == expected
+    and expected.numeral == Numeral {}
+    and match tail {
+      :open => reader.numeral.part is :start
+      :whole => reader.numeral.part is :whole
+      :fraction => reader.numeral.part is :fraction
+    }
+}
+
+// A byte that can't be part of the last number ends it.
+proof fn add_byte(text: [u8], tail: Tail, expected: Reader, byte: u8) {
+  require reads_as(text, tail, expected)
+  require tail is :open or byte is not '0'..='9' | 'e' | 'E'
+  require tail is not :whole or byte != '.'
+  claim Reader {}.read(text + [byte]) == expected.start_with(byte)
+
+  unfold reads_as(text, tail, expected)
+}
+
+proof fn add_letter(text: [u8], tail: Tail, expected: Reader, letter: Letter) {
+  require reads_as(text, tail, expected), expected.begin(letter) is not none
+  claim expected.begin(letter) is some(next) and reads_as(text + [letter.byte()], :open, next)
+
+  prove notation.letter_of(letter.byte()) == letter by { cases letter.verb }
+
+  add_byte(text, tail, expected, letter.byte())
+}
+
+proof fn add_flags(text: [u8], tail: Tail, expected: Reader, first: Bool, second: Bool) {
+  require reads_as(text, tail, expected), expected.expects_flag(), expected.values.size == 3
+  claim reads_as(text + [' ', '0' + u8(first), '0' + u8(second)], :open, Reader {
+    ..expected,
+    values: expected.values + [Int(first), Int(second)],
+    mark: :nothing,
+  })
+
+  unfold reads_as(text, tail, expected)
+  add_byte(text, tail, expected, ' ')
+  prove text + [' ', '0' + u8(first), '0' + u8(second)]
+    == text + [' '] + ['0' + u8(first)] + ['0' + u8(second)]
+  prove Reader {}.read(text + [' '] + ['0' + u8(first)]) == expected.add(Int(first))
+}
+
+// Nothing that this number's text starts with can be part of the last number.
+proof fn add_text(text: [u8], tail: Tail, expected: Reader, added: Numeral, value: Int) {
+  require reads_as(text, tail, expected), expected.letter is not none, not expected.expects_flag()
+  require added.is_plain(), added.units() == value, added.digits().size <= 36
+  require tail is :open or added.is_negative or (tail is :fraction and added.whole.size == 0)
+
+  spec next_tail = if added.part is :fraction { Tail.fraction } else { :whole }
+  claim expected.add(value) is some(next) and reads_as(text + added.plain_text(), next_tail, next)
+
+  word = added.plain_text()
+  unfold reads_as(text, tail, expected)
+  numeral.plain_text_reads_back(added)
+  notation.read_number(expected, word, added)
+  add_byte(text, tail, expected, word[0])
+  prove expected.read([word[0]]) == expected.start_with(word[0])
+  notation.read_join(expected, [word[0]], word[1..])
+  notation.read_join(Reader {}, text + [word[0]], word[1..])
+  prove [word[0]] + word[1..] == word, text + [word[0]] + word[1..] == text + word
+  prove Reader {}.read(text + word) == Reader { ..expected, numeral: added }
+}
+
+proof fn add_number(text: [u8], tail: Tail, expected: Reader, digits: Digits, value: Int) {
+  require reads_as(text, tail, expected), expected.letter is not none, not expected.expects_flag()
+  require digits.numeral().is_plain(), digits.numeral().units() == value
+
+  spec before = joint(tail, digits.lead())
+  spec longer = text + before.text() + digits.numeral().plain_text()
+  claim expected.add(value) is some(next) and reads_as(longer, tail_after(before, digits), next)
+
+  unfold reads_as(text, tail, expected)
+  if before is :nothing {
+    add_text(text, tail, expected, digits.numeral(), value)
+  } else if before is :space {
+    add_byte(text, tail, expected, ' ')
+    add_text(text + [' '], :open, expected, digits.numeral(), value)
+  } else {
+    zero = Numeral { part: :fraction, fraction: ['0'] }
+    prove value == 0, zero.units() == 0, longer == text + zero.plain_text()
+    add_text(text, tail, expected, zero, 0)
+  }
+}
+
+spec fn Joint.text(self) -> [u8] {
+  if self is :nothing { [] } else { [@byte] }
+}
+
+// Whether the reader has had `items`, and then this many of a command's operands.
+spec fn is_partway(reader: Reader, items: [Item], written: notation.Command, count: Int) -> Bool {
+  if count == written.values.size {
+    return reader == Reader { items }.complete(written.letter, written.values)
+  }
+
+  0 <= count < written.values.size
+    and reader == Reader {
+      items,
+      letter: written.letter,
+      values: written.values[..count],
+      mark: reader.mark,
+    }
+}
