@@ -1,6 +1,9 @@
 // Follows the pen along a path, and works out the other ways to write each command.
 
+part proofs/pen
+
 import ./command { Letter, Operands, Verb, endpoint, first_control, last_control }
+import ./drawing { Drawing }
 import ./notation { Item }
 import ./number { Coordinate, Number }
 
@@ -34,6 +37,15 @@ pub spec fn Move.has_form(self, item: Item) -> Bool {
     and form == form.letter.with_operands(@operands(form.letter))
 }
 
+// Whether every form that it offers takes the drawing from `before` to `after`.
+pub spec fn Move.draws(self, before: Drawing, after: Drawing) -> Bool {
+  every form: Letter {
+    if @offers(form) {
+      before.then(:command(form.with_operands(@operands(form)))) == after
+    }
+  }
+}
+
 // An x and a y, so that a slot's axis is `slot % 2`.
 type Point = [Coordinate; 2]
 
@@ -47,6 +59,17 @@ pub type Pen {
 }
 
 pub fn Pen.new() -> Pen { Pen {} }
+
+// Whether it's where this drawing has left it.
+pub spec fn Pen.is_at(self, so_far: Drawing) -> Bool {
+  exact(@position) == so_far.pen
+    and exact(@subpath_start) == so_far.start
+    and match so_far.strokes.last() {
+      some(:cubic(_, control, _)) => @last_verb is :cubic and exact(@control) == control
+      some(:quadratic(control, _)) => @last_verb is :quadratic and exact(@control) == control
+      else => @last_verb is not :cubic | :quadratic
+    }
+}
 
 // What a command means: the exact, absolute value of one slot of its long form.
 spec fn Pen.meaning(self, letter: Letter, operands: Operands, slot: Int) -> Int {
