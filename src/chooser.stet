@@ -136,7 +136,7 @@ pub fn Chooser.add(edit self, move: Move, original: Letter, edit output: Writer)
 
 pub fn Chooser.end_path(edit self, edit output: Writer) {
   proved require @can_write_to(output)
-  claim output.continues(old output), output.is_at_line_start()
+  claim output.continues(old output), output.is_at_line_start(), output.bytes().last() == '\n'
   claim @waiting().size == 0, output.items.last() == :end_of_path
   claim adds_forms(old output.items, (old self).waiting(), output.items[..output.items.size - 1])
 

@@ -1,6 +1,7 @@
 import cli
 import io
 import system
+import ./drawing
 import ./savings { Savings }
 import ./shortener { Refusal, Shortener }
 
@@ -20,6 +21,13 @@ type Unreadable { error: io.Error }
 
 fn shorten(edit stream: Shortener, file: Path?, emit: fn([u8]) fails io.Error) {
   proved require stream.is_in_step()
+
+  // What's passed on draws exactly what was fed in, and the savings count those bytes.
+  claim if succeeds {
+    drawing.of(stream.input) is not none
+      and drawing.of(stream.passed_on()) == drawing.of(stream.input)
+      and stream.has_real_savings()
+  }
 
   var input = io.reader_or_stdin(file) catch error { fail Unreadable { error } }
   {

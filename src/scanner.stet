@@ -215,6 +215,8 @@ pub fn Scanner.next(edit self, chunk: [u8], edit at: Size) -> Event? {
     @reports(result, before) and (result is not none or at == chunk.size)
   }
 
+  claim if succeeds and result is some(:end_of_path) { at > 0 and chunk[at - 1] == '\n' }
+
   while at < chunk.size {
     invariant at <= chunk.size, @agrees_with(@reader), @reader.items == before
     invariant @reader.read(chunk[at..]) == at_the_end
@@ -259,6 +261,7 @@ inline fn Scanner.follow_table(edit self, byte: u8, edit at: Size) -> Event? {
 
   claim if succeeds and at != old at { at == old at + 1 and @reader == next }
   claim if succeeds and at == old at { @reader.then(byte) == next and @may_meet(byte) }
+  claim if succeeds and result is some(:end_of_path) { at != old at and byte == '\n' }
   claim if succeeds and @has_just_repeated() { at == old at and result is none }
 
   proof {

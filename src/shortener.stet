@@ -1,9 +1,13 @@
 // Shortens a stream of paths, one on each line, in constant memory.
 
+part proofs/shortener
+
 import ./chooser { Chooser }
-import ./notation
+import ./command { Letter }
+import ./drawing { Drawing }
+import ./notation { Item, Reader }
 import ./number
-import ./pen { Pen }
+import ./pen { Move, Pen }
 import ./savings { Savings }
 import ./scanner { Scanner }
 import ./writer { Writer }
@@ -23,19 +27,31 @@ pub type Shortener {
   line: Int = 1,
   line_start: Int = 0,
   ready_size: Size = 0,  // how many of the writer's bytes can be passed on
+  pub readonly input: ProofOnly<List<u8>> = proof_only([]),
 }
 
-// This holds until a refusal.
+// All the output that's ready, including what has been passed on.
+pub spec fn Shortener.output(self) -> [u8] {
+  @writer.discarded + @writer.bytes().first_items(@ready_size)
+}
+
+pub spec fn Shortener.passed_on(self) -> [u8] { @writer.discarded }
+
+pub spec fn Shortener.has_real_savings(self) -> Bool {
+  @savings.bytes_in == @input.size and @savings.bytes_out == @passed_on().size
+}
+
+// This holds until a refusal, or the end of the input.
 pub spec fn Shortener.is_in_step(self) -> Bool {
-  @scanner.is_in_step()
-    and @chooser.can_write_to(@writer)
-    and (notation.is_path_start(@scanner.reader.items)
-      or @chooser.waiting().size > 0
-      or not notation.is_path_start(@writer.items))
+  @has_kept_all()
+    and Reader {}.read(@input) == @scanner.reader
+    and @has_real_savings()
+    and 0 <= @line_start <= @input.size
+    and ends_a_line(@input[..@line_start])
 }
 
 pub fn Shortener.new() -> Shortener {
-  claim result.is_in_step()
+  claim result.is_in_step(), result.input == []
 
   Shortener {}
 }
@@ -43,8 +59,12 @@ pub fn Shortener.new() -> Shortener {
 // Takes the next chunk of input. After a refusal, only `drain` may be called.
 pub fn Shortener.feed(edit self, chunk: [u8]) fails Refusal {
   proved require @is_in_step()
-  claim if succeeds { @is_in_step() }
+  claim if succeeds { @is_in_step() and @input == old @input + chunk }
 
+  // It refuses the input as soon as it's malformed or past a limit, and never otherwise.
+  claim fails == (drawing.so_far(old @input + chunk) is none)
+
+  proof notation.read_join(Reader {}, @input, chunk)
   var at: Size = 0
   @shorten(chunk, edit at) catch problem {
     reason = match problem {
@@ -58,29 +78,65 @@ pub fn Shortener.feed(edit self, chunk: [u8]) fails Refusal {
   }
 
   @savings.bytes_in += chunk.size
+  @input = proof_only(@input + chunk)
   if @writer.bytes().size - @ready_size > max_held_bytes { @ready_size = @writer.bytes().size }
 }
 
 fn Shortener.shorten(edit self, chunk: [u8], edit at: Size) {
-  proved require @is_in_step(), at <= chunk.size
-  claim if succeeds { @is_in_step() }
+  proved require @is_in_step(), at == 0
 
+  spec at_the_end = (old self).scanner.reader.read(chunk)
+  claim if fails {
+    at_the_end is none or (at_the_end is some(end) and drawing.draw(end.items) is none)
+  }
+
+  claim if succeeds { @has_kept_all() and @scanner.reader == at_the_end }
+  claim @passed_on() == (old self).passed_on()
+  claim 0 <= @line_start <= @input.size + chunk.size, ends_a_line((@input + chunk)[..@line_start])
+
+  spec var before = @scanner.reader.items
   while @scanner.next(chunk, edit at) is some(event) {
-    invariant @is_in_step(), at <= chunk.size
+    invariant @has_kept_all(), before == @scanner.reader.items
+    invariant at <= chunk.size, @scanner.reader.read(chunk[at..]) == at_the_end
+    invariant @passed_on() == (old self).passed_on()
+    invariant 0 <= @line_start <= @input.size + chunk.size,
+      ends_a_line((@input + chunk)[..@line_start])
 
+    spec so_far = drawing.draw(before) else Drawing {}
+    spec (written, waiting) = (@writer.items, @chooser.waiting())
+    prove @scanner.reader.items[..before.size] == before
     match event {
       :command => {
+        spec start = @pen
+        proof pen.refuses_as_drawn(start, so_far, @scanner.letter, @scanner.operands)
+        proof if drawing.draw(@scanner.reader.items) is none {
+          stays_refused(@scanner.reader, chunk[at..])
+        }
+
         move = @pen.trace(@scanner.letter, @scanner.operands)
+        proof pen.moves_as_drawn(start, so_far, @scanner.letter, @scanner.operands, move, @pen)
+        spec next = drawing.draw(@scanner.reader.items) else so_far
+        proof one_more_waits(written, waiting, move, so_far, next)
+
         @chooser.add(move, @scanner.letter, edit @writer)
+        proof if @chooser.waiting().size == 0 {
+          any_forms_will_do(written, waiting + [move], @writer.items, next)
+        }
+
+        prove @has_kept_all()
       }
       :end_of_path => {
         @chooser.end_path(edit @writer)
+        proof any_forms_will_do(written, waiting, @writer.items[..@writer.items.size - 1], so_far)
         @pen = Pen.new()
         @line += 1
         @line_start = @savings.bytes_in + at
         @ready_size = @writer.bytes().size
+        prove @has_kept_all()
       }
     }
+
+    spec before = @scanner.reader.items
   }
 }
 
@@ -88,16 +144,34 @@ fn Shortener.shorten(edit self, chunk: [u8], edit at: Size) {
 pub fn Shortener.finish(edit self) fails Refusal {
   proved require @is_in_step()
 
-  if @line_start == @savings.bytes_in { return }
+  // The output draws exactly what the input does, and only a bad input is refused.
+  claim fails == (drawing.of(old @input) is none)
+  claim if succeeds { drawing.of(@output()) == drawing.of(old @input) }
+  claim if succeeds { @input == old @input and @has_real_savings() }
+
+  spec whole = @input
+  if @line_start == @savings.bytes_in {
+    proof line_is_ended(whole, @scanner.reader)
+    proof same_after_a_newline(whole, @writer.text(), @scanner.reader.items, @writer.items)
+    prove @output() == @writer.text()
+    return
+  }
 
   // The newline that ends the path is neither counted nor passed on.
   @feed("\n")
+  proof line_is_ended(@input, @scanner.reader)
   @savings.bytes_in -= 1
   @ready_size -= 1
+  @input = proof_only(whole)
+  prove @output() + ['\n'] == @writer.text()
 }
 
 // Passes on the output that's ready.
 pub fn Shortener.drain<E>(edit self, emit: fn([u8]) fails E) fails E {
+  claim if succeeds { @passed_on() == (old self).output() and @input == old @input }
+  claim if succeeds and (old self).has_real_savings() { @has_real_savings() }
+  claim if succeeds and (old self).is_in_step() { @is_in_step() }
+
   emit(@writer.bytes()[..@ready_size])
   @savings.bytes_out += @ready_size
   @writer.discard(@ready_size)

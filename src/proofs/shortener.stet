@@ -1,0 +1,98 @@
+part of shortener
+
+// Where the moves lead, or none if it depends on which form each one is given.
+spec fn through(start: Drawing, moves: [Move]) -> Drawing? {
+  last = moves.last() else return start
+  before = try through(start, moves[..moves.size - 1])
+  letter = Letter { verb: last.verb, is_relative: false }
+  after = try before.then(:command(letter.with_operands(last.absolute)))
+  if last.draws(before, after) { after } else { none }
+}
+
+// Whether what's written, and then the moves that wait, draw all that has been read.
+spec fn leads_to(written: [Item], waiting: [Move], so_far: Drawing) -> Bool {
+  drawing.draw(written) is some(start) and through(start, waiting) == so_far
+}
+
+spec fn ends_a_line(text: [u8]) -> Bool { text.size == 0 or text.last() == '\n' }
+
+spec fn Shortener.has_kept_all(self) -> Bool {
+  items = @scanner.reader.items
+  @scanner.is_in_step()
+    and @chooser.can_write_to(@writer)
+    and @chooser.waiting().size < chooser.lookahead
+    and drawing.draw(items) is some(so_far)
+    and @pen.is_at(so_far)
+    and leads_to(@writer.items, @chooser.waiting(), so_far)
+    and if notation.is_path_start(items) {
+      @chooser.waiting().size == 0
+        and @writer.is_at_line_start()
+        and @writer.text().last() == (if items.size == 0 { none } else { some(u8('\n')) })
+        and @ready_size == @writer.bytes().size
+    } else {
+      (@chooser.waiting().size > 0 or not notation.is_path_start(@writer.items))
+        and @ready_size <= @writer.bytes().size
+    }
+}
+
+proof fn any_forms_will_do(before: [Item], moves: [Move], after: [Item], so_far: Drawing) {
+  require leads_to(before, moves, so_far), chooser.adds_forms(before, moves, after)
+  claim drawing.draw(after) == so_far
+
+  if moves.size == 0 {
+    prove after == before
+  } else if drawing.draw(before) is some(start)
+      and through(start, moves[..moves.size - 1]) is some(earlier) {
+    any_forms_will_do(before, moves[..moves.size - 1], after[..after.size - 1], earlier)
+    prove moves[moves.size - 1].has_form(after[after.size - 1])
+  }
+}
+
+proof fn one_more_waits(
+  written: [Item],
+  waiting: [Move],
+  move: Move,
+  before: Drawing,
+  after: Drawing,
+) {
+  require leads_to(written, waiting, before), move.draws(before, after)
+  claim leads_to(written, waiting + [move], after)
+
+  prove move.offers(Letter { verb: move.verb, is_relative: false })
+  prove (waiting + [move])[..waiting.size] == waiting
+}
+
+// No more text can mend a drawing that has gone out of range.
+proof fn stays_refused(reader: Reader, text: [u8]) {
+  require drawing.draw(reader.items) is none
+  claim if reader.read(text) is some(later) { drawing.draw(later.items) is none }
+
+  if text.size > 0 {
+    stays_refused(reader, text[..text.size - 1])
+    if reader.read(text[..text.size - 1]) is some(earlier) {
+      refusal_survives(earlier, text[text.size - 1])
+    }
+  }
+}
+
+proof fn refusal_survives(reader: Reader, byte: u8) {
+  require drawing.draw(reader.items) is none
+  claim if reader.then(byte) is some(next) { drawing.draw(next.items) is none }
+
+  if reader.end_number() is some(ended) { prove drawing.draw(ended.items) is none }
+}
+
+proof fn line_is_ended(text: [u8], reader: Reader) {
+  require ends_a_line(text), Reader {}.read(text) == reader
+  claim reader == Reader { items: reader.items }, notation.is_path_start(reader.items)
+  claim (reader.items.size == 0) == (text.size == 0)
+}
+
+proof fn same_after_a_newline(a: [u8], b: [u8], of_a: [Item], of_b: [Item]) {
+  require Reader {}.read(a) == Reader { items: of_a }, Reader {}.read(b) == Reader { items: of_b }
+  require drawing.draw(of_a) is not none, drawing.draw(of_a) == drawing.draw(of_b)
+  claim drawing.of(a) is not none, drawing.of(a) == drawing.of(b)
+
+  prove Reader {}.read(a + ['\n']) == Reader { items: of_a + [:end_of_path] }
+  prove Reader {}.read(b + ['\n']) == Reader { items: of_b + [:end_of_path] }
+}
