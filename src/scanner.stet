@@ -217,7 +217,13 @@ pub fn Scanner.next(edit self, chunk: [u8], edit at: Size) -> Event? {
 
   claim if succeeds and result is some(:end_of_path) { at > 0 and chunk[at - 1] == '\n' }
 
+  claim if succeeds and result is not none {
+    @work_left(chunk, at) < (old self).work_left(chunk, old at)
+  }
+
   while at < chunk.size {
+    decreases @work_left(chunk, at)
+    invariant @work_left(chunk, at) <= (old self).work_left(chunk, old at)
     invariant at <= chunk.size, @agrees_with(@reader), @reader.items == before
     invariant @reader.read(chunk[at..]) == at_the_end
     invariant if at < chunk.size { @may_meet(chunk[at]) } else { not @has_just_repeated() }
@@ -262,6 +268,7 @@ inline fn Scanner.follow_table(edit self, byte: u8, edit at: Size) -> Event? {
   claim if succeeds and at != old at { at == old at + 1 and @reader == next }
   claim if succeeds and at == old at { @reader.then(byte) == next and @may_meet(byte) }
   claim if succeeds and result is some(:end_of_path) { at != old at and byte == '\n' }
+  claim if succeeds and at == old at { rereads_left(@state) < rereads_left(old @state) }
   claim if succeeds and @has_just_repeated() { at == old at and result is none }
 
   proof {

@@ -64,6 +64,12 @@ pub fn Shortener.feed(edit self, chunk: [u8]) fails Refusal {
   // It refuses the input as soon as it's malformed or past a limit, and never otherwise.
   claim fails == (drawing.so_far(old @input + chunk) is none)
 
+  // No input makes it loop forever, or hold back more and more.
+  claim terminates
+  claim if succeeds {
+    @chooser.waiting().size < 16 and @writer.text().size - @output().size <= 65_536
+  }
+
   proof notation.read_join(Reader {}, @input, chunk)
   var at: Size = 0
   @shorten(chunk, edit at) catch problem {
@@ -96,6 +102,7 @@ fn Shortener.shorten(edit self, chunk: [u8], edit at: Size) {
 
   spec var before = @scanner.reader.items
   while @scanner.next(chunk, edit at) is some(event) {
+    decreases @scanner.work_left(chunk, at)
     invariant @has_kept_all(), before == @scanner.reader.items
     invariant at <= chunk.size, @scanner.reader.read(chunk[at..]) == at_the_end
     invariant @passed_on() == (old self).passed_on()

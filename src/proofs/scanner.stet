@@ -78,6 +78,15 @@ spec fn Scanner.may_meet(self, byte: u8) -> Bool {
     or (byte is not ' ' | '\t' | '\r' | '\n' and notation.letter_of(byte) is none)
 }
 
+// A byte can end a number, then repeat a letter, and then has to be passed.
+spec fn rereads_left(state: State) -> Int {
+  if state is :whole | :fraction | :exponent { 2 } else { Int(state is :complete) }
+}
+
+pub spec fn Scanner.work_left(self, chunk: [u8], at: Int) -> Int {
+  3 * (chunk.size - at) + rereads_left(@state)
+}
+
 spec fn is_row(row: [Action; 256], state: State, count: Int) -> Bool {
   every byte in 0..256 {
     byte >= count or row[byte] == rule(state, class_of(u8(byte)))
