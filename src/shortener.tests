@@ -186,3 +186,45 @@ test "near the limits, a path is kept exactly, or refused if it's past them" (
 
   check_path(edit rng, strokes, style)
 }
+
+test "a stray byte is refused where it is, after just the paths before it" (
+  seed: Int,
+  grid: Grid,
+  style: Style,
+) {
+  var rng = random.new(seed), lines = List<Text>()
+  for _ in 0..=rng.below(4) {
+    lines.push(speller.any_text(edit rng, draw_path(edit rng, grid, rng.below(6)), style))
+  }
+
+  bad = lines.pop() else panic("there's at least one line")
+  good = lines.map(line => "{line}\n").join("")
+  at = rng.below(bad.size + 1)
+  input = "{good}{bad[..at]}#{bad[at..]}\n{good}"
+
+  var stream = Shortener.new(), output = List<u8>(), refusal: Refusal? = none
+  for chunk in input.bytes.chunks(1 + rng.below(200)) {
+    stream.feed(chunk) catch found { refusal = found }
+    stream.drain(bytes => output.extend(bytes))
+    if refusal is not none { break }
+  }
+
+  expect refusal?.line == lines.size + 1 and refusal?.column == at + 1
+  expect output.utf8_lossy() == shorten_in_chunks(good, 1000)
+}
+
+// The proofs say what's refused and what's kept, but not that nothing panics.
+test "a damaged path is refused, or else shortened for good" (seed: Int, grid: Grid, style: Style) {
+  var rng = random.new(seed)
+  var input = speller.any_text(edit rng, draw_path(edit rng, grid, 6), style).into_bytes()
+  bytes = "0123456789.,+-eE \nMmZzAaCsTh"
+  for _ in 0..=rng.below(3) {
+    at = rng.below(input.size)
+    if rng.below(2) == 0 { input.remove(at) }
+    input.insert(at, bytes[rng.below(bytes.size)])
+  }
+
+  output = shorten_in_chunks(input, 1 + rng.below(200)) catch _ { return }
+  expect shorten_in_chunks(output, 1000) == output
+  expect output.size <= input.size or input.lower_ascii().has('e')
+}
