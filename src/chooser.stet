@@ -172,7 +172,6 @@ fn Chooser.decide(edit self, edit output: Writer) {
 
   for done, held in @held {
     invariant holds(@held, moves), adds_forms(old output.items, moves[..done], output.items)
-    invariant output.continues(old output)
 
     letter = held.letters.pick(held.original)
     proof is_offered(held.letters, held.move, letter)

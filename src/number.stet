@@ -87,8 +87,6 @@ pub fn from_digits(is_negative: Bool, digits: i128, exponent: Int) -> Number fai
 
   limit = i128(high_limit) * low_scale
   while power > -max_places and units < limit {
-    invariant units > 0, power >= -max_places, shifted(units, power + max_places) == exact
-
     units *= 10
     power -= 1
   }

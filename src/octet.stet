@@ -74,7 +74,7 @@ fn significant_in(group: Int) -> u8 {
 // Counts the value's eight digits up to the last one that isn't zero.
 pub fn significant_count(value: Value) -> Int {
   claim 0 <= result <= 8, (result == 0) == (value == 0)
-  claim value % pow10(8 - result) == 0 by { cases result }
+  claim value % pow10(8 - result) == 0
 
   in_first = Int(significant_counts[value / 10_000])
   in_second = Int(significant_counts[value % 10_000])

@@ -77,6 +77,5 @@ inline fn run_at(window: [u8], at: Int) -> octet.Run {
   claim is_run_at(window, at, result)
 
   word = window.load_le64(at)
-  prove every i in 0..8 { octet.byte_of(word, i) == window[at + i] }
   octet.leading_run(word)
 }

@@ -110,18 +110,9 @@ fn all_actions() -> [[Action; 256]; State.all.size] {
   claim every state: State { is_row(result[Int(state)], state, 256) }
 
   var all_states = [[Action.end_path; 256]; State.all.size]
-  for done, state in State.all {
-    invariant every earlier: State {
-      Int(earlier) >= done or is_row(all_states[Int(earlier)], earlier, 256)
-    }
-
-    prove Int(state) == done
+  for state in State.all {
     for byte in 0..256 {
-      invariant every earlier: State {
-        Int(earlier) >= done or is_row(all_states[Int(earlier)], earlier, 256)
-      }
-
-      invariant is_row(all_states[done], state, byte)
+      invariant is_row(all_states[Int(state)], state, byte)
 
       all_states[Int(state)][byte] = rule(state, class_of(u8(byte)))
     }
@@ -225,7 +216,6 @@ pub fn Scanner.next(edit self, chunk: [u8], edit at: Size) -> Event? {
     decreases @work_left(chunk, at)
     invariant @work_left(chunk, at) <= (old self).work_left(chunk, old at)
     invariant at <= chunk.size, @agrees_with(@reader), @reader.items == before
-    invariant @reader.read(chunk[at..]) == at_the_end
     invariant if at < chunk.size { @may_meet(chunk[at]) } else { not @has_just_repeated() }
 
     if @state is :before_number | :between_numbers

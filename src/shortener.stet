@@ -104,10 +104,6 @@ fn Shortener.shorten(edit self, chunk: [u8], edit at: Size) {
   while @scanner.next(chunk, edit at) is some(event) {
     decreases @scanner.work_left(chunk, at)
     invariant @has_kept_all(), before == @scanner.reader.items
-    invariant at <= chunk.size, @scanner.reader.read(chunk[at..]) == at_the_end
-    invariant @passed_on() == (old self).passed_on()
-    invariant 0 <= @line_start <= @input.size + chunk.size,
-      ends_a_line((@input + chunk)[..@line_start])
 
     spec so_far = drawing.draw(before) else Drawing {}
     spec (written, waiting) = (@writer.items, @chooser.waiting())
@@ -129,8 +125,6 @@ fn Shortener.shorten(edit self, chunk: [u8], edit at: Size) {
         proof if @chooser.waiting().size == 0 {
           any_forms_will_do(written, waiting + [move], @writer.items, next)
         }
-
-        prove @has_kept_all()
       }
       :end_of_path => {
         @chooser.end_path(edit @writer)

@@ -143,11 +143,9 @@ pub fn Writer.discard(edit self, count: Size) {
   claim @discarded == old @discarded + (old @output)[..count]
   claim @text() == (old self).text(), @items == old @items
 
-  spec text = @text()
   spec first = @output
   @output.remove_range(0, count)
   @discarded = proof_only(@discarded + first[..count])
-  prove @discarded + @output == text
 }
 
 // Leaves out the letter whenever it's implied, since a separator is never longer.
@@ -206,7 +204,6 @@ pub fn Writer.end_path(edit self) {
   claim @items == old @items + [:end_of_path]
   claim @continues(old self), @is_at_line_start(), @bytes() == (old self).bytes() + ['\n']
 
-  proof add_byte(@text(), @tail, Reader { items: @items, letter: @implied }, '\n')
   @output.push('\n')
   @implied = none
   @tail = :open

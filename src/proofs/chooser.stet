@@ -18,8 +18,6 @@ spec fn holds(held: [Held], moves: [Move]) -> Bool {
 proof fn is_offered(letters: LetterSet, move: Move, letter: Letter) {
   require letters.suits(move), letters.bits & bit_of(letter) != 0
   claim move.offers(letter), LetterSet.of(letter).suits(move)
-
-  cases letter.verb
 }
 
 proof fn part_suits(letters: LetterSet, part: LetterSet, move: Move) {
@@ -30,6 +28,4 @@ proof fn part_suits(letters: LetterSet, part: LetterSet, move: Move) {
 proof fn add_offered(letters: LetterSet, move: Move, letter: Letter) {
   require letters.bits == 0 or letters.suits(move), move.offers(letter)
   claim LetterSet { bits: letters.bits | bit_of(letter) }.suits(move)
-
-  cases letter.verb, letter.is_relative
 }

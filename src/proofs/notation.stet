@@ -25,10 +25,6 @@ pub proof fn read_first(reader: Reader, text: [u8], at: Int) {
   require 0 <= at < text.size
   claim reader.read(text[at..])
     == if reader.then(text[at]) is some(next) { next.read(text[at + 1..]) } else { none }
-
-  read_join(reader, [text[at]], text[at + 1..])
-  prove text[at..] == [text[at]] + text[at + 1..]
-  prove reader.read([text[at]]) == reader.then(text[at])
 }
 
 // A number may be ended early if the next byte is known not to be part of it.

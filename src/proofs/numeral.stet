@@ -23,10 +23,6 @@ proof fn value_of_zeros(zeros: [u8]) {
 pub proof fn drop_leading_zeros(digits: [u8], from: Int) {
   require 0 <= from <= digits.size, every i in 0..from { digits[i] == '0' }
   claim value_of(digits[from..]) == value_of(digits)
-
-  value_of_zeros(digits[..from])
-  value_of_join(digits[..from], digits[from..])
-  prove digits[..from] + digits[from..] == digits
 }
 
 pub proof fn drop_trailing_zeros(digits: [u8], to: Int) {
@@ -35,7 +31,6 @@ pub proof fn drop_trailing_zeros(digits: [u8], to: Int) {
 
   value_of_zeros(digits[to..])
   value_of_join(digits[..to], digits[to..])
-  prove digits[..to] + digits[to..] == digits
 }
 
 pub proof fn shifted_left(digits: Int, count: Int, power: Int) {
@@ -43,14 +38,7 @@ pub proof fn shifted_left(digits: Int, count: Int, power: Int) {
   decreases count
   claim number.shifted(digits * pow10(count), power) == number.shifted(digits, power + count)
 
-  if count > 0 {
-    shifted_left(digits, count - 1, power + 1)
-    shifted_once(digits * pow10(count - 1), power)
-  }
-}
-
-proof fn shifted_once(digits: Int, power: Int) {
-  claim number.shifted(digits * 10, power) == number.shifted(digits, power + 1)
+  if count > 0 { shifted_left(digits, count - 1, power + 1) }
 }
 
 pub spec fn fraction_units(digits: [u8]) -> Int { value_of(digits) * pow10(24 - digits.size) }
@@ -66,8 +54,6 @@ pub proof fn plain_value(numeral: Numeral) {
   count = numeral.fraction.size
   value_of_join(numeral.whole, numeral.fraction)
   pow10_of_sum(count, 24 - count)
-  prove pow10(24) == one
-  prove value_of(numeral.digits()) * pow10(24 - count) == size
   shifted_left(value_of(numeral.digits()), 24 - count, 0)
 }
 
@@ -111,20 +97,12 @@ pub proof fn plain_text_reads_back(numeral: Numeral) {
   read_join(Numeral {}, sign, numeral.whole)
   if numeral.part is :fraction {
     pointed = Numeral { ..numeral, fraction: [] }
-    prove Numeral {}.read(sign + numeral.whole + ['.']) == pointed
     read_fraction(pointed, numeral.fraction)
     read_join(Numeral {}, sign + numeral.whole + ['.'], numeral.fraction)
-  } else {
-    prove numeral.plain_text() == sign + numeral.whole
   }
 }
 
 pub proof fn keep_last(digits: [u8], count: Int) {
   require 0 <= count <= digits.size, value_of(digits) < pow10(count)
   claim value_of(digits[digits.size - count..]) == value_of(digits)
-
-  from = digits.size - count
-  value_of_join(digits[..from], digits[from..])
-  prove digits[..from] + digits[from..] == digits
-  prove value_of(digits[..from]) == 0
 }

@@ -16,8 +16,6 @@ pub proof fn last_come_first(word: u64, count: Int) {
     if i < count {
       byte_of((word | ascii_zeros).rotate_left(8 * count), i) == byte_of(word, 8 - count + i) | '0'
     }
-  } by {
-    cases count
   }
 }
 
@@ -25,7 +23,5 @@ pub proof fn first_come_last(word: u64, count: Int) {
   require 0 <= count < 8
   claim every i in 0..8 {
     byte_of(word.rotate_right(8 * count), i) == byte_of(word, (i + count) % 8)
-  } by {
-    cases count
   }
 }

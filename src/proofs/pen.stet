@@ -34,8 +34,6 @@ proof fn means_its_stroke(pen: Pen, so_far: Drawing, letter: Letter, operands: O
 proof fn same_stroke(pen: Pen, a: Letter, of_a: Operands, b: Letter, of_b: Operands) {
   require pen.draws_same(a, of_a, b, of_b)
   claim pen.stroke_meant(a, of_a) == pen.stroke_meant(b, of_b)
-
-  cases command.long_form(a.verb)
 }
 
 // What `trace` claims of a command that it refuses, in the terms of a drawing.
@@ -45,7 +43,6 @@ pub proof fn refuses_as_drawn(pen: Pen, so_far: Drawing, letter: Letter, operand
     == (so_far.then(:command(letter.with_operands(operands))) is not none)
 
   means_its_stroke(pen, so_far, letter, operands)
-  cases command.long_form(letter.verb)
 }
 
 // The same, of a command that it accepts.
@@ -75,9 +72,6 @@ pub proof fn moves_as_drawn(
         == pen.stroke_meant(letter, operands)
     }
   } by {
-    means_its_stroke(pen, so_far, form, move.operands(form))
     same_stroke(pen, letter, operands, form, move.operands(form))
   }
-
-  cases command.long_form(letter.verb)
 }

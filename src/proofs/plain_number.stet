@@ -51,7 +51,6 @@ proof fn places_have_their_value(
   places = sixteen + octet.text_of(last.digits)
   numeral.value_of_join(octet.text_of(first.digits), octet.text_of(middle.digits))
   numeral.value_of_join(sixteen, octet.text_of(last.digits))
-  prove middle.count == 8 or last.count == 0
   prove places[..end - at] == text[at..end]
   numeral.drop_trailing_zeros(places, end - at)
 }
@@ -83,7 +82,6 @@ proof fn pieces_spell(text: [u8], start: Int, whole_end: Int, end: Int, value: N
     fraction,
   }
 
-  prove found.plain_text() == text[start..end]
   numeral.plain_text_reads_back(found)
   numeral.plain_value(found)
 }

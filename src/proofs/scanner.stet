@@ -96,8 +96,6 @@ spec fn is_row(row: [Action; 256], state: State, count: Int) -> Bool {
 proof fn letters_agree(byte: u8) {
   claim command.letter_of(byte) == notation.letter_of(byte),
     letters[byte] == notation.letter_of(byte)
-
-  cases byte
 }
 
 proof fn add_digit_to(kept: Numeral, text: numeral.Numeral, byte: u8) {
@@ -115,7 +113,6 @@ proof fn add_digit_to(kept: Numeral, text: numeral.Numeral, byte: u8) {
   }
 
   numeral.value_fits(longer)
-  prove pow10(36) == 10 * digits_limit
   if longer.size <= 36 { pow10_grows(longer.size, 36) }
 }
 
@@ -145,14 +142,11 @@ proof fn skip_number(reader: Reader, text: [u8], at: Int, start: Int, end: Int, 
     and reader.read(text[at..]) == next.read(text[at + end..])
 
   word = text[at + start..at + end]
-  prove word == text[at..at + plain_number.window_size][start..end]
   ready = if start == 1 and text[at] == ',' { Reader { ..reader, mark: :comma } } else { reader }
   notation.read_first(reader, text, at)
-  prove reader.read(text[at..]) == ready.read(text[at + start..])
   if numeral.Numeral {}.read(word) is some(found) {
     notation.read_number(ready, word, found)
     notation.read_join(ready, word, text[at + end..])
-    prove word + text[at + end..] == text[at + start..]
     notation.end_early(Reader { ..ready, numeral: found }, text, at + end)
   }
 }

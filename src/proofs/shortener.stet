@@ -39,12 +39,9 @@ proof fn any_forms_will_do(before: [Item], moves: [Move], after: [Item], so_far:
   require leads_to(before, moves, so_far), chooser.adds_forms(before, moves, after)
   claim drawing.draw(after) == so_far
 
-  if moves.size == 0 {
-    prove after == before
-  } else if drawing.draw(before) is some(start)
+  if moves.size == 0 {} else if drawing.draw(before) is some(start)
       and through(start, moves[..moves.size - 1]) is some(earlier) {
     any_forms_will_do(before, moves[..moves.size - 1], after[..after.size - 1], earlier)
-    prove moves[moves.size - 1].has_form(after[after.size - 1])
   }
 }
 
@@ -57,9 +54,6 @@ proof fn one_more_waits(
 ) {
   require leads_to(written, waiting, before), move.draws(before, after)
   claim leads_to(written, waiting + [move], after)
-
-  prove move.offers(Letter { verb: move.verb, is_relative: false })
-  prove (waiting + [move])[..waiting.size] == waiting
 }
 
 // No more text can mend a drawing that has gone out of range.
@@ -78,8 +72,6 @@ proof fn stays_refused(reader: Reader, text: [u8]) {
 proof fn refusal_survives(reader: Reader, byte: u8) {
   require drawing.draw(reader.items) is none
   claim if reader.then(byte) is some(next) { drawing.draw(next.items) is none }
-
-  if reader.end_number() is some(ended) { prove drawing.draw(ended.items) is none }
 }
 
 proof fn line_is_ended(text: [u8], reader: Reader) {

@@ -20,17 +20,11 @@ proof fn add_byte(text: [u8], tail: Tail, expected: Reader, byte: u8) {
   require tail is :open or byte is not '0'..='9' | 'e' | 'E'
   require tail is not :whole or byte != '.'
   claim Reader {}.read(text + [byte]) == expected.start_with(byte)
-
-  unfold reads_as(text, tail, expected)
 }
 
 proof fn add_letter(text: [u8], tail: Tail, expected: Reader, letter: Letter) {
   require reads_as(text, tail, expected), expected.begin(letter) is not none
   claim expected.begin(letter) is some(next) and reads_as(text + [letter.byte()], :open, next)
-
-  prove notation.letter_of(letter.byte()) == letter by { cases letter.verb }
-
-  add_byte(text, tail, expected, letter.byte())
 }
 
 proof fn add_flags(text: [u8], tail: Tail, expected: Reader, first: Bool, second: Bool) {
@@ -41,10 +35,7 @@ proof fn add_flags(text: [u8], tail: Tail, expected: Reader, first: Bool, second
     mark: :nothing,
   })
 
-  unfold reads_as(text, tail, expected)
   add_byte(text, tail, expected, ' ')
-  prove text + [' ', '0' + u8(first), '0' + u8(second)]
-    == text + [' '] + ['0' + u8(first)] + ['0' + u8(second)]
   prove Reader {}.read(text + [' '] + ['0' + u8(first)]) == expected.add(Int(first))
 }
 
@@ -58,7 +49,6 @@ proof fn add_text(text: [u8], tail: Tail, expected: Reader, added: Numeral, valu
   claim expected.add(value) is some(next) and reads_as(text + added.plain_text(), next_tail, next)
 
   word = added.plain_text()
-  unfold reads_as(text, tail, expected)
   numeral.plain_text_reads_back(added)
   notation.read_number(expected, word, added)
   add_byte(text, tail, expected, word[0])
@@ -66,7 +56,6 @@ proof fn add_text(text: [u8], tail: Tail, expected: Reader, added: Numeral, valu
   notation.read_join(expected, [word[0]], word[1..])
   notation.read_join(Reader {}, text + [word[0]], word[1..])
   prove [word[0]] + word[1..] == word, text + [word[0]] + word[1..] == text + word
-  prove Reader {}.read(text + word) == Reader { ..expected, numeral: added }
 }
 
 proof fn add_number(text: [u8], tail: Tail, expected: Reader, digits: Digits, value: Int) {
@@ -77,15 +66,12 @@ proof fn add_number(text: [u8], tail: Tail, expected: Reader, digits: Digits, va
   spec longer = text + before.text() + digits.numeral().plain_text()
   claim expected.add(value) is some(next) and reads_as(longer, tail_after(before, digits), next)
 
-  unfold reads_as(text, tail, expected)
   if before is :nothing {
     add_text(text, tail, expected, digits.numeral(), value)
   } else if before is :space {
-    add_byte(text, tail, expected, ' ')
     add_text(text + [' '], :open, expected, digits.numeral(), value)
   } else {
     zero = Numeral { part: :fraction, fraction: ['0'] }
-    prove value == 0, zero.units() == 0, longer == text + zero.plain_text()
     add_text(text, tail, expected, zero, 0)
   }
 }
