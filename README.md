@@ -32,20 +32,43 @@ On one core it reads about 100 MB of icons a second, or 150 MB of maps. A single
 34 seconds, in under 1 MB of memory.
 
 ## What's proved
-- Adding and subtracting coordinates is exact.
-- Each form that the pen offers for a move has exactly the original's endpoint and control points,
-  and an arc's radii, rotation and flags. That includes the control point that a shorthand implies.
-- The pen ends each move in the right place, and refuses one only if a point is out of range.
-- The table of separators never lets a number run into the one before it, by the scanner's table.
+The proofs compare the program with a plain definition, which shares none of its tables or
+arithmetic. numeral.stet says what a number's text is worth, notation.stet what commands a text
+spells, and drawing.stet what those draw. The lemmas are in src/proofs/.
+
+For any input, however it's cut into chunks:
+- **The output draws exactly what the input does.** It has the same paths, with the same kinds of
+  move in the same order. Every endpoint and control point has exactly its value, including one that
+  a shorthand implies, and so do an arc's radii, rotation and flags.
+- **An input is refused if it's malformed or past a limit in NOTES.md, and for nothing else.**
+- The two sizes in the savings are the counts of the bytes that were taken in and passed on.
+- No chunk makes it loop forever. After each one it holds back fewer than 16 moves, and at most
+  64 KB of output.
+
+The first two are claimed on `Shortener.feed` and `finish`, and rest on a claim for each stage:
+
+| Stage | What's proved of it |
+|-|-|
+| scanner | It finds the commands that the text spells. Each number has the value of its text, by the table or by the fast path. |
+| pen | Each form that it offers for a move draws the same stroke as the original. |
+| chooser | It writes each move once, in order, in a form that was offered. |
+| writer | Its bytes read back as the commands that it was given. So no numbers or flags run together, and a letter that's left out is the one that a reader supplies. |
+
+### Where the proofs stop
+- They start at the bytes that `Shortener.feed` is given, and end at those that `drain` counts as
+  passed on. Reading the former from a file and writing the latter are only tested.
+- They're about runs that don't panic. Indexes and overflow are checked at run time wherever the
+  compiler can't rule them out.
+- They say nothing about what has been printed when a run is refused.
+- They can't show that the definition is the notation that your other tools use (see NOTES.md).
 
 ## What's only tested
-- Turning text into numbers and back, including that the scanner and the writer follow their tables,
-  and that the fast path agrees with the table.
-- That the chooser writes one of the offered forms for each move, in order. Generated paths are read
-  back by a separate, plain reader, which also checks the program's table of commands.
+- That the definition is right. A separate, plain reader reads the output of generated paths, which
+  have commas, signs, padding and exponents, and points on both sides of the limits.
 - That no spelling without exponents is shorter, against an exhaustive search. The exception is a
   path with 16 ties in a row, where each such run can cost a byte.
-- That a path with no exponents never gets longer.
-- The savings, the refusals, `--out` under crashes, and constant memory on inputs of 100 MB.
-
-Indexes and overflow are checked at run time wherever the compiler can't rule them out.
+- That a path with no exponents never gets longer, and that a second run changes nothing.
+- A refusal's line, column and reason, and that just the paths before it are printed.
+- That damaged input causes no panic.
+- The line that reports the savings, the exit codes, and `--out` under crashes.
+- Constant memory on inputs of 100 MB, including one path, one run of ties and one number.
