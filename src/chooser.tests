@@ -30,6 +30,11 @@ test "a tie is broken by the moves that follow it" {
   expect shorten("M10 0H-20H-40H-60H-65") == "M10 0h-30-20-20-5"
 }
 
+test "earlier ties don't stop the next move from breaking one" {
+  start = "M10 0{"V1Z".repeat(each(0..2 * lookahead))}"
+  expect shorten("{start}H-20H-25") == "{start}h-30-5"
+}
+
 test "a line of no length takes the letter that the next move can leave out" {
   expect shorten("M50 50h0v-5") == "M50 50v0-5"
   expect shorten("M50 50v0h-5") == "M50 50h0-5"
