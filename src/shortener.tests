@@ -152,6 +152,34 @@ test "runs of ties lose no move, cost at most a byte each, and lengthen nothing"
   }
 }
 
+// Every coordinate and offset is one digit, which needs a letter or a space whatever it follows. So
+// each stroke is a tie, and which way it goes makes no difference to the next.
+fn draw_loose_ties(edit rng: random.Rng, count: Int) -> List<Stroke> {
+  letters = ["H", "L", "T", "LHVMTSZ"][rng.below(4)]
+  var strokes = List<Stroke>()
+  for index in 0..count {
+    letter = if index == 0 { 'M' } else { letters[rng.below(letters.size)] }
+    spelling = model.spelling_with(letter, () => model.unit * (index * 10 / count))
+    strokes.push(model.stroke_after(strokes, spelling))
+  }
+
+  strokes
+}
+
+test "a few strokes get their shortest spelling, however many ties come first" (seed: Int) {
+  var rng = random.new(seed)
+  for count in chooser.lookahead - 4..=2 * chooser.lookahead {
+    var strokes = draw_loose_ties(edit rng, count)
+    letter = "hvlt"[rng.below(4)]
+    for _ in 0..4 {
+      spelling = model.spelling_with(letter, () => model.unit * (rng.below(30) - 20))
+      strokes.push(model.stroke_after(strokes, spelling))
+    }
+
+    check_path(edit rng, strokes, :tidy)
+  }
+}
+
 const ten_billion = 10_000_000_000 * model.unit
 
 // A multiple of 5 billion, or a step away from one, so that sums and mirror images are too.
