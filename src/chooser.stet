@@ -3,7 +3,7 @@
 // A move's letter only affects the next move, by letting it leave out its own letter, and that
 // saves at most one byte. So a form that's a byte longer than the best can never catch up, and only
 // ties need lookahead. Tied moves are held until a later move has a single best form, and are then
-// decided from last to first.
+// decided from last to first. If too many are held, those that no later move can affect make room.
 
 part proofs/chooser
 
@@ -12,7 +12,7 @@ import ./notation { Item }
 import ./pen { Move }
 import ./writer { Tail, Writer }
 
-// After this many ties in a row, they're decided anyway, which can cost one byte.
+// If this many ties in a row each depend on the next, they're decided anyway. That can cost a byte.
 pub const lookahead = 16
 
 type LetterSet { bits: u32 = 0 }
@@ -88,8 +88,25 @@ fn Ties.after(self, move: Move) -> Ties {
   ties
 }
 
-// `original` is the letter that the input had.
-type Held { move: Move, original: Letter, letters: LetterSet }
+// `original` is the letter that the input had, and `earlier` is the ties of the move before.
+type Held { move: Move, original: Letter, letters: LetterSet, earlier: Ties }
+
+// Returns the letters that rely on the move before to imply them. The rest can follow any letter,
+// since leaving them out would only trade them for a space.
+fn Held.reliant_letters(self) -> LetterSet {
+  var reliant = LetterSet {}, rest = @letters
+  while not rest.is_empty() {
+    decreases rest.bits
+
+    letter = rest.pick(@original)
+    rest.bits ^= bit_of(letter)
+    if writer.runs_on(letter.verb, @move.operands(letter), @earlier.tail_before(letter)) {
+      reliant.bits |= bit_of(letter)
+    }
+  }
+
+  reliant
+}
 
 pub type Chooser { ties: Ties = Ties {}, held: List<Held> = [] }
   // Whatever breaks a tie, the letter is one that the move offers.
@@ -103,6 +120,12 @@ pub spec fn adds_forms(before: [Item], moves: [Move], after: [Item]) -> Bool {
   after.size == before.size + moves.size
     and before.is_prefix_of(after)
     and every i in 0..moves.size { moves[i].has_form(after[before.size + i]) }
+}
+
+// Whether the first of the moves have been written, and all the others are still waiting.
+pub spec fn writes_first(before: [Item], moves: [Move], after: [Item], waiting: [Move]) -> Bool {
+  count = moves.size - waiting.size
+  count >= 0 and adds_forms(before, moves[..count], after) and waiting == moves[count..]
 }
 
 pub spec fn Chooser.can_write_to(self, output: Writer) -> Bool {
@@ -119,19 +142,34 @@ pub fn Chooser.add(edit self, move: Move, original: Letter, edit output: Writer)
   proved require @can_write_to(output), @waiting().size > 0 or move.can_follow(output.items)
   claim @can_write_to(output), output.continues(old output)
 
-  // The move waits behind the others, or else they're all written.
   spec moves = (old self).waiting() + [move]
-  claim if @waiting().size > 0 {
-    @waiting() == moves and output.items == old output.items
-  } else {
-    adds_forms(old output.items, moves, output.items)
-  }
-
+  claim writes_first(old output.items, moves, output.items, @waiting())
   claim if moves.size <= lookahead { @waiting().size < lookahead }
 
-  @ties = @ties.after(move)
-  @held.push(Held { move, original, letters: @ties.letters })
-  if @ties.letters.is_single() or @held.size == lookahead { @decide(edit output) }
+  earlier = @ties
+  @ties = earlier.after(move)
+  @held.push(Held { move, original, letters: @ties.letters, earlier })
+  if @ties.letters.is_single() {
+    @decide(@held.size, none, edit output)
+  } else if @held.size == lookahead {
+    (count, next) = @find_settled() else (lookahead, none)
+    @decide(count, next, edit output)
+  }
+}
+
+// Counts the held moves that no later one can affect, because a single spelling of them suits every
+// letter of the move after them. Also returns the letter that it has to imply, if any.
+fn Chooser.find_settled(self) -> (Size, Letter?)? {
+  claim if result is some((count, _)) { 0 < count < @held.size }
+
+  for index in reverse 1..@held.size {
+    held = @held[index]
+    reliant = held.reliant_letters()
+    if reliant.is_empty() { return (index, none) }
+    if reliant.is_single() { return (index, reliant.pick(held.original)) }
+  }
+
+  none
 }
 
 pub fn Chooser.end_path(edit self, edit output: Writer) {
@@ -140,22 +178,22 @@ pub fn Chooser.end_path(edit self, edit output: Writer) {
   claim @waiting().size == 0, output.items.last() == :end_of_path
   claim adds_forms(old output.items, (old self).waiting(), output.items[..output.items.size - 1])
 
-  @decide(edit output)
+  @decide(@held.size, none, edit output)
   @ties = Ties {}
   output.end_path()
 }
 
-// Writes the moves that are held. A tie that nothing breaks goes to the input's own letter, so
-// running out of lookahead can't make a path longer than it was.
-fn Chooser.decide(edit self, edit output: Writer) {
-  proved require @can_write_to(output)
-  claim output.continues(old output)
+// Writes the first `count` moves, so that they imply `following`. A tie that nothing breaks goes to
+// the input's own letter, so running out of lookahead can't make a path longer than it was.
+fn Chooser.decide(edit self, count: Size, following: Letter?, edit output: Writer) {
+  proved require @can_write_to(output), count <= @held.size
+  claim @can_write_to(output), output.continues(old output)
 
   spec moves = (old self).waiting()
-  claim @waiting().size == 0, adds_forms(old output.items, moves, output.items)
+  claim @waiting() == moves[count..], adds_forms(old output.items, moves[..count], output.items)
 
-  var next: Letter? = none
-  for index in reverse 0..@held.size {
+  var next = following
+  for index in reverse 0..count {
     invariant holds(@held, moves)
 
     edit held = @held[index]
@@ -170,15 +208,15 @@ fn Chooser.decide(edit self, edit output: Writer) {
     next = chosen
   }
 
-  for done, held in @held {
+  for done, held in @held[..count] {
     invariant holds(@held, moves), adds_forms(old output.items, moves[..done], output.items)
 
     letter = held.letters.pick(held.original)
     proof is_offered(held.letters, held.move, letter)
     output.write(letter, held.move.operands(letter))
-    @ties.letters = held.letters
   }
 
+  if @held.last() is some(last) { @ties.letters = last.letters }
   @ties.ending_in_fraction.bits &= @ties.letters.bits
-  @held.clear()
+  @held.remove_range(0, count)
 }

@@ -35,6 +35,12 @@ test "earlier ties don't stop the next move from breaking one" {
   expect shorten("{start}H-20H-25") == "{start}h-30-5"
 }
 
+test "moves that make room still imply the letter that the next one relies on" {
+  // `h-1` only ties with `H2` if its letter is left out.
+  start = "M1 0{"Z".repeat(each(0..2 * lookahead))}"
+  expect shorten("{start}H3h-1") == "{start}h2-1"
+}
+
 test "a line of no length takes the letter that the next move can leave out" {
   expect shorten("M50 50h0v-5") == "M50 50v0-5"
   expect shorten("M50 50v0h-5") == "M50 50h0-5"
@@ -57,7 +63,9 @@ fn tied_path(count: Int, is_relative: Bool) -> Text {
 }
 
 test "ties are broken from as far as the lookahead reaches" {
-  expect shorten("{tied_path(lookahead - 1, false)}l-1 1") == "{tied_path(lookahead - 1, true)}-1 1"
+  start = "M0 0".repeat(each(0..=lookahead))
+  expect shorten("{start}{tied_path(lookahead - 1, false)}l-1 1")
+    == "{start}{tied_path(lookahead - 1, true)}-1 1"
 }
 
 test "a longer run of ties costs at most a byte, and never lengthens a path" {

@@ -122,9 +122,7 @@ fn Shortener.shorten(edit self, chunk: [u8], edit at: Size) {
         proof one_more_waits(written, waiting, move, so_far, next)
 
         @chooser.add(move, @scanner.letter, edit @writer)
-        proof if @chooser.waiting().size == 0 {
-          any_forms_will_do(written, waiting + [move], @writer.items, next)
-        }
+        proof the_rest_wait(written, waiting + [move], @writer.items, @chooser.waiting(), next)
       }
       :end_of_path => {
         @chooser.end_path(edit @writer)

@@ -103,6 +103,11 @@ pub fn measure(verb: Verb, operands: Operands, tail: Tail) -> Extent {
   extent
 }
 
+// Whether a command's first number can follow the last one of another with no space between them.
+pub fn runs_on(verb: Verb, operands: Operands, tail: Tail) -> Bool {
+  tail is not :open and joint_before(Digits(operands.slots[verb.first_slot]), tail) is not :space
+}
+
 pub type Writer {
   output: List<u8> = [],
   implied: Letter? = none,

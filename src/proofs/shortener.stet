@@ -45,6 +45,24 @@ proof fn any_forms_will_do(before: [Item], moves: [Move], after: [Item], so_far:
   }
 }
 
+proof fn the_rest_wait(
+  before: [Item],
+  moves: [Move],
+  after: [Item],
+  rest: [Move],
+  so_far: Drawing,
+) {
+  require leads_to(before, moves, so_far), chooser.writes_first(before, moves, after, rest)
+  claim leads_to(after, rest, so_far)
+
+  if rest.size == 0 {
+    any_forms_will_do(before, moves, after, so_far)
+  } else if drawing.draw(before) is some(start)
+      and through(start, moves[..moves.size - 1]) is some(earlier) {
+    the_rest_wait(before, moves[..moves.size - 1], after, rest[..rest.size - 1], earlier)
+  }
+}
+
 proof fn one_more_waits(
   written: [Item],
   waiting: [Move],
