@@ -20,7 +20,17 @@ Options is cli.Cli {
 type Unreadable { error: io.Error }
 
 fn shorten(edit stream: Shortener, file: Path?, emit: fn([u8]) fails io.Error) {
-  proved require stream.is_in_step()
+  proved require stream.is_in_step(), stream.input == []
+  claim never uses files except [files.read, emit]
+
+  // All of the input is fed in, once and in order, unless it changes while it's being read.
+  claim if succeeds {
+    any io.reader_or_stdin(path) returned opened {
+      path == file and every contents: List<u8> {
+        if io.holds(opened.name, contents) { stream.input == contents }
+      }
+    }
+  }
 
   // What's passed on draws exactly what was fed in, and the savings count those bytes.
   claim if succeeds {
@@ -30,9 +40,17 @@ fn shorten(edit stream: Shortener, file: Path?, emit: fn([u8]) fails io.Error) {
   }
 
   var input = io.reader_or_stdin(file) catch error { fail Unreadable { error } }
+  spec name = input.name
   {
-    while (input.next() catch error { fail Unreadable { error } }) is some(chunk) {
-      stream.feed(chunk)
+    while (input.fill(1) catch error { fail Unreadable { error } }) > 0 {
+      invariant input.name == name, input.end == system.no_limit
+      invariant stream.is_in_step(), stream.input.size == input.position()
+      invariant every contents: List<u8> {
+        if io.holds(name, contents) { stream.input.is_prefix_of(contents) }
+      }
+
+      stream.feed(input.buffered())
+      input.skip(input.buffered().size)
       stream.drain(emit)
     }
 
