@@ -47,6 +47,19 @@ test "a long path is passed on before it ends" {
   expect passed_on > 100_000
 }
 
+test "none of a refused path is passed on, up to 64 KB of output" {
+  var stream = Shortener.new(), output = List<u8>()
+  stream.feed("M1 1\nM100 100")
+  for _ in 0..(65_536 - "M100 100".size) / 4 {
+    stream.feed("h1v1 ")
+    stream.drain(bytes => output.extend(bytes))
+  }
+
+  expect stream.feed("#") fails Refusal { line: 2, .. }
+  stream.drain(bytes => output.extend(bytes))
+  expect output.utf8_lossy() == "M1 1\n"
+}
+
 // Few values, so that points often line up and forms often tie, or else any count of digits.
 table Grid | places: Int | max_digits: Int {
   units    | 0           | 1
