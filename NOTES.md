@@ -3,12 +3,20 @@
 ## Open questions about the spec
 - **What is the notation?** SPEC.md describes it but doesn't define it. It's taken to be SVG's path
   data (M, L, H, V, C, S, Q, T, A and Z, in lower case for relative), with one path on each line.
+- **Can a path be wrapped over several lines?** It's taken not to be, so each line starts with its
+  pen at 0,0. A path that's wrapped just before an M or m is then read as two, with no warning, and
+  that letter's case may change: `M100 100L101 101` becomes `m100 100 1 1`. If you join the lines
+  again, that part has moved. Keeping each line's first letter would help, at up to a byte a line,
+  but only reading the whole file as one path would be safe.
 - **Does it have exponents?** SPEC.md speaks only of decimals. Exporters do write `1e-7`, so that's
-  read, but it's written back as a plain decimal, which any reader knows. That can be longer.
+  read, but it's written back as a plain decimal, which any reader knows. That can be longer:
+  `M1e-7 1e9` becomes `M.0000001 1000000000`. If your readers all know exponents, writing them would
+  stop that, and would shorten `1000` and `.0001` too.
 - **May an arc's flags run together?** They're taken to be single characters and not numbers, as in
   SVG, so `a5 5 0 0 1 9 9` is written `a5 5 0 019 9`.
 - **How exact is exact?** Constant memory needs a limit, and SPEC.md gives none. It's 24 decimal
-  places, and coordinates from -10,000,000,000 up to but not including 10,000,000,000.
+  places, and coordinates from -10,000,000,000 up to but not including 10,000,000,000. So a floating-point
+  leftover such as `6.123233995736766e-15` stops the run. Keeping it would need wider numbers.
 
 ## Rules that must always hold
 1. Every endpoint and curve control point keeps exactly its value. Nothing is rounded, and no move
@@ -20,15 +28,20 @@
 6. Memory doesn't grow with the input, however long a path or a number is.
 
 ## Other rules
-- Each line starts with its pen at 0,0, so a path can't be wrapped over several lines.
-- Blank lines are kept. CR counts as a space, so CR LF becomes LF. No final newline is added.
+- Blank lines are kept. CR counts as a space, so CR LF becomes LF, and CR alone doesn't end a path.
+  No final newline is added.
 - A comma may only stand between two operands. A byte-order mark is refused.
-- Where forms are equally short, the input's own letter is kept, so a second run changes nothing.
+- Where forms are equally short, it prefers a shorthand, then a letter that lets the next one be
+  left out, and then the input's own. A second run changes nothing.
 - After a fraction, zero is written `.0`, so that `.5 0 .5` becomes `.5.0.5`.
 - An implied control point has to be in range too. An offset, a radius or a rotation has to be under
   20 billion in size, and an exponent can have at most 18 digits after its leading zeros.
 - The first refused path stops the run. The paths before it have been printed, and none of it has,
   unless more than 64 KB of its output was ready.
+- `--out` is only all or nothing for a regular file. After a refusal, a pipe that it names may have
+  been given just some of the paths before.
+- A run with `--out` that's interrupted or killed leaves a hidden `.saving~` file beside its output,
+  which the next run that saves there removes.
 - A refusal's column counts bytes, and for a range or a precision it's just past the number or the
   command.
 - The savings count every byte, including newlines, and the percentage is rounded down.

@@ -9,7 +9,8 @@ reads one path on each line, in SVG's path notation (the text of a `d` attribute
     63 -> 33 bytes, saved 30 (47.6%)
 
 `shorten FILE` reads a file. The savings go to standard error, unless you pass `--quiet`. With
-`--out FILE` the result is saved all or nothing, and that may be the input file.
+`--out FILE` the result is saved all or nothing, and that may be the input file. It never writes an
+exponent, so a path that has some can get longer.
 
 Numbers can have 24 decimal places, and coordinates can go up to 10 billion either way. Nothing is
 ever rounded, so a path that needs more is refused, as a malformed one is:
@@ -55,8 +56,10 @@ The first two are claimed on `Shortener.feed` and `finish`, and rest on a claim 
 | writer | Its bytes read back as the commands that it was given. So no numbers or flags run together, and a letter that's left out is the one that a reader supplies. |
 
 ### Where the proofs stop
-- They start at the bytes that `Shortener.feed` is given, and end at those that `drain` counts as
-  passed on. Reading the former from a file and writing the latter are only tested.
+- They start at the file or standard input. A run that succeeds has taken in all of it, once and in
+  order, provided that it didn't change meanwhile.
+- They end at the bytes that `drain` counts as passed on. That just those are printed or saved is
+  only tested.
 - They're about runs that don't panic. Indexes and overflow are checked at run time wherever the
   compiler can't rule them out.
 - They say nothing about what has been printed when a run is refused.
@@ -66,7 +69,7 @@ The first two are claimed on `Shortener.feed` and `finish`, and rest on a claim 
 - That the definition is right. A separate, plain reader reads the output of generated paths, which
   have commas, signs, padding and exponents, and points on both sides of the limits.
 - That no spelling without exponents is shorter, against an exhaustive search. The exception is a
-  path with 16 ties in a row, where each such run can cost a byte.
+  run of ties that each depend on the next, which can cost a byte for every 16 moves in it.
 - That a path with no exponents never gets longer, and that a second run changes nothing.
 - A refusal's line, column and reason, and that just the paths before it are printed.
 - That damaged input causes no panic.
