@@ -26,6 +26,11 @@ test "blank lines stay, and no newline is added" {
   expect shorten(input) == output
 }
 
+test "a path with exponents doesn't get longer" {
+  path = each("M1e-7 1e9", "M1e2.5", "M.5.1e-9")
+  expect shorten(path) == path
+}
+
 test "a refusal has its line and column" {
   expect shorten("M0 0\n\nM1 1 L2 x\n") fails Refusal { line: 3, column: 9, .. }
 }
