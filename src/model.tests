@@ -1,5 +1,5 @@
 // A slow, plain version of the notation, which shares nothing with the program. A number is one
-// integer, in units of the 24th place. It reads only valid paths with no exponents.
+// integer, in units of the 24th place. It reads only valid paths.
 
 // What a command draws. `kind` is M, L, C, Q, A or Z, and `points` has absolute x's and y's. For an
 // arc, `shape` has the radii, the rotation and the flags.
@@ -24,22 +24,31 @@ pub fn repeated(letter: u8) -> u8 {
   if letter == 'M' { 'L' } else if letter == 'm' { 'l' } else { letter }
 }
 
+fn skip_byte(text: Str, edit at: Int, byte: u8) -> Bool {
+  is_there = text.get(at) == byte
+  if is_there { at += 1 }
+  is_there
+}
+
+fn read_digits(text: Str, edit at: Int) -> Text {
+  start = at
+  while text.get(at) is some(byte) and byte.is_digit() { at += 1 }
+  text[start..at]
+}
+
 fn read_number(text: Str, edit at: Int) -> i128 {
-  is_negative = text[at] == '-'
-  if is_negative { at += 1 }
-  var value = i128(0), place = unit
-  while text.get(at) is some(byte) and byte.is_digit() {
-    value = value * 10 + unit * (byte - '0')
-    at += 1
+  is_negative = skip_byte(text, edit at, '-')
+  whole = read_digits(text, edit at)
+  fraction: Text = if skip_byte(text, edit at, '.') { read_digits(text, edit at) } else { "" }
+  var exponent = 0
+  if skip_byte(text, edit at, 'e') {
+    sign = if skip_byte(text, edit at, '-') { -1 } else { 1 }
+    exponent = sign * (read_digits(text, edit at).to_int() else panic("an exponent has digits"))
   }
 
-  if text.get(at) == '.' {
-    at += 1
-    while text.get(at) is some(byte) and byte.is_digit() {
-      place /= 10
-      value += place * (byte - '0')
-      at += 1
-    }
+  var value = i128(0)
+  for byte in "{whole}{fraction}{"0".repeat(24 + exponent - fraction.size)}".bytes {
+    value = value * 10 + (byte - '0')
   }
 
   if is_negative { -value } else { value }
@@ -134,8 +143,47 @@ pub fn number_text(value: i128) -> Text {
   "{if value < 0 { "-" } else { "" }}{whole}{".{fraction}".trim_end_chars("0").trim_suffix(".")}"
 }
 
+// Whether a point would be read as part of this number.
+pub fn takes_point(word: Str) -> Bool { not word.bytes.any(byte => byte is '.' | 'e' | 'E') }
+
+// Tries the point before, among and after the digits and some zeros, with the exponent that makes
+// up for it. Keeps the shortest of the words that start and end in the same ways.
+pub fn number_words(value: i128) -> List<Text> {
+  if value == 0 { return ["0", ".0"] }
+
+  sign = if value < 0 { "-" } else { "" }
+  units = value.abs().text()
+  digits = units.trim_end_chars("0")
+  var words: List<Text> = [number_text(value)]
+  if takes_point(words[0]) { words.push("{words[0]}.") }
+  for point_at in -2..=digits.size + 2 {
+    mantissa = if point_at < 0 {
+      ".{"0".repeat(-point_at)}{digits}"
+    } else if point_at < digits.size {
+      "{digits[..point_at]}.{digits[point_at..]}"
+    } else {
+      digits.pad_end(point_at, '0')
+    }
+
+    words.push("{sign}{mantissa}e{units.size - 24 - point_at}")
+  }
+
+  var best = Map<(Bool, Bool), Text>()
+  for word in words {
+    edit kept = best.get_or_insert((word[0] == '.', takes_point(word)), word)
+    if word.size < kept.size { kept = word }
+  }
+
+  best.values()
+}
+
 pub fn Spelling.loose_text(self) -> Text {
   "{Char(@letter)}{@numbers.map(value => number_text(value)).join(" ")}"
+}
+
+// The size of the shortest words, each after a letter or a space.
+pub fn Spelling.short_size(self) -> Int {
+  @numbers.sum(value => 1 + number_words(value).map(word => word.size).sorted()[0])
 }
 
 // A start of a path, with its last letter, and its last number unless a letter or a flag came
@@ -143,7 +191,8 @@ pub fn Spelling.loose_text(self) -> Text {
 type Draft { text: Text, letter: u8, last_number: Text }
 
 fn Draft.then(self, word: Str, is_flag_word: Bool) -> Draft {
-  runs_on = @last_number.is_empty() or word[0] == '-' or (word[0] == '.' and @last_number.has('.'))
+  runs_on =
+    @last_number.is_empty() or word[0] == '-' or (word[0] == '.' and not takes_point(@last_number))
   text = "{@text}{if runs_on { "" } else { " " }}{word}"
   Draft { text, letter: @letter, last_number: if is_flag_word { "" } else { word } }
 }
@@ -152,14 +201,14 @@ fn Draft.then(self, word: Str, is_flag_word: Bool) -> Draft {
 fn shortest_drafts(drafts: [Draft]) -> List<Draft> {
   var best = Map<(u8, Bool), Draft>()
   for draft in drafts {
-    edit kept = best.get_or_insert((draft.letter, draft.last_number.has('.')), draft)
+    edit kept = best.get_or_insert((draft.letter, takes_point(draft.last_number)), draft)
     if draft.text.size < kept.text.size { kept = draft }
   }
 
   best.values()
 }
 
-// Searches every letter, with and without writing it, and each number with and without a point.
+// Searches every letter, with and without writing it, and every way to write each number.
 pub fn shortest_text(strokes: [Stroke]) -> Text {
   var drafts: List<Draft> = [Draft { text: "", letter: 0, last_number: "" }]
   for count, stroke in strokes {
@@ -175,9 +224,10 @@ pub fn shortest_text(strokes: [Stroke]) -> Text {
       }
 
       for index, value in spelling.numbers {
-        var words: List<Text> = [number_text(value)]
-        if not is_flag(letter, index) and value % unit == 0 {
-          words.push(if value == 0 { ".0" } else { "{words[0]}." })
+        words: List<Text> = if is_flag(letter, index) {
+          [number_text(value)]
+        } else {
+          number_words(value)
         }
 
         open = shortest_drafts(

@@ -65,12 +65,15 @@ test "none of a refused path is passed on, up to 64 KB of output" {
   expect output.utf8_lossy() == "M1 1\n"
 }
 
-// Few values, so that points often line up and forms often tie, or else any count of digits.
+// Few values, so that points often line up and forms often tie, or else any count of digits. The
+// last two have runs of zeros, which an exponent can replace.
 table Grid | places: Int | max_digits: Int {
   units    | 0           | 1
   halves   | 1           | 1
   icon     | 2           | 4
   fine     | 24          | 30
+  hundreds | 4           | 1
+  scaled   | 24          | 3
 }
 
 fn Grid.draw(self, edit rng: random.Rng) -> i128 {
@@ -78,6 +81,14 @@ fn Grid.draw(self, edit rng: random.Rng) -> i128 {
   for _ in 0..rng.below(@max_digits + 2) { value = value * 10 + rng.below(10) }
   if self is :halves { value = value % 5 * 5 }
   if self is :fine { value -= value % i128(10.pow(rng.below(19))) }
+  if self is :hundreds {
+    value = value % 3 * [1, 1000, 1_000_000, 1_000_000][rng.below(4)]
+  }
+
+  if self is :scaled {
+    for _ in 0..rng.below(28) { value *= 10 }
+  }
+
   for _ in @places..24 { value *= 10 }
   if rng.below(2) == 0 { -value } else { value }
 }
@@ -138,19 +149,40 @@ fn check_path(edit rng: random.Rng, strokes: [Stroke], style: Style) {
   output = shorten_in_chunks(input, 1 + rng.below(200))
   expect model.read_path(output) == strokes
   expect output.size == model.shortest_text(strokes).size
-  expect style is :exponents or output.size <= input.size
+  expect output.size <= input.size
+}
+
+test "a number of any size is as short as can be, whatever is on either side" {
+  neighbors: List<i128> = [0, model.unit / 2, -model.unit, model.unit, 100 * model.unit]
+  var value: i128 = each(1, -1, 12, 123_456, 1_234_567, 12_345_678_901)
+  while value.abs() < ten_billion {
+    for before in neighbors {
+      for after in neighbors {
+        strokes = [
+          Stroke { kind: 'M', shape: [], points: [before, value] },
+          Stroke { kind: 'L', shape: [], points: [after, model.unit / 4] },
+        ]
+        shortest = model.shortest_text(strokes)
+        output = shorten_in_chunks(shortest, 1000)
+        expect model.read_path(output) == strokes[..]
+        expect output.size == shortest.size
+      }
+    }
+
+    value *= 10
+  }
 }
 
 // Nearly every stroke has two shortest spellings, so that the lookahead often runs out.
 fn draw_tied_path(edit rng: random.Rng, count: Int) -> List<Stroke> {
   letters = ["HV", "L", "LHVM", "LHVMTS"][rng.below(4)]
-  step = [1, 10, 100][rng.below(3)] * model.unit / 10
+  step = 10.pow(rng.below(9)) * model.unit / 100_000
   var strokes = List<Stroke>()
   while strokes.size < count {
     letter = if strokes.is_empty() { 'M' } else { letters[rng.below(letters.size)] }
     spelling = model.spelling_with(letter, () => step * (rng.below(13) - 6))
     stroke = model.stroke_after(strokes, spelling)
-    sizes = model.spellings_after(strokes, stroke).map(form => form.loose_text().size).sorted()
+    sizes = model.spellings_after(strokes, stroke).map(form => form.short_size()).sorted()
     if sizes[0] == sizes[1] or rng.below(100) == 0 { strokes.push(stroke) }
   }
 
@@ -272,5 +304,5 @@ test "a damaged path is refused, or else shortened for good" (seed: Int, grid: G
 
   output = shorten_in_chunks(input, 1 + rng.below(200)) catch _ { return }
   expect shorten_in_chunks(output, 1000) == output
-  expect output.size <= input.size or input.lower_ascii().has('e')
+  expect output.size <= input.size
 }

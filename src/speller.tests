@@ -3,8 +3,9 @@
 import random
 import ./model { Spelling, Stroke }
 
-// A `tidy` path has no optional byte but its letters, so it's hard to shorten.
-pub type Style = tidy | padded | exponents
+// A `tidy` path has no optional byte but its letters, so it's hard to shorten. A `terse` one is the
+// same, but may have exponents.
+pub type Style = tidy | terse | padded | exponents
 
 fn one_of(edit rng: random.Rng, texts: [Str]) -> Text { texts[rng.below(texts.size)] }
 
@@ -13,6 +14,10 @@ fn padding(edit rng: random.Rng) -> Text { "0".repeat([0, 0, 0, 1, 2, 7, 16, 45]
 
 fn number_text(edit rng: random.Rng, value: i128, style: Style) -> Text {
   if style is :tidy { return model.number_text(value) }
+  if style is :terse {
+    words = model.number_words(value)
+    return words[rng.below(words.size)]
+  }
 
   has_exponent = style is :exponents and rng.below(2) == 0
   exponent = if has_exponent { rng.below(81) - 40 } else { 0 }
@@ -37,7 +42,7 @@ fn number_text(edit rng: random.Rng, value: i128, style: Style) -> Text {
 type Speller { style: Style, text: Text = "", letter: u8 = 0, last_number: Text = "" }
 
 fn Speller.add_spaces(edit self, edit rng: random.Rng) {
-  if @style is not :tidy {
+  if @style is not :tidy | :terse {
     @text.add(one_of(edit rng, ["", "", "", " ", " ", "\t", " \r "]))
   }
 }
@@ -46,12 +51,12 @@ fn Speller.add_word(edit self, edit rng: random.Rng, word: Str) {
   size_before = @text.size
   follows_letter = @text[size_before - 1].is_letter()
   @add_spaces(edit rng)
-  if @style is not :tidy and not follows_letter and rng.below(3) == 0 {
+  if @style is not :tidy | :terse and not follows_letter and rng.below(3) == 0 {
     @text.add(",")
     @add_spaces(edit rng)
   }
 
-  takes_no_point = @last_number.has('.') or @last_number.lower_ascii().has('e')
+  takes_no_point = not model.takes_point(@last_number)
   runs_on = @last_number.is_empty() or word[0] is '-' | '+' or (word[0] == '.' and takes_no_point)
   if @text.size == size_before and not runs_on { @text.add(" ") }
   @text.add(word)
