@@ -8,10 +8,6 @@
   that letter's case may change: `M100 100L101 101` becomes `m100 100 1 1`. If you join the lines
   again, that part has moved. Keeping each line's first letter would help, at up to a byte a line,
   but only reading the whole file as one path would be safe.
-- **Does it have exponents?** SPEC.md speaks only of decimals. Exporters do write `1e-7`, so that's
-  read, but it's written back as a plain decimal, which any reader knows. That can be longer:
-  `M1e-7 1e9` becomes `M.0000001 1000000000`. If your readers all know exponents, writing them would
-  stop that, and would shorten `1000` and `.0001` too.
 - **May an arc's flags run together?** They're taken to be single characters and not numbers, as in
   SVG, so `a5 5 0 0 1 9 9` is written `a5 5 0 019 9`.
 - **How exact is exact?** Constant memory needs a limit, and SPEC.md gives none. It's 24 decimal
@@ -23,7 +19,8 @@
    is added, dropped or turned into another kind.
 2. A shorthand curve is used only when its implied control point is the true one.
 3. A separator is dropped only where the numbers still read back the same.
-4. A path never gets longer, unless it had exponents, and the savings that are reported are real.
+4. A path never gets longer, whatever its spelling, and a second run changes nothing. The savings
+   that are reported are real.
 5. A path that can't be read exactly is refused, with its line and column. It's never guessed at.
 6. Memory doesn't grow with the input, however long a path or a number is.
 
@@ -32,8 +29,13 @@
   No final newline is added.
 - A comma may only stand between two operands. A byte-order mark is refused.
 - Where forms are equally short, it prefers a shorthand, then a letter that lets the next one be
-  left out, and then the input's own. A second run changes nothing.
-- After a fraction, zero is written `.0`, so that `.5 0 .5` becomes `.5.0.5`.
+  left out, and then the input's own.
+- An exponent has a lower-case `e`, no plus sign and no padding. Of two that are equally short,
+  counting separators, it takes the one with no point: `.5 1e-5`, but `.5.1e-9`.
+- After a fraction or an exponent, zero is written `.0`, so that `.5 0 .5` becomes `.5.0.5`.
+- Before a zero, hundreds always take an exponent, which costs nothing and may save a byte later:
+  `100 0` becomes `1e2.0`.
+- If an exponent on either of two neighbors would save the same byte, the second has it: `100 1e-4`.
 - An implied control point has to be in range too. An offset, a radius or a rotation has to be under
   20 billion in size, and an exponent can have at most 18 digits after its leading zeros.
 - The first refused path stops the run. The paths before it have been printed, and none of it has,

@@ -9,8 +9,10 @@ reads one path on each line, in SVG's path notation (the text of a `d` attribute
     63 -> 33 bytes, saved 30 (47.6%)
 
 `shorten FILE` reads a file. The savings go to standard error, unless you pass `--quiet`. With
-`--out FILE` the result is saved all or nothing, and that may be the input file. It never writes an
-exponent, so a path that has some can get longer.
+`--out FILE` the result is saved all or nothing, and that may be the input file.
+
+No path gets longer. A number is written with an exponent wherever that makes the path shorter,
+counting separators, so `M1000 100` becomes `M1e3 100`, and `M100 .5` becomes `M1e2.5`.
 
 Numbers can have 24 decimal places, and coordinates can go up to 10 billion either way. Nothing is
 ever rounded, so a path that needs more is refused, as a malformed one is:
@@ -26,7 +28,8 @@ It exits with 1 for a refused path, 2 for a wrong option or unreadable input, an
 | scanner.stet | reads commands by a state table, with a fast path in plain_number.stet |
 | pen.stet | works out each move's absolute, relative and shorthand forms, in number.stet's decimals |
 | chooser.stet | picks the shortest form, looking up to 16 moves ahead to break ties |
-| writer.stet | drops the letters and separators that aren't needed, and digits.stet the zeros |
+| writer.stet | drops the letters and separators that aren't needed |
+| spelling.stet | writes a number as digits.stet's decimal, or with an exponent in place of its zeros |
 | shortener.stet | joins those into a stream |
 
 On one core it reads about 100 MB of icons a second, or 150 MB of maps. A single path of 5 GB took
@@ -68,9 +71,10 @@ The first two are claimed on `Shortener.feed` and `finish`, and rest on a claim 
 ## What's only tested
 - That the definition is right. A separate, plain reader reads the output of generated paths, which
   have commas, signs, padding and exponents, and points on both sides of the limits.
-- That no spelling without exponents is shorter, against an exhaustive search. The exception is a
-  run of ties that each depend on the next, which can cost a byte for every 16 moves in it.
-- That a path with no exponents never gets longer, and that a second run changes nothing.
+- That no spelling is shorter, against an exhaustive search. The exception is a run of ties
+  that each depend on the next, which can cost a byte for every 16 moves in it.
+- That a path never gets longer, and that a second run changes nothing.
+- That an exponent is only written where it saves a byte, or is free and comes before a zero.
 - A refusal's line, column and reason, and that just the paths before it are printed.
 - That damaged input causes no panic.
 - The line that reports the savings, the exit codes, and `--out` under crashes.

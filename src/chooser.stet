@@ -57,7 +57,7 @@ fn Ties.tail_before(self, next: Letter) -> Tail {
 
 fn Ties.add(edit self, letter: Letter, tail: Tail) {
   @letters.bits |= bit_of(letter)
-  if tail is :fraction { @ending_in_fraction.bits |= bit_of(letter) }
+  if tail is :fraction | :hundreds { @ending_in_fraction.bits |= bit_of(letter) }
 }
 
 // A shorthand drops at least two bytes, so its long form never needs to be tried.

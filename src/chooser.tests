@@ -20,6 +20,8 @@ test shorten {
   "M10 10C11 11 12 13 15 15C18 17 19 19 19 10" => "M10 10c1 1 2 3 5 5s4 4 4-5"
   "M10 10Q12 13 15 15Q18 17 19 10"             => "M10 10q2 3 5 5t4-5"
   "M10 10A5 5 0 0 1 15 15"                     => "M10 10a5 5 0 015 5"
+  "M7 7H100007"                                => "M7 7h1e5"
+  "M998999 7h1001"                             => "M998999 7H1e6"
   "M1 1h2V5z"                                  => "M1 1h2V5z"
 }
 
@@ -28,6 +30,10 @@ test "a tie is broken by the moves that follow it" {
   expect shorten("M10 0H-20H-25") == "M10 0h-30-5"
   expect shorten("M10 0h-30h15") == "M10 0H-20-5"
   expect shorten("M10 0H-20H-40H-60H-65") == "M10 0h-30-20-20-5"
+}
+
+test "a tie goes to hundreds if the next move can run on from their exponent" {
+  expect shorten("M101 1H201h.5") == "M101 1h1e2.5"
 }
 
 test "earlier ties don't stop the next move from breaking one" {

@@ -13,11 +13,11 @@ pub type Lead = minus | point | zero | digit
 
 // A number's sign, and the digits of its absolute value.
 pub type Digits {
-  is_negative: Bool,
+  pub readonly is_negative: Bool,
   whole: Size,
   fraction: octet.Value,  // the first 8 places
   rest: number.Low,       // the other 16
-  places: Int,
+  pub readonly places: Int,
 }
   claim @whole < 20_000_000_000, 0 <= @places <= number.max_places, @places <= 8 or @rest != 0
   claim every i in @places..number.max_places { padded_places(@fraction, @rest)[i] == '0' }
@@ -56,7 +56,7 @@ pub inline fn Digits.new(value: Number) -> Digits {
   }
 
   fraction = high % high_scale
-  places = if rest == 0 { octet.significant_count(fraction) } else { places_with(rest) }
+  places = if rest == 0 { octet.significant_count(fraction) } else { 8 + significant_count(rest) }
   proof if rest == 0 {
     zeros_after(fraction, places)
     zeros_after(0, 0)
@@ -67,18 +67,40 @@ pub inline fn Digits.new(value: Number) -> Digits {
   digits
 }
 
-fn places_with(rest: number.Low) -> Int {
-  claim 8 <= result <= number.max_places
-  claim every i in result - 8..16 { sixteen_digits(rest)[i] == '0' }
+// Counts the value's sixteen digits up to the last one that isn't zero.
+fn significant_count(value: number.Low) -> Int {
+  claim 0 <= result <= 16
+  claim every i in result..16 { sixteen_digits(value)[i] == '0' }
 
-  proof zeros_after(rest / high_scale, octet.significant_count(rest / high_scale))
-  proof zeros_after(rest % high_scale, octet.significant_count(rest % high_scale))
-  if rest % high_scale == 0 { return 8 + octet.significant_count(rest / high_scale) }
+  proof zeros_after(value / high_scale, octet.significant_count(value / high_scale))
+  proof zeros_after(value % high_scale, octet.significant_count(value % high_scale))
+  if value % high_scale == 0 { return octet.significant_count(value / high_scale) }
 
-  16 + octet.significant_count(rest % high_scale)
+  8 + octet.significant_count(value % high_scale)
 }
 
 pub fn Digits.has_point(self) -> Bool { @places > 0 }
+
+// Whether it's a multiple of 100, other than zero.
+pub fn Digits.is_round(self) -> Bool { (@whole != 0) & (@whole % 100 == 0) & (@places == 0) }
+
+// Whether it's under a thousandth in size, but not zero.
+pub fn Digits.is_tiny(self) -> Bool {
+  (@whole == 0) & (@fraction < high_scale / 1000) & @has_point()
+}
+
+// Counts the zeros that a round number ends with.
+pub inline fn Digits.trailing_zeros(self) -> Int { 16 - significant_count(@whole) }
+
+// Counts the zeros that follow a tiny number's point.
+pub inline fn Digits.leading_zeros(self) -> Int {
+  if @fraction != 0 { octet.leading_zeros(@fraction) } else { 8 + leading_zeros_in(@rest) }
+}
+
+fn leading_zeros_in(value: number.Low) -> Int {
+  if value >= high_scale { return octet.leading_zeros(value / high_scale) }
+  8 + octet.leading_zeros(value)
+}
 
 pub fn Digits.lead(self) -> Lead {
   spec text = @numeral()

@@ -54,7 +54,14 @@ fn read_number(text: Str, edit at: Int) -> i128 {
   if is_negative { -value } else { value }
 }
 
+// A number, and where its text is.
+pub data Word { value: i128, start: Int, end: Int }
+
 pub fn read_path(text: Str) -> List<Stroke> {
+  read_words(text, _ => {})
+}
+
+pub fn read_words(text: Str, visit: fn(Word)) -> List<Stroke> {
   var strokes = List<Stroke>(), at = 0, letter = u8(0)
   while at < text.size {
     letter = if text[at].is_letter() { text[at] } else { repeated(letter) }
@@ -66,7 +73,10 @@ pub fn read_path(text: Str) -> List<Stroke> {
         numbers.push(unit * (text[at] - '0'))
         at += 1
       } else {
-        numbers.push(read_number(text, edit at))
+        start = at
+        value = read_number(text, edit at)
+        visit(Word { value, start, end: at })
+        numbers.push(value)
       }
     }
 

@@ -82,6 +82,9 @@ pub fn significant_count(value: Value) -> Int {
   if in_second == 0 { in_first } else { 4 + in_second }
 }
 
+// Counts the zeros that the value's eight digits start with.
+pub fn leading_zeros(value: Value) -> Int { spread(value).trailing_zeros() / 8 }
+
 // The digits that some text starts with, moved to the start of an octet and followed by zeros.
 pub data Run { digits: u64, count: Int where 0 <= it <= 8 }
 

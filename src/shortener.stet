@@ -85,7 +85,7 @@ pub fn Shortener.feed(edit self, chunk: [u8]) fails Refusal {
 
   @savings.bytes_in += chunk.size
   @input = proof_only(@input + chunk)
-  if @writer.bytes().size - @ready_size > max_held_bytes { @ready_size = @writer.bytes().size }
+  if @writer.bytes().size - @ready_size > max_held_bytes { @ready_size = @writer.settled().size }
 }
 
 fn Shortener.shorten(edit self, chunk: [u8], edit at: Size) {

@@ -31,6 +31,11 @@ test "a path with exponents doesn't get longer" {
   expect shorten(path) == path
 }
 
+test "a number has an exponent where that's shorter, whether or not the input's did" {
+  expect shorten("M1000 100\nM.001 -0.00012\nM1.2E+04 1.2E+03\nM100 .5\nM.5 1e-4\n")
+    == "M1e3 100\nM.001-12e-5\nM12e3 1200\nM1e2.5\nM.5.0001\n"
+}
+
 test "a refusal has its line and column" {
   expect shorten("M0 0\n\nM1 1 L2 x\n") fails Refusal { line: 3, column: 9, .. }
 }
@@ -50,6 +55,20 @@ test "a long path is passed on before it ends" {
   }
 
   expect passed_on > 100_000
+}
+
+test "a long path is passed on in whole commands, and hundreds can still take an exponent" {
+  var stream = Shortener.new(), output = List<u8>()
+  start = "M1234 1234{"h1v1".repeat(max_held_bytes / 4)}"
+  stream.feed("{start}h100 ")
+  stream.drain(bytes => output.extend(bytes))
+  expect output.utf8_lossy() == start
+
+  (rest, end) = each(("h.5", "h1e2.5"), ("h5", "h100 5"), ("", "h100"))
+  stream.feed(rest)
+  stream.finish()
+  stream.drain(bytes => output.extend(bytes))
+  expect output.utf8_lossy() == start + end
 }
 
 test "none of a refused path is passed on, up to 64 KB of output" {
@@ -150,6 +169,27 @@ fn check_path(edit rng: random.Rng, strokes: [Stroke], style: Style) {
   expect model.read_path(output) == strokes
   expect output.size == model.shortest_text(strokes).size
   expect output.size <= input.size
+  check_exponents(output)
+}
+
+// Each exponent saves a byte over the plain decimal, counting the space that `.5` or `.0` would
+// need.
+fn check_exponents(output: Str) {
+  var words = List<model.Word>()
+  _ = model.read_words(output, word => words.push(word))
+  for index, word in words {
+    if not output[word.start..word.end].has('e') { continue }
+
+    plain = model.number_text(word.value)
+    var saved = plain.size - (word.end - word.start)
+    if plain[0] == '.' and output[word.start - 1] == ' ' {
+      before = words[index - 1]
+      saved -= Int(not model.takes_point(output[before.start..before.end]))
+    }
+
+    saved += Int(output.get(word.end) == '.' and model.takes_point(plain))
+    expect saved > 0
+  }
 }
 
 test "a number of any size is as short as can be, whatever is on either side" {
@@ -166,6 +206,7 @@ test "a number of any size is as short as can be, whatever is on either side" {
         output = shorten_in_chunks(shortest, 1000)
         expect model.read_path(output) == strokes[..]
         expect output.size == shortest.size
+        check_exponents(output)
       }
     }
 

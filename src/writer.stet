@@ -3,13 +3,17 @@
 part proofs/writer
 
 import ./command { Letter, Operands, Verb }
-import ./digits { Digits, Lead }
+import ./digits { Lead }
 import ./notation { Item, Reader }
+import ./number { Number }
 import ./numeral { Numeral }
 import ./scanner
+import ./spelling { Spelling }
 
 // What has just been written. It's `open` after a letter or a flag, which nothing can run into.
-pub type Tail = open | whole | fraction
+// An exponent counts as a `fraction`, since a point can't join either. So does `hundreds`, whose
+// last two zeros are turned into `e2` if the next number needs that.
+pub type Tail = open | whole | fraction | hundreds
 
 // What goes between two numbers.
 pub table Joint | size: Int | byte: u8 {
@@ -20,17 +24,18 @@ pub table Joint | size: Int | byte: u8 {
 
 // After a fraction, `.0` is no longer than a space and `0`, and lets the next fraction run on.
 pub table joint(tail: Tail, lead: Lead) -> Joint {
-  :open     | _      => :nothing
-  _         | :minus => :nothing
-  :fraction | :point => :nothing
-  :fraction | :zero  => :point
-  _         | _      => :space
+  :open                  | _      => :nothing
+  _                      | :minus => :nothing
+  :fraction or :hundreds | :point => :nothing
+  :fraction or :hundreds | :zero  => :point
+  _                      | _      => :space
 }
 
 // Whether the scanner's table ends a number that has this tail when it meets this byte.
 spec fn is_ended_by(tail: Tail, byte: u8) -> Bool {
-  state: scanner.State = if tail is :fraction { :fraction } else { :whole }
-  scanner.rule(state, scanner.class_of(byte)) is :end_number
+  class = scanner.class_of(byte)
+  if tail is :whole { return scanner.rule(:whole, class) is :end_number }
+  scanner.rule(:fraction, class) is :end_number and scanner.rule(:exponent, class) is :end_number
 }
 
 spec fn can_start(lead: Lead, byte: u8) -> Bool {
@@ -69,14 +74,19 @@ fn all_joints() -> [[Joint; Lead.all.size]; Tail.all.size] {
   all_tails
 }
 
-fn joint_before(digits: Digits, tail: Tail) -> Joint {
-  claim result == joint(tail, digits.lead())
-
-  joints[Int(tail)][Int(digits.lead())]
+inline fn spell_after(tail: Tail, value: Number) -> Spelling {
+  Spelling(value, tail is :fraction | :hundreds)
 }
 
-fn tail_after(before: Joint, digits: Digits) -> Tail {
-  if digits.has_point() | (before is :point) { :fraction } else { :whole }
+inline fn joint_before(word: Spelling, tail: Tail) -> Joint {
+  claim result == joint(tail, word.lead())
+
+  joints[Int(tail)][Int(word.lead())]
+}
+
+inline fn tail_after(before: Joint, word: Spelling) -> Tail {
+  if word.is_hundreds() { return :hundreds }
+  if word.takes_point() & (before is not :point) { :whole } else { :fraction }
 }
 
 fn has_flags_before(verb: Verb, slot: Int) -> Bool { verb is :arc and slot == command.endpoint }
@@ -94,24 +104,32 @@ pub fn measure(verb: Verb, operands: Operands, tail: Tail) -> Extent {
       extent = Extent { size: extent.size + flags_size, tail: :open }
     }
 
-    digits = Digits(operands.slots[slot])
-    before = joint_before(digits, extent.tail)
-    extent.size += before.size + digits.size()
-    extent.tail = tail_after(before, digits)
+    word = spell_after(extent.tail, operands.slots[slot])
+    before = joint_before(word, extent.tail)
+    extent.size += before.size + word.size()
+    extent.tail = tail_after(before, word)
   }
 
   extent
 }
 
-// Whether a command's first number can follow the last one of another with no space between them.
+// Whether a number is better off right after `tail` than after a space or a letter. `.0001` isn't,
+// as it could then be `1e-4`. `.0` is, as the next number may run on from it.
+fn gains_from(value: Number, tail: Tail) -> Bool {
+  word = spell_after(tail, value)
+  joint_before(word, tail) is not :space and word.size() == spell_after(:open, value).size()
+}
+
+// Whether a command is better off right after the last number of another than after its own letter.
 pub fn runs_on(verb: Verb, operands: Operands, tail: Tail) -> Bool {
-  tail is not :open and joint_before(Digits(operands.slots[verb.first_slot]), tail) is not :space
+  tail is not :open and gains_from(operands.slots[verb.first_slot], tail)
 }
 
 pub type Writer {
   output: List<u8> = [],
   implied: Letter? = none,
   tail: Tail = :open,
+  unsettled_size: Size = 0,  // of the last command, if its end may still change
   pub readonly discarded: ProofOnly<List<u8>> = proof_only([]),
   pub readonly items: ProofOnly<List<Item>> = proof_only([]),  // all that it was given to write
 }
@@ -125,9 +143,9 @@ pub type Writer {
 // All that has been written.
 pub spec fn Writer.text(self) -> [u8] { @discarded + @output }
 
-// Whether this is the `earlier` writer, with nothing done to it but to add bytes.
+// Whether this is the `earlier` writer, with no change to the bytes that it had settled.
 pub spec fn Writer.continues(self, earlier: Writer) -> Bool {
-  @discarded == earlier.discarded and earlier.bytes().is_prefix_of(@bytes())
+  @discarded == earlier.discarded and earlier.settled().is_prefix_of(@settled())
 }
 
 // Whether the text is whole lines, which spell the items.
@@ -143,8 +161,12 @@ pub fn Writer.new() -> Writer {
 
 pub fn Writer.bytes(self) -> [u8] { @output }
 
+// The bytes of the commands that no later one can change.
+pub fn Writer.settled(self) -> [u8] { @output[..@output.size - @unsettled_size] }
+
 // Forgets the first bytes, once they've been passed on.
 pub fn Writer.discard(edit self, count: Size) {
+  require count <= @settled().size
   claim @discarded == old @discarded + (old @output)[..count]
   claim @text() == (old self).text(), @items == old @items
 
@@ -161,6 +183,7 @@ pub fn Writer.write(edit self, letter: Letter, operands: Operands) {
   claim @items == old @items + [:command(written)]
   claim @continues(old self)
 
+  start = @output.size
   spec var reader = Reader { items: @items, letter: @implied }
   if @implied != letter {
     proof add_letter(@discarded + @output, @tail, reader, letter)
@@ -187,22 +210,35 @@ pub fn Writer.write(edit self, letter: Letter, operands: Operands) {
       @tail = :open
     }
 
-    digits = Digits(operands.slots[slot])
-    before = joint_before(digits, @tail)
+    value = operands.slots[slot]
+    if @tail is :hundreds { @tail = settle_hundreds(edit @output, value) }
 
-    proof add_number(@discarded + @output, @tail, reader, digits, operands.slots[slot].units())
-    spec reader = reader.add(operands.slots[slot].units()) else reader
+    word = spell_after(@tail, value)
+    before = joint_before(word, @tail)
+
+    proof add_number(@discarded + @output, @tail, reader, word, value.units())
+    spec reader = reader.add(value.units()) else reader
 
     // This too avoids a branch.
     @output.push(before.byte)
     @output.truncate(@output.size - 1 + before.size)
 
-    digits.write(edit @output)
-    @tail = tail_after(before, digits)
+    word.write(edit @output)
+    @tail = tail_after(before, word)
   }
 
+  @unsettled_size = if @tail is :hundreds { @output.size - start } else { 0 }
   @implied = letter.implied()
   @items = proof_only(@items + [:command(written)])
+}
+
+// Turns the `00` that the output ends with into `e2`, if only that lets the next number run on.
+fn settle_hundreds(edit output: List<u8>, next: Number) -> Tail {
+  if not gains_from(next, :fraction) or gains_from(next, :whole) { return :whole }
+
+  output.truncate(output.size - 2)
+  output.extend(['e', '2'])
+  :fraction
 }
 
 pub fn Writer.end_path(edit self) {
@@ -211,6 +247,7 @@ pub fn Writer.end_path(edit self) {
 
   @output.push('\n')
   @implied = none
+  @unsettled_size = 0
   @tail = :open
   @items = proof_only(@items + [:end_of_path])
 }

@@ -21,16 +21,43 @@ test respell {
   "M 0 0 a 1 1 0.5 0 1 0 0.5 a 1 1 0 1 0 0.5 0" => "M0 0a1 1 .5 010 .5 1 1 0 10.5.0"
 }
 
+test "an exponent is written where it saves a byte, counting the separator" {
+  expect respell("M 1000 -0.00012") == "M1e3-12e-5"
+  expect respell("M 100 1200") == "M100 1200"
+  expect respell("M 0.001 0.0001") == "M.001.0001"
+  expect respell("M 0.0001 -0.0001") == "M1e-4-1e-4"
+  expect respell("M 0.0001234567 0.00001234567") == "M.0001234567.1234567e-4"
+  expect respell("M 1000 0.5") == "M1e3.5"
+}
+
+test "of two exponents that are as short, it takes the one with no point and no padding" {
+  expect respell("M .1e-9 1e-10") == "M1e-10.1e-9"
+  expect respell("M .5 .1e-4 L .1e-10 -.1e-9") == "M.5 1e-5 1e-11-1e-10"
+  expect respell("m .5 .1e4 l 10e9 1") == "m.5 1e3 1e10 1"
+}
+
+test "hundreds take an exponent only to let a point or a zero run on" {
+  expect respell("M -1200 .5") == "M-12e2.5"
+  expect respell("M 100 0 L 0 .5") == "M1e2.0.0.5"
+  expect respell("M 1 100 L .5 100 L 1e-10 100") == "M1 1e2.5 1e2.1e-9 100"
+  expect respell("M 100 -.5 L 100 .0001 L 100 1.5") == "M100-.5 100 1e-4 100 1.5"
+  expect respell("M 1 100 h .5 a 1 1 100 0 1 .5 1") == "M1 100h.5a1 1 100 01.5 1"
+}
+
 // Each kind of number that the separators depend on.
-table Sample | digits: Int | exponent: Int {
-  zero       | 0           | 0
-  one        | 1           | 0
-  ten        | 1           | 1
-  half       | 5           | -1
-  tiny       | 1           | -24
-  mixed      | 15          | -1
-  minus_one  | -1          | 0
-  minus_half | -5          | -1
+table Sample   | digits: Int | exponent: Int {
+  zero         | 0           | 0
+  one          | 1           | 0
+  ten          | 1           | 1
+  hundred      | 1           | 2
+  thousand     | 1           | 3
+  fourth_place | 1           | -4
+  tenth_place  | 1           | -10
+  half         | 5           | -1
+  tiny         | 1           | -24
+  mixed        | 15          | -1
+  minus_one    | -1          | 0
+  minus_half   | -5          | -1
 }
 
 fn Sample.value(self) -> Number { number.from_digits(@digits < 0, @digits.abs(), @exponent) }

@@ -9,7 +9,7 @@ spec fn reads_as(text: [u8], tail: Tail, expected: Reader) -> Bool {
     and expected.numeral == Numeral {}
     and match tail {
       :open => reader.numeral.part is :start
-      :whole => reader.numeral.part is :whole
+      :whole | :hundreds => reader.numeral.part is :whole
       :fraction => reader.numeral.part is :fraction
     }
 }
@@ -58,18 +58,18 @@ proof fn add_text(text: [u8], tail: Tail, expected: Reader, added: Numeral, valu
   prove [word[0]] + word[1..] == word, text + [word[0]] + word[1..] == text + word
 }
 
-proof fn add_number(text: [u8], tail: Tail, expected: Reader, digits: Digits, value: Int) {
+proof fn add_number(text: [u8], tail: Tail, expected: Reader, word: Spelling, value: Int) {
   require reads_as(text, tail, expected), expected.letter is not none, not expected.expects_flag()
-  require digits.numeral().is_plain(), digits.numeral().units() == value
+  require word.numeral().is_plain(), word.numeral().units() == value
 
-  spec before = joint(tail, digits.lead())
-  spec longer = text + before.text() + digits.numeral().plain_text()
-  claim expected.add(value) is some(next) and reads_as(longer, tail_after(before, digits), next)
+  spec before = joint(tail, word.lead())
+  spec longer = text + before.text() + word.numeral().plain_text()
+  claim expected.add(value) is some(next) and reads_as(longer, tail_after(before, word), next)
 
   if before is :nothing {
-    add_text(text, tail, expected, digits.numeral(), value)
+    add_text(text, tail, expected, word.numeral(), value)
   } else if before is :space {
-    add_text(text + [' '], :open, expected, digits.numeral(), value)
+    add_text(text + [' '], :open, expected, word.numeral(), value)
   } else {
     zero = Numeral { part: :fraction, fraction: ['0'] }
     add_text(text, tail, expected, zero, 0)

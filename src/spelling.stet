@@ -1,0 +1,122 @@
+// The shortest text for a number. That's its decimal, unless an exponent can take the place of more
+// bytes than its own, which have to be the zeros at one end.
+
+import ./digits { Digits, Lead }
+import ./number { Number }
+import ./numeral { Numeral }
+
+type Form =
+  | plain            // 12000 or .0000000012
+  | round            // 12e3
+  | tiny             // 12e-10
+  | tiny_with_point  // .12e-8, which only pays if it saves a space
+
+// `zeros` counts those that an exponent replaces, or could.
+pub type Spelling { digits: Digits, form: Form = :plain, zeros: Int = 0 }
+
+// The pieces of the text that `write` adds.
+pub spec fn Spelling.numeral(self) -> Numeral {
+  plain = @digits.numeral()
+  significant = plain.fraction.last_items(max(plain.fraction.size - @zeros, 0))
+  mantissa = match @form {
+    :plain => return plain
+    :round => Numeral { ..plain, whole: plain.whole.first_items(max(plain.whole.size - @zeros, 0)) }
+    :tiny => Numeral { ..plain, whole: significant, fraction: [] }
+    :tiny_with_point => Numeral { ..plain, fraction: significant }
+  }
+
+  Numeral {
+    ..mantissa,
+    part: :exponent,
+    is_exponent_negative: @exponent() < 0,
+    exponent: exponent_digits(@exponent().abs()),
+  }
+}
+
+spec fn exponent_digits(size: Int) -> [u8] {
+  require 0 <= size < 100
+
+  if size < 10 { ['0' + u8(size)] } else { ['0' + u8(size / 10), '0' + u8(size % 10)] }
+}
+
+// If `point_runs_on`, a number that starts with a point needs no space before it. A tie goes to the
+// plain decimal, and then to the exponent with no point.
+pub inline fn Spelling.new(value: Number, point_runs_on: Bool) -> Spelling {
+  digits = Digits(value)
+  if digits.is_round() {
+    zeros = digits.trailing_zeros()
+    return Spelling {
+      digits,
+      form: if zeros > exponent_size(zeros) { :round } else { :plain },
+      zeros,
+    }
+  }
+
+  if not digits.is_tiny() { return Spelling { digits } }
+
+  // These sizes leave out the sign and the other digits, which every form has.
+  zeros = digits.leading_zeros()
+  point = Int(not point_runs_on or digits.is_negative)
+  plain = point + zeros
+  without_point = exponent_size(-digits.places)
+  with_point = point + exponent_size(-zeros)
+  form: Form = if plain <= min(without_point, with_point) {
+    :plain
+  } else if without_point <= with_point {
+    :tiny
+  } else {
+    :tiny_with_point
+  }
+
+  Spelling { digits, form, zeros }
+}
+
+fn exponent_size(exponent: Int) -> Int { 2 + Int(exponent < 0) + Int(exponent.abs() >= 10) }
+
+fn Spelling.exponent(self) -> Int {
+  match @form {
+    :plain => 0
+    :round => @zeros
+    :tiny => -@digits.places
+    :tiny_with_point => -@zeros
+  }
+}
+
+// Whether a point after it would be read as part of it.
+pub fn Spelling.takes_point(self) -> Bool { (@form is :plain) & (not @digits.has_point()) }
+
+// Whether it ends in `00`, where `e2` would be no longer.
+pub fn Spelling.is_hundreds(self) -> Bool { @takes_point() & (@zeros == 2) }
+
+pub fn Spelling.lead(self) -> Lead {
+  if @form is :tiny and not @digits.is_negative { :digit } else { @digits.lead() }
+}
+
+// The count of bytes that `write` adds.
+pub inline fn Spelling.size(self) -> Int {
+  if @form is :plain { return @digits.size() }
+  @digits.size() - @zeros - Int(@form is :tiny) + exponent_size(@exponent())
+}
+
+pub inline fn Spelling.write(self, edit output: List<u8>) {
+  @digits.write(edit output)
+  if @form is :plain { return }
+
+  if @form is :round {
+    output.truncate(output.size - @zeros)
+  } else {
+    first_place = output.size - @digits.places
+    output.remove_range(first_place - Int(@form is :tiny), first_place + @zeros)
+  }
+
+  write_exponent(@exponent(), edit output)
+}
+
+fn write_exponent(exponent: Int, edit output: List<u8>) {
+  require -100 < exponent < 100
+
+  output.push('e')
+  if exponent < 0 { output.push('-') }
+  if exponent.abs() >= 10 { output.push('0' + u8(exponent.abs() / 10)) }
+  output.push('0' + u8(exponent.abs() % 10))
+}
