@@ -36,6 +36,11 @@ test "a number has an exponent where that's shorter, whether or not the input's 
     == "M1e3 100\nM.001-12e-5\nM12e3 1200\nM1e2.5\nM.5.0001\n"
 }
 
+test "a script's near-zero is kept, and doesn't stop the run" {
+  expect shorten("M3.061616997868383e-15,-50A50,50,0,0,1,50,0L0,0Z\nM 1,2\n")
+    == "M3061616997868383e-30-50A50 50 0 0150 0H0Z\nM1 2\n"
+}
+
 test "a refusal has its line and column" {
   expect shorten("M0 0\n\nM1 1 L2 x\n") fails Refusal { line: 3, column: 9, .. }
 }
