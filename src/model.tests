@@ -1,13 +1,22 @@
 // A slow, plain version of the notation, which shares nothing with the program. A number is one
-// integer, in units of the 24th place. It reads only valid paths.
+// integer, in units of the last place. It reads only valid paths.
+
+import big { Integer }
 
 // What a command draws. `kind` is M, L, C, Q, A or Z, and `points` has absolute x's and y's. For an
 // arc, `shape` has the radii, the rotation and the flags.
-pub data Stroke { kind: u8, shape: List<i128>, points: List<i128> }
+pub data Stroke { kind: u8, shape: List<Integer>, points: List<Integer> }
 
-pub data Spelling { letter: u8, numbers: List<i128> }
+pub data Spelling { letter: u8, numbers: List<Integer> }
 
-pub const unit: i128 = 1_000_000_000_000_000_000_000_000
+pub const max_places = 24
+
+// `digits` times ten to the power of `exponent`.
+pub fn decimal(digits: Int, exponent: Int = 0) -> Integer { from_text(digits.text(), exponent) }
+
+pub fn from_text(digits: Str, exponent: Int) -> Integer {
+  Integer.parse_decimal(digits + "0".repeat(max_places + exponent)) else panic("expected digits")
+}
 
 table operand_count(capital: u8) -> Int {
   'Z'               => 0
@@ -36,7 +45,7 @@ fn read_digits(text: Str, edit at: Int) -> Text {
   text[start..at]
 }
 
-fn read_number(text: Str, edit at: Int) -> i128 {
+fn read_number(text: Str, edit at: Int) -> Integer {
   is_negative = skip_byte(text, edit at, '-')
   whole = read_digits(text, edit at)
   fraction: Text = if skip_byte(text, edit at, '.') { read_digits(text, edit at) } else { "" }
@@ -46,16 +55,12 @@ fn read_number(text: Str, edit at: Int) -> i128 {
     exponent = sign * (read_digits(text, edit at).to_int() else panic("an exponent has digits"))
   }
 
-  var value = i128(0)
-  for byte in "{whole}{fraction}{"0".repeat(24 + exponent - fraction.size)}".bytes {
-    value = value * 10 + (byte - '0')
-  }
-
-  if is_negative { -value } else { value }
+  value = from_text(whole + fraction, exponent - fraction.size)
+  if is_negative { value.neg() } else { value }
 }
 
 // A number, and where its text is.
-pub data Word { value: i128, start: Int, end: Int }
+pub data Word { value: Integer, start: Int, end: Int }
 
 pub fn read_path(text: Str) -> List<Stroke> {
   read_words(text, _ => {})
@@ -66,11 +71,11 @@ pub fn read_words(text: Str, visit: fn(Word)) -> List<Stroke> {
   while at < text.size {
     letter = if text[at].is_letter() { text[at] } else { repeated(letter) }
     if text[at].is_letter() { at += 1 }
-    var numbers = List<i128>()
+    var numbers = List<Integer>()
     for index in 0..operand_count(letter.upper_ascii()) {
       if text[at] == ' ' { at += 1 }
       if is_flag(letter, index) {
-        numbers.push(unit * (text[at] - '0'))
+        numbers.push(decimal(text[at] - '0'))
         at += 1
       } else {
         start = at
@@ -86,16 +91,16 @@ pub fn read_words(text: Str, visit: fn(Word)) -> List<Stroke> {
   strokes
 }
 
-fn pen_after(strokes: [Stroke]) -> List<i128> {
-  last = strokes.last() else return [0, 0]
+fn pen_after(strokes: [Stroke]) -> List<Integer> {
+  last = strokes.last() else return [decimal(0), decimal(0)]
   copy last.points.last_items(2)
 }
 
-fn mirrored_after(strokes: [Stroke], kind: u8) -> List<i128> {
+fn mirrored_after(strokes: [Stroke], kind: u8) -> List<Integer> {
   pen = pen_after(strokes)
   if strokes.last() is some(last) and last.kind == kind {
     control = last.points.last_items(4)
-    return [2 * pen[0] - control[0], 2 * pen[1] - control[1]]
+    return [pen[0].mul_int(2).sub(control[0]), pen[1].mul_int(2).sub(control[1])]
   }
 
   pen
@@ -108,7 +113,7 @@ pub fn stroke_after(strokes: [Stroke], spelling: Spelling) -> Stroke {
   var given = copy spelling.numbers[shape.size..]
   if spelling.letter != capital {
     for index in 0..given.size {
-      given[index] += pen[if capital == 'V' { 1 } else { index % 2 }]
+      given[index] = given[index].add(pen[if capital == 'V' { 1 } else { index % 2 }])
     }
   }
 
@@ -134,7 +139,7 @@ pub fn spellings_after(strokes: [Stroke], stroke: Stroke) -> List<Spelling> {
     if capital == 'Z' and strokes.is_empty() { continue }
     var numbers = copy stroke.shape
     for index, value in stroke.points {
-      numbers.push(if letter == capital { value } else { value - pen[index % 2] })
+      numbers.push(if letter == capital { value } else { value.sub(pen[index % 2]) })
     }
 
     if capital == 'H' { _ = numbers.pop() }
@@ -146,11 +151,11 @@ pub fn spellings_after(strokes: [Stroke], stroke: Stroke) -> List<Spelling> {
   found
 }
 
-pub fn number_text(value: i128) -> Text {
-  if value == 0 { return "0" }
-  whole = if value.abs() < unit { "" } else { (value.abs() / unit).text() }
-  fraction = (value.abs() % unit).text().pad_start(24, '0')
-  "{if value < 0 { "-" } else { "" }}{whole}{".{fraction}".trim_end_chars("0").trim_suffix(".")}"
+pub fn number_text(value: Integer) -> Text {
+  if value.is_zero() { return "0" }
+  digits = value.abs().decimal().pad_start(max_places, '0')
+  text = "{digits[..digits.size - max_places]}.{digits.last_bytes(max_places)}"
+  "{if value.negative { "-" } else { "" }}{text.trim_end_chars("0").trim_suffix(".")}"
 }
 
 // Whether a point would be read as part of this number.
@@ -158,11 +163,11 @@ pub fn takes_point(word: Str) -> Bool { not word.bytes.any(byte => byte is '.' |
 
 // Tries the point before, among and after the digits and some zeros, with the exponent that makes
 // up for it. Keeps the shortest of the words that start and end in the same ways.
-pub fn number_words(value: i128) -> List<Text> {
-  if value == 0 { return ["0", ".0"] }
+pub fn number_words(value: Integer) -> List<Text> {
+  if value.is_zero() { return ["0", ".0"] }
 
-  sign = if value < 0 { "-" } else { "" }
-  units = value.abs().text()
+  sign = if value.negative { "-" } else { "" }
+  units = value.abs().decimal()
   digits = units.trim_end_chars("0")
   var words: List<Text> = [number_text(value)]
   if takes_point(words[0]) { words.push("{words[0]}.") }
@@ -175,7 +180,7 @@ pub fn number_words(value: i128) -> List<Text> {
       digits.pad_end(point_at, '0')
     }
 
-    words.push("{sign}{mantissa}e{units.size - 24 - point_at}")
+    words.push("{sign}{mantissa}e{units.size - max_places - point_at}")
   }
 
   var best = Map<(Bool, Bool), Text>()
@@ -256,11 +261,11 @@ pub fn shortest_text(strokes: [Stroke]) -> Text {
 }
 
 // Makes a command from the numbers that `next_number` gives.
-pub fn spelling_with(letter: u8, next_number: fn() -> i128) -> Spelling {
-  var numbers = List<i128>()
+pub fn spelling_with(letter: u8, next_number: fn() -> Integer) -> Spelling {
+  var numbers = List<Integer>()
   for index in 0..operand_count(letter.upper_ascii()) {
     value = next_number()
-    numbers.push(if not is_flag(letter, index) { value } else if value > 0 { unit } else { 0 })
+    numbers.push(if not is_flag(letter, index) { value } else { decimal(Int(value.sign() > 0)) })
   }
 
   Spelling { letter, numbers }

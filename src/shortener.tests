@@ -1,3 +1,4 @@
+import big { Integer }
 import random
 import ./model { Stroke }
 import ./speller { Style }
@@ -100,21 +101,23 @@ table Grid | places: Int | max_digits: Int {
   scaled   | 24          | 3
 }
 
-fn Grid.draw(self, edit rng: random.Rng) -> i128 {
-  var value = i128(0)
-  for _ in 0..rng.below(@max_digits + 2) { value = value * 10 + rng.below(10) }
-  if self is :halves { value = value % 5 * 5 }
-  if self is :fine { value -= value % i128(10.pow(rng.below(19))) }
-  if self is :hundreds {
-    value = value % 3 * [1, 1000, 1_000_000, 1_000_000][rng.below(4)]
+fn Grid.draw(self, edit rng: random.Rng) -> Integer {
+  var digits = "0"
+  for _ in 0..rng.below(@max_digits + 2) { digits.add_int(rng.below(10)) }
+  if digits == "0" { return model.decimal(0) }
+
+  value = match self {
+    :units | :icon => model.from_text(digits, -@places)
+    :halves => model.decimal(5 * rng.below(5), -@places)
+    :hundreds => model.decimal(rng.below(3), [0, 3, 6, 6][rng.below(4)] - @places)
+    :scaled => model.from_text(digits, rng.below(@places + 4) - @places)
+    :fine => {
+      zeros = rng.below(@places - 5)
+      model.from_text(digits[..max(digits.size - zeros, 1)], zeros - @places)
+    }
   }
 
-  if self is :scaled {
-    for _ in 0..rng.below(28) { value *= 10 }
-  }
-
-  for _ in @places..24 { value *= 10 }
-  if rng.below(2) == 0 { -value } else { value }
+  if rng.below(2) == 0 { value.neg() } else { value }
 }
 
 fn draw_path(edit rng: random.Rng, grid: Grid, count: Int) -> List<Stroke> {
@@ -198,14 +201,15 @@ fn check_exponents(output: Str) {
 }
 
 test "a number of any size is as short as can be, whatever is on either side" {
-  neighbors: List<i128> = [0, model.unit / 2, -model.unit, model.unit, 100 * model.unit]
-  var value: i128 = each(1, -1, 12, 123_456, 1_234_567, 12_345_678_901)
-  while value.abs() < ten_billion {
+  neighbors = [0, 5, -10, 10, 1000].map(tenths => model.decimal(tenths, -1))
+  digits = each(1, -1, 12, 123_456, 1_234_567, 12_345_678_901)
+  for exponent in -model.max_places..=10 - digits.abs().text().size {
+    value = model.decimal(digits, exponent)
     for before in neighbors {
       for after in neighbors {
         strokes = [
           Stroke { kind: 'M', shape: [], points: [before, value] },
-          Stroke { kind: 'L', shape: [], points: [after, model.unit / 4] },
+          Stroke { kind: 'L', shape: [], points: [after, model.decimal(25, -2)] },
         ]
         shortest = model.shortest_text(strokes)
         output = shorten_in_chunks(shortest, 1000)
@@ -214,19 +218,17 @@ test "a number of any size is as short as can be, whatever is on either side" {
         check_exponents(output)
       }
     }
-
-    value *= 10
   }
 }
 
 // Nearly every stroke has two shortest spellings, so that the lookahead often runs out.
 fn draw_tied_path(edit rng: random.Rng, count: Int) -> List<Stroke> {
   letters = ["HV", "L", "LHVM", "LHVMTS"][rng.below(4)]
-  step = 10.pow(rng.below(9)) * model.unit / 100_000
+  exponent = rng.below(9) - 5
   var strokes = List<Stroke>()
   while strokes.size < count {
     letter = if strokes.is_empty() { 'M' } else { letters[rng.below(letters.size)] }
-    spelling = model.spelling_with(letter, () => step * (rng.below(13) - 6))
+    spelling = model.spelling_with(letter, () => model.decimal(rng.below(13) - 6, exponent))
     stroke = model.stroke_after(strokes, spelling)
     sizes = model.spellings_after(strokes, stroke).map(form => form.short_size()).sorted()
     if sizes[0] == sizes[1] or rng.below(100) == 0 { strokes.push(stroke) }
@@ -255,7 +257,7 @@ fn draw_loose_ties(edit rng: random.Rng, count: Int) -> List<Stroke> {
   var strokes = List<Stroke>()
   for index in 0..count {
     letter = if index == 0 { 'M' } else { letters[rng.below(letters.size)] }
-    spelling = model.spelling_with(letter, () => model.unit * (index * 10 / count))
+    spelling = model.spelling_with(letter, () => model.decimal(index * 10 / count))
     strokes.push(model.stroke_after(strokes, spelling))
   }
 
@@ -268,7 +270,7 @@ test "a few strokes get their shortest spelling, however many ties come first" (
     var strokes = draw_loose_ties(edit rng, count)
     letter = "hvlt"[rng.below(4)]
     for _ in 0..4 {
-      spelling = model.spelling_with(letter, () => model.unit * (rng.below(30) - 20))
+      spelling = model.spelling_with(letter, () => model.decimal(rng.below(30) - 20))
       strokes.push(model.stroke_after(strokes, spelling))
     }
 
@@ -276,18 +278,18 @@ test "a few strokes get their shortest spelling, however many ties come first" (
   }
 }
 
-const ten_billion = 10_000_000_000 * model.unit
-
 // A multiple of 5 billion, or a step away from one, so that sums and mirror images are too.
-fn draw_near_limit(edit rng: random.Rng) -> i128 {
-  step = [0, 0, 1, 10_000_000_000_000_000, model.unit][rng.below(5)]
-  multiple = [0, 1, 2, 2, 2, 4][rng.below(6)] * ten_billion / 2
-  (multiple + step * (rng.below(3) - 1)) * (1 - 2 * rng.below(2))
+fn draw_near_limit(edit rng: random.Rng) -> Integer {
+  exponents = [-model.max_places, -8, 0]
+  step = model.decimal([-1, 0, 0, 0, 1][rng.below(5)], exponents[rng.below(exponents.size)])
+  multiple = model.decimal([0, 5, 10, 10, 10, 20][rng.below(6)], 9)
+  multiple.add(step).mul_int(1 - 2 * rng.below(2))
 }
 
 fn Stroke.is_in_range(self) -> Bool {
-  @points.all(value => -ten_billion <= value < ten_billion)
-    and @shape.all(value => value.abs() < 2 * ten_billion)
+  @points.all(
+    value => value.compare(model.decimal(-1, 10)) >= 0 and value.compare(model.decimal(1, 10)) < 0
+  ) and @shape.all(value => value.abs().compare(model.decimal(2, 10)) < 0)
 }
 
 test "near the limits, a path is kept exactly, or refused if it's past them" (

@@ -1,5 +1,6 @@
 // Writes a path in any of the ways that the notation allows, for tests that read it back.
 
+import big { Integer }
 import random
 import ./model { Spelling, Stroke }
 
@@ -12,7 +13,7 @@ fn one_of(edit rng: random.Rng, texts: [Str]) -> Text { texts[rng.below(texts.si
 // Now and then there are more than the fast path or the table's digits have room for.
 fn padding(edit rng: random.Rng) -> Text { "0".repeat([0, 0, 0, 1, 2, 7, 16, 45][rng.below(8)]) }
 
-fn number_text(edit rng: random.Rng, value: i128, style: Style) -> Text {
+fn number_text(edit rng: random.Rng, value: Integer, style: Style) -> Text {
   if style is :tidy { return model.number_text(value) }
   if style is :terse {
     words = model.number_words(value)
@@ -21,13 +22,13 @@ fn number_text(edit rng: random.Rng, value: i128, style: Style) -> Text {
 
   has_exponent = style is :exponents and rng.below(2) == 0
   exponent = if has_exponent { rng.below(81) - 40 } else { 0 }
-  digits = "{value.abs().text().pad_start(70, '0')}{"0".repeat(20)}"
-  point_at = digits.size - 44 - exponent
+  digits = "{value.abs().decimal().pad_start(model.max_places + 46, '0')}{"0".repeat(20)}"
+  point_at = digits.size - 20 - model.max_places - exponent
   var whole = padding(edit rng) + digits[..point_at].trim_start_chars("0")
   fraction = digits[point_at..].trim_end_chars("0") + padding(edit rng)
   if whole.is_empty() and fraction.is_empty() { whole = "0" }
 
-  is_negative = value < 0 or (value == 0 and rng.below(4) == 0)
+  is_negative = value.negative or (value.is_zero() and rng.below(4) == 0)
   sign = if is_negative { "-" } else { one_of(edit rng, ["", "", "+"]) }
   point = if fraction.is_empty() { one_of(edit rng, ["", "", "."]) } else { "." }
   decimal = "{sign}{whole}{point}{fraction}"
