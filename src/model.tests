@@ -9,7 +9,7 @@ pub data Stroke { kind: u8, shape: List<Integer>, points: List<Integer> }
 
 pub data Spelling { letter: u8, numbers: List<Integer> }
 
-pub const max_places = 24
+pub const max_places = 40
 
 // `digits` times ten to the power of `exponent`.
 pub fn decimal(digits: Int, exponent: Int = 0) -> Integer { from_text(digits.text(), exponent) }

@@ -96,9 +96,9 @@ table Grid | places: Int | max_digits: Int {
   units    | 0           | 1
   halves   | 1           | 1
   icon     | 2           | 4
-  fine     | 24          | 30
+  fine     | 40          | 46
   hundreds | 4           | 1
-  scaled   | 24          | 3
+  scaled   | 40          | 3
 }
 
 fn Grid.draw(self, edit rng: random.Rng) -> Integer {
@@ -221,6 +221,29 @@ test "a number of any size is as short as can be, whatever is on either side" {
   }
 }
 
+test "any 17 digits are kept, down to 1e-24 and beside any other number" (seed: Int, style: Style) {
+  var rng = random.new(seed), strokes = List<Stroke>()
+  for letter in "MLcSAqTlHvZ".bytes {
+    spelling = model.spelling_with(letter, () => {
+      digits = 10.pow(16) + rng.below(9 * 10.pow(16))
+      model.decimal(digits * (1 - 2 * rng.below(2)), rng.below(32) - 24 - 16)
+    })
+
+    strokes.push(model.stroke_after(strokes, spelling))
+  }
+
+  check_path(edit rng, strokes, style)
+}
+
+test "a number can have 40 places after any whole part, and is told so if it has more" {
+  whole = each("", "-") + "9".repeat(each(0..=10))
+  for places in 1..=60 {
+    path = "M{whole}.{"9".repeat(places)}-1"
+    outcome = shorten_in_chunks(path, 1000) catch refusal { refusal.reason }
+    expect if places <= 40 { outcome == path } else { outcome.contains("40 decimal places") }
+  }
+}
+
 // Nearly every stroke has two shortest spellings, so that the lookahead often runs out.
 fn draw_tied_path(edit rng: random.Rng, count: Int) -> List<Stroke> {
   letters = ["HV", "L", "LHVM", "LHVMTS"][rng.below(4)]
@@ -280,7 +303,7 @@ test "a few strokes get their shortest spelling, however many ties come first" (
 
 // A multiple of 5 billion, or a step away from one, so that sums and mirror images are too.
 fn draw_near_limit(edit rng: random.Rng) -> Integer {
-  exponents = [-model.max_places, -8, 0]
+  exponents = [-model.max_places, -24, -8, 0]
   step = model.decimal([-1, 0, 0, 0, 1][rng.below(5)], exponents[rng.below(exponents.size)])
   multiple = model.decimal([0, 5, 10, 10, 10, 20][rng.below(6)], 9)
   multiple.add(step).mul_int(1 - 2 * rng.below(2))

@@ -11,7 +11,7 @@ pub type Style = tidy | terse | padded | exponents
 fn one_of(edit rng: random.Rng, texts: [Str]) -> Text { texts[rng.below(texts.size)] }
 
 // Now and then there are more than the fast path or the table's digits have room for.
-fn padding(edit rng: random.Rng) -> Text { "0".repeat([0, 0, 0, 1, 2, 7, 16, 45][rng.below(8)]) }
+fn padding(edit rng: random.Rng) -> Text { "0".repeat([0, 0, 0, 1, 2, 7, 16, 60][rng.below(8)]) }
 
 fn number_text(edit rng: random.Rng, value: Integer, style: Style) -> Text {
   if style is :tidy { return model.number_text(value) }
