@@ -10,13 +10,10 @@
   but only reading the whole file as one path would be safe.
 - **May an arc's flags run together?** They're taken to be single characters and not numbers, as in
   SVG, so `a5 5 0 0 1 9 9` is written `a5 5 0 019 9`.
-- **How exact is exact?** Constant memory needs a limit, and SPEC.md gives none. It's 24 decimal
-  places, and coordinates from -10,000,000,000 up to but not including 10,000,000,000. So a floating-point
-  leftover such as `6.123233995736766e-15` stops the run. Keeping it would need wider numbers.
 
 ## Rules that must always hold
-1. Every endpoint and curve control point keeps exactly its value. Nothing is rounded, and no move
-   is added, dropped or turned into another kind.
+1. Every endpoint and curve control point keeps exactly its value, to the 40th place. Nothing is
+   rounded or taken for zero, and no move is added, dropped or turned into another kind.
 2. A shorthand curve is used only when its implied control point is the true one.
 3. A separator is dropped only where the numbers still read back the same.
 4. A path never gets longer, whatever its spelling, and a second run changes nothing. The savings
@@ -36,6 +33,7 @@
 - Before a zero, hundreds always take an exponent, which costs nothing and may save a byte later:
   `100 0` becomes `1e2.0`.
 - If an exponent on either of two neighbors would save the same byte, the second has it: `100 1e-4`.
+- A coordinate runs from -10,000,000,000 up to but not including 10,000,000,000.
 - An implied control point has to be in range too. An offset, a radius or a rotation has to be under
   20 billion in size, and an exponent can have at most 18 digits after its leading zeros.
 - The first refused path stops the run. The paths before it have been printed, and none of it has,
@@ -45,5 +43,5 @@
 - A run with `--out` that's interrupted or killed leaves a hidden `.saving~` file beside its output,
   which the next run that saves there removes.
 - A refusal's column counts bytes, and for a range or a precision it's just past the number or the
-  command.
+  command. A number with more than 52 significant digits is refused at the first that doesn't fit.
 - The savings count every byte, including newlines, and the percentage is rounded down.

@@ -14,8 +14,9 @@ reads one path on each line, in SVG's path notation (the text of a `d` attribute
 No path gets longer. A number is written with an exponent wherever that makes the path shorter,
 counting separators, so `M1000 100` becomes `M1e3 100`, and `M100 .5` becomes `M1e2.5`.
 
-Numbers can have 24 decimal places, and coordinates can go up to 10 billion either way. Nothing is
-ever rounded, so a path that needs more is refused, as a malformed one is:
+Any number can have 40 decimal places, which holds 17 digits down to 1e-24, and coordinates can go
+up to 10 billion either way. Nothing is ever rounded or taken for zero, so a path that needs more is
+refused, as a malformed one is:
 
     $ echo 'M0 0 L5' | tmp/shorten
     shorten: line 1, column 8: expected a number

@@ -16,11 +16,12 @@ pub type Digits {
   pub readonly is_negative: Bool,
   whole: Size,
   fraction: octet.Value,  // the first 8 places
-  rest: number.Low,       // the other 16
+  middle: number.Low,     // the next 16
+  low: number.Low,        // the last 16
   pub readonly places: Int,
 }
-  claim @whole < 20_000_000_000, 0 <= @places <= number.max_places, @places <= 8 or @rest != 0
-  claim every i in @places..number.max_places { padded_places(@fraction, @rest)[i] == '0' }
+  claim @whole < 20_000_000_000, 0 <= @places <= number.max_places
+  claim every i in @places..number.max_places { padded_places(@fraction, @middle, @low)[i] == '0' }
 
 spec fn eight_digits(value: octet.Value) -> [u8] { octet.text_of(octet.spread(value)) }
 
@@ -28,19 +29,19 @@ spec fn sixteen_digits(value: number.Low) -> [u8] {
   eight_digits(value / high_scale) + eight_digits(value % high_scale)
 }
 
-spec fn padded_places(fraction: octet.Value, rest: number.Low) -> [u8] {
-  eight_digits(fraction) + sixteen_digits(rest)
+spec fn padded_places(fraction: octet.Value, middle: number.Low, low: number.Low) -> [u8] {
+  eight_digits(fraction) + sixteen_digits(middle) + sixteen_digits(low)
 }
 
 // The pieces of the text that `write` adds.
 pub spec fn Digits.numeral(self) -> Numeral {
-  claim result.digits().size <= 35, (result.part is :fraction) == @has_point()
+  claim result.digits().size <= 51, (result.part is :fraction) == @has_point()
 
   Numeral {
     part: if @has_point() { :fraction } else { :whole },
     is_negative: @is_negative,
     whole: sixteen_digits(@whole)[16 - @whole_size()..],
-    fraction: padded_places(@fraction, @rest)[..@places],
+    fraction: padded_places(@fraction, @middle, @low)[..@places],
   }
 }
 
@@ -49,20 +50,19 @@ pub inline fn Digits.new(value: Number) -> Digits {
   claim result.numeral().is_plain(), result.numeral().units() == value.units()
 
   is_negative = value.high < 0
-  var high = value.high.abs(), rest = value.low
-  if (rest != 0) & is_negative {
-    high -= 1
-    rest = low_scale - rest
-  }
-
+  Number { high, middle, low } = value.negated_if(is_negative)
   fraction = high % high_scale
-  places = if rest == 0 { octet.significant_count(fraction) } else { 8 + significant_count(rest) }
-  proof if rest == 0 {
-    zeros_after(fraction, places)
-    zeros_after(0, 0)
+  places = if middle + low == 0 {
+    octet.significant_count(fraction)
+  } else if low == 0 {
+    8 + significant_count(middle)
+  } else {
+    24 + significant_count(low)
   }
 
-  digits = Digits { is_negative, whole: high / high_scale, fraction, rest, places }
+  proof zeros_after(fraction, octet.significant_count(fraction))
+  proof zeros_after(0, 0)
+  digits = Digits { is_negative, whole: high / high_scale, fraction, middle, low, places }
   proof has_its_value(digits)
   digits
 }
@@ -94,7 +94,8 @@ pub inline fn Digits.trailing_zeros(self) -> Int { 16 - significant_count(@whole
 
 // Counts the zeros that follow a tiny number's point.
 pub inline fn Digits.leading_zeros(self) -> Int {
-  if @fraction != 0 { octet.leading_zeros(@fraction) } else { 8 + leading_zeros_in(@rest) }
+  if @fraction != 0 { return octet.leading_zeros(@fraction) }
+  if @middle != 0 { 8 + leading_zeros_in(@middle) } else { 24 + leading_zeros_in(@low) }
 }
 
 fn leading_zeros_in(value: number.Low) -> Int {
@@ -133,7 +134,7 @@ pub inline fn Digits.write(self, edit output: List<u8>) {
   claim output == old output + @numeral().plain_text()
 
   var at = output.size
-  output.grow_by(40, '-')
+  output.grow_by(56, '-')
   at += Int(@is_negative)
 
   var whole_size = @whole_size()
@@ -149,12 +150,18 @@ pub inline fn Digits.write(self, edit output: List<u8>) {
   output[at] = '.'
   at += Int(@has_point())
   store_last(edit output, at, @fraction, 8)
-  if @rest != 0 {
-    store_last(edit output, at + 8, @rest / high_scale, 8)
-    store_last(edit output, at + 16, @rest % high_scale, 8)
-  }
+  if @places > 8 { store_sixteen(edit output, at + 8, @middle) }
+  if @places > 24 { store_sixteen(edit output, at + 24, @low) }
 
   output.truncate(at + @places)
+}
+
+inline fn store_sixteen(edit output: [u8], at: Int, value: number.Low) {
+  claim output.size == old output.size, output[..at] == (old output)[..at]
+  claim output[at..at + 16] == sixteen_digits(value)
+
+  store_last(edit output, at, value / high_scale, 8)
+  store_last(edit output, at + 8, value % high_scale, 8)
 }
 
 // Stores the last `count` digits of `value`, and fills the rest of eight bytes with its others.

@@ -3,7 +3,7 @@
 import ./notation { Command, Item, Reader }
 import ./numeral
 
-// In units of the 24th place.
+// In units of the 40th place.
 pub spec data Point { x: Int = 0, y: Int = 0 }
 
 // A curve has all its control points, including one that a shorthand implies.
@@ -99,6 +99,6 @@ pub spec fn Stroke.is_in_range(self) -> Bool {
 }
 
 spec fn Point.is_in_range(self) -> Bool {
-  limit = 10_000_000_000 * numeral.one
+  limit = 10_000_000_000 * numeral.one()
   -limit <= @x < limit and -limit <= @y < limit
 }

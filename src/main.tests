@@ -40,7 +40,7 @@ test "a bad path stops the output at the path before it, and nothing is saved" w
 
 test "a number that can't be kept exactly is refused" with scenarios {
   (input, problem) = each(
-    ("M1e-25 0", "column 7: the number has more than 24 decimal places"),
+    ("M1e-41 0", "column 7: the number has more than 40 decimal places"),
     ("M1e11 0", "column 6: the number is too large"),
     ("M9e9 0h1e9", "column 11: a point is 10 billion or more from the origin"),
   )

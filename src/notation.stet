@@ -6,7 +6,7 @@ part proofs/notation
 import ./command { Letter, Verb }
 import ./numeral { Numeral }
 
-// A number's value is in units of the 24th place, and a flag's is 0 or 1.
+// A number's value is in units of the 40th place, and a flag's is 0 or 1.
 pub spec data Command { letter: Letter, values: List<Int> }
 
 pub spec type Item = command(Command) | end_of_path

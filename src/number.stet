@@ -1,11 +1,11 @@
-// Exact decimals, with 24 places.
+// Exact decimals, with 40 places.
 //
-// A number is two words. `high` counts hundred-millionths, rounded down, and `low` has the 16
-// places after those. Few drawings have more than 8 places, so `low` is nearly always 0, and
+// A number is three words. `high` counts hundred-millionths, rounded down, and `middle` and `low`
+// each have 16 more places. Few drawings have more than 8 places, so those are nearly always 0, and
 // measuring or printing a number needs no 128-bit division.
 
 pub const high_places = 8
-pub const max_places = 24
+pub const max_places = 40
 pub const high_scale = 100_000_000
 pub const low_scale = 10_000_000_000_000_000
 
@@ -17,19 +17,25 @@ pub const high_limit = 2 * coordinate_limit
 
 pub type High = Int where -high_limit <= it < high_limit
 pub type Low = Int where 0 <= it < low_scale
-pub data Number { high: High, low: Low } where high > -high_limit or low > 0
+
+pub data Number { high: High, middle: Low, low: Low }
+  where high > -high_limit or middle > 0 or low > 0
+
 pub type Coordinate = Number where -coordinate_limit <= it.high < coordinate_limit
 
-pub const zero: Coordinate = Number { high: 0, low: 0 }
+pub const zero: Coordinate = Number { high: 0, middle: 0, low: 0 }
 
 pub type Unrepresentable = too_large | too_precise
 
 // The exact value, in units of the last place.
-pub spec fn Number.units(self) -> Int { @high * low_scale + @low }
+pub spec fn Number.units(self) -> Int { (@high * low_scale + @middle) * low_scale + @low }
 
 pub spec fn is_in_range(units: Int) -> Bool {
-  -coordinate_limit * low_scale <= units < coordinate_limit * low_scale
+  limit = coordinate_limit * low_scale * low_scale
+  -limit <= units < limit
 }
+
+pub spec fn is_too_large(size: Int) -> Bool { size >= high_limit * low_scale * low_scale }
 
 // Returns the coordinate at this offset from `origin`, or none if that's out of range.
 pub fn offset_by(origin: Coordinate, offset: Number) -> Coordinate? {
@@ -37,17 +43,63 @@ pub fn offset_by(origin: Coordinate, offset: Number) -> Coordinate? {
   claim if result is some(sum) { sum.units() == origin.units() + offset.units() }
 
   low = origin.low + offset.low
-  carry = Int(low >= low_scale)
-  high = origin.high + offset.high + carry
+  middle = origin.middle + offset.middle + Int(low >= low_scale)
+  high = origin.high + offset.high + Int(middle >= low_scale)
   if high < -coordinate_limit or high >= coordinate_limit { return none }
-  Number { high, low: low - carry * low_scale }
+  Number { high, middle: after_carry(middle), low: after_carry(low) }
+}
+
+inline fn after_carry(sum: Int) -> Int {
+  if sum >= low_scale { sum - low_scale } else { sum }
 }
 
 pub fn offset_between(from: Coordinate, to: Coordinate) -> Number {
   claim result.units() == to.units() - from.units()
 
-  borrow = Int(to.low < from.low)
-  Number { high: to.high - from.high - borrow, low: to.low - from.low + borrow * low_scale }
+  low = to.low - from.low
+  middle = to.middle - from.middle - Int(low < 0)
+  high = to.high - from.high - Int(middle < 0)
+  Number { high, middle: after_borrow(middle), low: after_borrow(low) }
+}
+
+inline fn after_borrow(difference: Int) -> Int {
+  if difference < 0 { difference + low_scale } else { difference }
+}
+
+// A sign is too random to predict, so this only branches on it for a number with over 8 places.
+pub inline fn Number.negated_if(self, is_negated: Bool) -> Number {
+  claim result.units() == if is_negated { -@units() } else { @units() }
+
+  if is_negated & (@middle + @low != 0) {
+    middle = low_scale - @middle - Int(@low != 0)
+    return Number { high: -@high - 1, middle, low: after_borrow(-@low) }
+  }
+
+  Number { ..self, high: if is_negated { -@high } else { @high } }
+}
+
+const upper_limit: i128 = 1_000_000_000_000_000_000_000_000_000_000_000_000
+
+// A whole number of up to 52 digits, which is one more than any Number has. `lower` is the last 16.
+pub data Significand { upper: i128 = 0, lower: Low = 0 } where 0 <= upper < upper_limit
+
+pub spec fn Significand.value(self) -> Int { @upper * low_scale + @lower }
+
+pub fn Significand.is_full(self) -> Bool { @upper >= upper_limit / 10 }
+
+pub inline fn Significand.then(self, digit: Int) -> Significand {
+  require not @is_full(), 0 <= digit <= 9
+  claim result.value() == @value() * 10 + digit
+
+  lower = @lower * 10 + digit
+  if @upper == 0 and lower < low_scale { return Significand { lower } }
+  Significand { upper: @upper * 10 + lower / low_scale, lower: lower % low_scale }
+}
+
+fn Significand.without_last(self) -> Significand {
+  claim result.value() == @value() / 10
+
+  Significand { upper: @upper / 10, lower: (Int(@upper % 10) * low_scale + @lower) / 10 }
 }
 
 // `digits` times ten to the power of `power`, or none if that isn't a whole number.
@@ -62,36 +114,35 @@ pub spec fn shifted(digits: Int, power: Int) -> Int? {
 }
 
 // Returns `digits` times ten to the power of `exponent`, exactly or not at all.
-pub fn from_digits(is_negative: Bool, digits: i128, exponent: Int) -> Number fails Unrepresentable {
-  require digits >= 0
-
-  spec exact = shifted(digits, exponent + max_places)
+pub fn from_digits(is_negative: Bool, digits: Significand, exponent: Int) -> Number
+    fails Unrepresentable {
+  spec exact = shifted(digits.value(), exponent + max_places)
   claim match exact {
     none => fails :too_precise
-    some(size) => if size >= high_limit * low_scale {
+    some(size) => if is_too_large(size) {
       fails :too_large
     } else {
       succeeds and result.units() == if is_negative { -size } else { size }
     }
   }
 
-  if digits == 0 { return zero }
+  if digits == Significand {} { return zero }
   var units = digits, power = exponent
   while power < -max_places {
-    invariant units > 0, shifted(units, power + max_places) == exact
+    invariant units.value() > 0, shifted(units.value(), power + max_places) == exact
 
-    if units % 10 != 0 { fail :too_precise }
-    units /= 10
+    if units.lower % 10 != 0 { fail :too_precise }
+    units = units.without_last()
     power += 1
   }
 
   limit = i128(high_limit) * low_scale
-  while power > -max_places and units < limit {
-    units *= 10
+  while power > -max_places and units.upper < limit {
+    units = units.then(0)
     power -= 1
   }
 
-  if units >= limit { fail :too_large }
-  signed = if is_negative { -units } else { units }
-  Number { high: Int(signed.floor_div(low_scale)), low: Int(signed.floor_mod(low_scale)) }
+  if units.upper >= limit { fail :too_large }
+  (high, middle) = (Int(units.upper / low_scale), Int(units.upper % low_scale))
+  Number { high, middle, low: units.lower }.negated_if(is_negative)
 }

@@ -48,27 +48,31 @@ pub spec fn Numeral.read(self, text: [u8]) -> Numeral? {
   (try @read(text[..text.size - 1])).then(last)
 }
 
-// The exact value, in units of the 24th place. It's none if the text is unfinished, or needs more
+// The exact value, in units of the 40th place. It's none if the text is unfinished, or needs more
 // places, or is 20 billion or more in size.
 pub spec fn Numeral.units(self) -> Int? {
   if @digits().size == 0 { return none }
   if @part is :exponent_mark | :exponent and @exponent.size == 0 { return none }
 
   exponent = if @is_exponent_negative { -value_of(@exponent) } else { value_of(@exponent) }
-  size = try number.shifted(value_of(@digits()), exponent - @fraction.size + 24)
-  if size >= 20_000_000_000 * one { return none }
+  size = try number.shifted(value_of(@digits()), exponent - @fraction.size + 40)
+  if size >= 20_000_000_000 * one() { return none }
   if @is_negative { -size } else { size }
 }
 
-// Whether it's refused before its end. No number in range has 37 digits between the zeros at its
+// Whether it's refused before its end. No number in range has 53 digits between the zeros at its
 // ends, so only the limit of 18 digits in an exponent refuses any more than `units` does.
 pub spec fn Numeral.is_overlong(self) -> Bool {
   if @part is :exponent { return value_of(@exponent) >= 1_000_000_000_000_000_000 }
 
-  @digits().size > 36 and value_of(@digits()) >= 1_000_000_000_000 * one and @digits().last() != '0'
+  @digits().size > 52
+    and value_of(@digits()) >= 1_000_000_000_000 * one()
+    and @digits().last() != '0'
 }
 
-pub const one: i128 = 1_000_000_000_000_000_000_000_000
+pub spec fn one() -> Int {
+  10_000_000_000 * 10_000_000_000 * 10_000_000_000 * 10_000_000_000
+}
 
 pub spec fn value_of(digits: [u8]) -> Int { value_of_digits(digits, 10) }
 

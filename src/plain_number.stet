@@ -45,30 +45,23 @@ pub inline fn parse(window: [u8], allows_comma: Bool) -> Found? {
   fraction = run_at(window, at)
   at += fraction.count
 
-  var low = 0
+  var rest = 0
   if fraction.count == 8 {
     middle = run_at(window, at)
     at += middle.count
     last = run_at(window, at)
     if last.count == 8 { return none }
     at += last.count
-    low = octet.gather(middle.digits) * high_scale + octet.gather(last.digits)
+    rest = octet.gather(middle.digits) * high_scale + octet.gather(last.digits)
     proof places_have_their_value(window, fraction_start, fraction, middle, last)
   } else {
     proof places_have_their_value(window, fraction_start, fraction, no_run, no_run)
   }
 
   if whole.count + fraction.count == 0 or window[at] | 0x20 == 'e' { return none }
-  var high = octet.gather(whole.digits.rotate_right(8 * whole.count)) * high_scale
+  high = octet.gather(whole.digits.rotate_right(8 * whole.count)) * high_scale
     + octet.gather(fraction.digits)
-  spec size = high * low_scale + low
-  if (low != 0) & is_negative {
-    high += 1
-    low = low_scale - low
-  }
-
-  value = Number { high: if is_negative { -high } else { high }, low }
-  prove value.units() == if is_negative { -size } else { size }
+  value = Number { high, middle: rest, low: 0 }.negated_if(is_negative)
   proof pieces_spell(window, start, whole_end, at, value)
   Found { value, size: at }
 }

@@ -5,7 +5,7 @@ part proofs/scanner
 
 import ./command { Letter, Operands, Slot }
 import ./notation { Item, Reader }
-import ./number { Number }
+import ./number { Number, Significand }
 import ./numeral
 import ./plain_number
 
@@ -16,7 +16,7 @@ pub table Mistake  | message: Str {
   expected_number  | "expected a number"
   expected_flag    | "expected an arc's flag, which is 0 or 1"
   expected_digit   | "expected a digit"
-  too_many_digits  | "the number has more digits than can be kept exactly"
+  too_many_digits  | "the number has more digits than can be kept exactly in 40 decimal places"
 }
 
 pub type State =
@@ -121,24 +121,21 @@ fn all_actions() -> [[Action; 256]; State.all.size] {
   all_states
 }
 
-// A number that can be kept has at most 35 digits, apart from zeros at either end.
-const digits_limit: i128 = 100_000_000_000_000_000_000_000_000_000_000_000
-
 // No input is long enough for its zeros to make up for an exponent this large.
 const exponent_limit = 100_000_000_000_000_000
 
 // The number that's being read, which is `digits` times ten to the power of `shift` and `exponent`.
 type Numeral {
   is_negative: Bool = false,
-  digits: i128 = 0,
+  digits: Significand = Significand {},
   shift: Int = 0,
   is_exponent_negative: Bool = false,
   exponent: Int = 0,
 }
 
 fn Numeral.add_digit(edit self, byte: u8) {
-  if @digits < digits_limit {
-    @digits = @digits * 10 + (byte - '0')
+  if not @digits.is_full() {
+    @digits = @digits.then(byte - '0')
   } else if byte == '0' {
     @shift += 1
   } else {

@@ -1,10 +1,12 @@
+import ./numbers
+
 fn decimal_text(value: number.Number) -> Text {
-  units = i128(value.high) * number.low_scale + value.low
-  digits = units.abs().text().pad_start(25, '0')
-  fraction = digits.last_bytes(24).trim_end_chars("0")
-  sign = if units < 0 { "-" } else { "" }
+  units = numbers.units_of(value)
+  digits = units.abs().decimal().pad_start(41, '0')
+  fraction = digits.last_bytes(40).trim_end_chars("0")
+  sign = if units.negative { "-" } else { "" }
   point = if fraction.is_empty() { "" } else { "." }
-  "{sign}{digits.first_bytes(digits.size - 24)}{point}{fraction}"
+  "{sign}{digits.first_bytes(digits.size - 40)}{point}{fraction}"
 }
 
 fn Scanner.command_text(self) -> Text {
@@ -89,7 +91,7 @@ test "any count of zeros may pad a number" {
 }
 
 test "the longest number keeps every digit" {
-  longest = "19999999999.999999999999999999999999"
+  longest = "19999999999.9999999999999999999999999999999999999999"
   expect scan("m{longest}-{longest}000") == "m {longest} -{longest}"
 }
 
@@ -110,12 +112,12 @@ test scan {
   "M0 0a1 1 0 2 0 1 1"       => "M 0 0; expected_flag at 11"
   "M0 0a1 1 0 0.0 0 1 1"     => "M 0 0; expected_flag at 12"
   "M2e10 0"                  => "too_large at 5"
-  "M1e-25 0"                 => "too_precise at 6"
+  "M1e-41 0"                 => "too_precise at 6"
   "M1e9999999999999999999 0" => "too_many_digits at 21"
 }
 
 test "a digit that there's no room for is refused" {
-  expect scan("M1.{"0".repeat(40)}1 0") == "too_many_digits at 43"
+  expect scan("M1.{"0".repeat(56)}1 0") == "too_many_digits at 59"
 }
 
 test "the fast path agrees with the table on any count of digits" {

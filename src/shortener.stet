@@ -76,7 +76,7 @@ pub fn Shortener.feed(edit self, chunk: [u8]) fails Refusal {
     reason = match problem {
       scanner.Mistake(mistake) => mistake.message
       number.Unrepresentable(:too_large) => "the number is too large"
-      number.Unrepresentable(:too_precise) => "the number has more than 24 decimal places"
+      number.Unrepresentable(:too_precise) => "the number has more than 40 decimal places"
       pen.OutOfRange(_) => "a point is 10 billion or more from the origin"
     }
 

@@ -42,6 +42,17 @@ test "a script's near-zero is kept, and doesn't stop the run" {
     == "M3061616997868383e-30-50A50 50 0 0150 0H0Z\nM1 2\n"
 }
 
+test "the 40th place counts, in a number, an offset and an implied control point" {
+  longest = "M1e-40 9999999999.{"9".repeat(40)}"
+  (input, output) = each(
+    (longest, longest),
+    ("M1 1H1.{"0".repeat(39)}1", "M1 1h1e-40"),
+    ("M-9-9Q-1e-40-5 0 0Q1e-40 5 9 9", "M-9-9Q-1e-40-5 0 0T9 9"),
+    ("M-9-9Q-1e-40-5 0 0Q0 5 9 9", "M-9-9Q-1e-40-5 0 0 0 5 9 9"),
+  )
+  expect shorten(input) == output
+}
+
 test "a refusal has its line and column" {
   expect shorten("M0 0\n\nM1 1 L2 x\n") fails Refusal { line: 3, column: 9, .. }
 }

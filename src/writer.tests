@@ -1,4 +1,5 @@
 import ./number { Number }
+import ./numbers
 import ./scanner { Scanner }
 
 // Writes the same commands again.
@@ -54,13 +55,13 @@ table Sample   | digits: Int | exponent: Int {
   fourth_place | 1           | -4
   tenth_place  | 1           | -10
   half         | 5           | -1
-  tiny         | 1           | -24
+  tiny         | 1           | -40
   mixed        | 15          | -1
   minus_one    | -1          | 0
   minus_half   | -5          | -1
 }
 
-fn Sample.value(self) -> Number { number.from_digits(@digits < 0, @digits.abs(), @exponent) }
+fn Sample.value(self) -> Number { numbers.decimal(@digits, @exponent) }
 
 data Written { letter: Letter, samples: [Sample; 6], is_large_arc: Bool, is_clockwise: Bool }
 

@@ -17,17 +17,27 @@ proof fn sixteen_have_their_value(value: number.Low) {
 }
 
 proof fn has_its_value(digits: Digits) {
-  spec size = digits.whole * numeral.one + digits.fraction * low_scale + digits.rest
+  spec size = digits.whole * numeral.one()
+    + (digits.fraction * low_scale + digits.middle) * low_scale
+    + digits.low
   claim digits.numeral().is_plain()
   claim digits.numeral().units() == if digits.is_negative { -size } else { size }
 
   sixteen_have_their_value(digits.whole)
   numeral.keep_last(sixteen_digits(digits.whole), digits.whole_size())
 
-  sixteen_have_their_value(digits.rest)
+  sixteen_have_their_value(digits.middle)
+  sixteen_have_their_value(digits.low)
   octet.text_has_its_value(octet.spread(digits.fraction))
-  numeral.value_of_join(eight_digits(digits.fraction), sixteen_digits(digits.rest))
+  numeral.value_of_join(eight_digits(digits.fraction), sixteen_digits(digits.middle))
+  numeral.value_of_join(
+    eight_digits(digits.fraction) + sixteen_digits(digits.middle),
+    sixteen_digits(digits.low),
+  )
   prove pow10(16) == low_scale
-  numeral.drop_trailing_zeros(padded_places(digits.fraction, digits.rest), digits.places)
+  numeral.drop_trailing_zeros(
+    padded_places(digits.fraction, digits.middle, digits.low),
+    digits.places,
+  )
   numeral.plain_value(digits.numeral())
 }

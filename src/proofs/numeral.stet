@@ -41,20 +41,20 @@ pub proof fn shifted_left(digits: Int, count: Int, power: Int) {
   if count > 0 { shifted_left(digits, count - 1, power + 1) }
 }
 
-pub spec fn fraction_units(digits: [u8]) -> Int { value_of(digits) * pow10(24 - digits.size) }
+pub spec fn fraction_units(digits: [u8]) -> Int { value_of(digits) * pow10(40 - digits.size) }
 
 pub proof fn plain_value(numeral: Numeral) {
-  require numeral.is_plain(), numeral.fraction.size <= 24
+  require numeral.is_plain(), numeral.fraction.size <= 40
 
-  spec size = value_of(numeral.whole) * one + fraction_units(numeral.fraction)
-  claim if size < 20_000_000_000 * one {
+  spec size = value_of(numeral.whole) * one() + fraction_units(numeral.fraction)
+  claim if size < 20_000_000_000 * one() {
     numeral.units() == if numeral.is_negative { -size } else { size }
   }
 
   count = numeral.fraction.size
   value_of_join(numeral.whole, numeral.fraction)
-  pow10_of_sum(count, 24 - count)
-  shifted_left(value_of(numeral.digits()), 24 - count, 0)
+  pow10_of_sum(count, 40 - count)
+  shifted_left(value_of(numeral.digits()), 40 - count, 0)
 }
 
 pub proof fn read_join(numeral: Numeral, a: [u8], b: [u8]) {

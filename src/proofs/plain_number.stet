@@ -42,7 +42,8 @@ proof fn places_have_their_value(
   spec end = at + first.count + middle.count + last.count
   spec high = octet.value_of(first.digits) * high_scale + octet.value_of(middle.digits)
   claim end < text.size, numeral.is_digits(text[at..end]), not '0' <= text[end] <= '9'
-  claim numeral.fraction_units(text[at..end]) == high * high_scale + octet.value_of(last.digits)
+  claim numeral.fraction_units(text[at..end])
+    == (high * high_scale + octet.value_of(last.digits)) * low_scale
 
   octet.text_has_its_value(first.digits)
   octet.text_has_its_value(middle.digits)
@@ -66,7 +67,7 @@ proof fn pieces_spell(text: [u8], start: Int, whole_end: Int, end: Int, value: N
 
   spec whole = text[whole_start..whole_end]
   spec fraction = text[fraction_start..end]
-  spec size = numeral.value_of(whole) * numeral.one + numeral.fraction_units(fraction)
+  spec size = numeral.value_of(whole) * numeral.one() + numeral.fraction_units(fraction)
 
   require numeral.is_digits(whole), numeral.is_digits(fraction)
   require fraction.size <= 24, 0 < whole.size + fraction.size <= 30

@@ -7,10 +7,9 @@ spec fn is_at_flag(state: State) -> Bool { state is :before_flag | :between_flag
 // Whether the digits that are kept, and the zeros that there was no room for, are the text's.
 spec fn Numeral.has_digits_of(self, text: numeral.Numeral) -> Bool {
   zeros = @shift + text.fraction.size
-  0 <= @digits < 10 * digits_limit
-    and (zeros == 0 or (zeros > 0 and @digits >= digits_limit))
+  (zeros == 0 or (zeros > 0 and @digits.is_full()))
     and numeral.is_digits(text.digits())
-    and numeral.value_of(text.digits()) == @digits * pow10(zeros)
+    and numeral.value_of(text.digits()) == @digits.value() * pow10(zeros)
 }
 
 spec fn Numeral.stands_for(self, text: numeral.Numeral, state: State) -> Bool {
@@ -104,16 +103,16 @@ proof fn add_digit_to(kept: Numeral, text: numeral.Numeral, byte: u8) {
   spec longer = text.digits() + [byte]
   spec zeros = kept.shift + text.fraction.size
   claim numeral.is_digits(longer)
-  claim if kept.digits < digits_limit {
-    numeral.value_of(longer) == kept.digits * 10 + (byte - '0')
+  claim if not kept.digits.is_full() {
+    numeral.value_of(longer) == kept.digits.value() * 10 + (byte - '0')
   } else {
-    numeral.value_of(longer) == kept.digits * pow10(zeros + 1) + (byte - '0')
-      and numeral.value_of(longer) >= 10 * digits_limit
-      and longer.size > 36
+    numeral.value_of(longer) == kept.digits.value() * pow10(zeros + 1) + (byte - '0')
+      and numeral.value_of(longer) >= 1_000_000_000_000 * numeral.one()
+      and longer.size > 52
   }
 
   numeral.value_fits(longer)
-  if longer.size <= 36 { pow10_grows(longer.size, 36) }
+  if longer.size <= 52 { pow10_grows(longer.size, 52) }
 }
 
 proof fn has_its_value(kept: Numeral, text: numeral.Numeral, state: State) {
@@ -121,14 +120,18 @@ proof fn has_its_value(kept: Numeral, text: numeral.Numeral, state: State) {
 
   spec exponent = if kept.is_exponent_negative { -kept.exponent } else { kept.exponent }
   claim text.units()
-    == match number.shifted(kept.digits, kept.shift + exponent + number.max_places) {
-      some(size) if size < number.high_limit * number.low_scale =>
+    == match number.shifted(kept.digits.value(), kept.shift + exponent + number.max_places) {
+      some(size) if not number.is_too_large(size) =>
         some(if kept.is_negative { -size } else { size })
       else => none
     }
 
   places = text.fraction.size
-  numeral.shifted_left(kept.digits, kept.shift + places, exponent - places + number.max_places)
+  numeral.shifted_left(
+    kept.digits.value(),
+    kept.shift + places,
+    exponent - places + number.max_places,
+  )
 }
 
 // The fast path skips a separator and a number, and leaves the reader as the bytes would have.

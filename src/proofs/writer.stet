@@ -42,7 +42,7 @@ proof fn add_flags(text: [u8], tail: Tail, expected: Reader, first: Bool, second
 // Nothing that this number's text starts with can be part of the last number.
 proof fn add_text(text: [u8], tail: Tail, expected: Reader, added: Numeral, value: Int) {
   require reads_as(text, tail, expected), expected.letter is not none, not expected.expects_flag()
-  require added.is_plain(), added.units() == value, added.digits().size <= 36
+  require added.is_plain(), added.units() == value, added.digits().size <= 52
   require tail is :open or added.is_negative or (tail is :fraction and added.whole.size == 0)
 
   spec next_tail = if added.part is :fraction { Tail.fraction } else { :whole }
