@@ -96,6 +96,16 @@ pub inline fn Significand.then(self, digit: Int) -> Significand {
   Significand { upper: @upper * 10 + lower / low_scale, lower: lower % low_scale }
 }
 
+fn Significand.then_eight_zeros(self) -> Significand {
+  require @upper < upper_limit / high_scale
+  claim result.value() == @value() * high_scale
+
+  Significand {
+    upper: @upper * high_scale + @lower / high_scale,
+    lower: @lower % high_scale * high_scale,
+  }
+}
+
 fn Significand.without_last(self) -> Significand {
   claim result.value() == @value() / 10
 
@@ -134,6 +144,11 @@ pub fn from_digits(is_negative: Bool, digits: Significand, exponent: Int) -> Num
     if units.lower % 10 != 0 { fail :too_precise }
     units = units.without_last()
     power += 1
+  }
+
+  while power >= 8 - max_places and units.upper < upper_limit / high_scale {
+    units = units.then_eight_zeros()
+    power -= 8
   }
 
   limit = i128(high_limit) * low_scale
