@@ -21,6 +21,7 @@ pub type Digits {
   pub readonly places: Int,
 }
   claim @whole < 20_000_000_000, 0 <= @places <= number.max_places
+  claim @places == 0 or @fraction + @middle + @low > 0
   claim every i in @places..number.max_places { padded_places(@fraction, @middle, @low)[i] == '0' }
 
 spec fn eight_digits(value: octet.Value) -> [u8] { octet.text_of(octet.spread(value)) }
@@ -90,15 +91,34 @@ pub fn Digits.is_tiny(self) -> Bool {
 }
 
 // Counts the zeros that a round number ends with.
-pub inline fn Digits.trailing_zeros(self) -> Int { 16 - significant_count(@whole) }
+pub inline fn Digits.trailing_zeros(self) -> Int {
+  proved require @is_round()
+  claim @numeral().ends_with_zeros(result), result <= 16
+
+  proof sixteen_have_their_value(@whole)
+  proof numeral.zeros_leave_a_digit(
+    sixteen_digits(@whole),
+    significant_count(@whole),
+    @whole_size(),
+  )
+  16 - significant_count(@whole)
+}
 
 // Counts the zeros that follow a tiny number's point.
 pub inline fn Digits.leading_zeros(self) -> Int {
+  proved require @is_tiny()
+  claim @numeral().starts_with_zeros(result)
+
+  proof zeros_after(0, 0)
   if @fraction != 0 { return octet.leading_zeros(@fraction) }
   if @middle != 0 { 8 + leading_zeros_in(@middle) } else { 24 + leading_zeros_in(@low) }
 }
 
 fn leading_zeros_in(value: number.Low) -> Int {
+  claim 0 <= result <= 16, every i in 0..result { sixteen_digits(value)[i] == '0' }
+  claim if value != 0 { result < 16 and sixteen_digits(value)[result] != '0' }
+
+  proof zeros_after(0, 0)
   if value >= high_scale { return octet.leading_zeros(value / high_scale) }
   8 + octet.leading_zeros(value)
 }

@@ -28,7 +28,10 @@ pub const zero: Coordinate = Number { high: 0, middle: 0, low: 0 }
 pub type Unrepresentable = too_large | too_precise
 
 // The exact value, in units of the last place.
-pub spec fn Number.units(self) -> Int { (@high * low_scale + @middle) * low_scale + @low }
+pub spec fn Number.units(self) -> Int {
+  opaque
+  (@high * low_scale + @middle) * low_scale + @low
+}
 
 pub spec fn is_in_range(units: Int) -> Bool {
   limit = coordinate_limit * low_scale * low_scale
@@ -147,12 +150,22 @@ pub fn from_digits(is_negative: Bool, digits: Significand, exponent: Int) -> Num
   }
 
   while power >= 8 - max_places and units.upper < upper_limit / high_scale {
+    invariant units.value() > 0, shifted(units.value(), power + max_places) == exact
+    invariant power >= -max_places
+
+    prove shifted(units.value() * high_scale, power - 8 + max_places) == exact by {
+      unfold shifted(units.value(), power + max_places) 8
+    }
+
     units = units.then_eight_zeros()
     power -= 8
   }
 
   limit = i128(high_limit) * low_scale
   while power > -max_places and units.upper < limit {
+    invariant units.value() > 0, shifted(units.value(), power + max_places) == exact
+    invariant power >= -max_places
+
     units = units.then(0)
     power -= 1
   }

@@ -95,3 +95,59 @@ pub spec fn Numeral.plain_text(self) -> [u8] {
   point: [u8] = if @part is :fraction { ['.'] } else { [] }
   sign + @whole + point + @fraction
 }
+
+// The part before any exponent.
+pub spec fn Numeral.mantissa(self) -> Numeral {
+  if @part is not :exponent { return self }
+
+  part: Part = if @fraction.size > 0 { :fraction } else { :whole }
+  Numeral { part, is_negative: @is_negative, whole: @whole, fraction: @fraction }
+}
+
+// A plain number, which may be followed by a small exponent.
+pub spec fn Numeral.is_tidy(self) -> Bool {
+  @mantissa().is_plain()
+    and (@exponent.size > 0) == (@part is :exponent)
+    and is_digits(@exponent)
+    and value_of(@exponent) < 100
+}
+
+pub spec fn Numeral.tidy_text(self) -> [u8] { @mantissa().plain_text() + @exponent_text() }
+
+pub spec fn Numeral.exponent_text(self) -> [u8] {
+  if @part is not :exponent { return [] }
+  if @is_exponent_negative { ['e', '-'] + @exponent } else { ['e'] + @exponent }
+}
+
+pub spec fn Numeral.with_exponent(self, exponent: Int) -> Numeral {
+  require -100 < exponent < 100
+
+  digits = digits_of(exponent.abs())
+  Numeral { ..self, part: :exponent, is_exponent_negative: exponent < 0, exponent: digits }
+}
+
+spec fn digits_of(value: Int) -> [u8] {
+  require 0 <= value < 100
+  claim is_digits(result), result.size == 1 + Int(value >= 10)
+  claim value_of(result) == value by { unfold value_of_digits(result, 10) 3 }
+
+  if value < 10 { ['0' + u8(value)] } else { ['0' + u8(value / 10), '0' + u8(value % 10)] }
+}
+
+// Whether it's a whole number that has some digits and then this many zeros.
+pub spec fn Numeral.ends_with_zeros(self, count: Int) -> Bool {
+  @part is :whole
+    and 0 < count < @whole.size
+    and every i in @whole.size - count..@whole.size { @whole[i] == '0' }
+}
+
+// Whether it's a point, this many zeros and then some digits.
+pub spec fn Numeral.starts_with_zeros(self, count: Int) -> Bool {
+  @whole.size == 0 and 0 <= count < @fraction.size and every i in 0..count { @fraction[i] == '0' }
+}
+
+pub spec fn Numeral.with_zeros_as_exponent(self, count: Int) -> Numeral {
+  require 0 <= count <= @whole.size, count < 100
+
+  Numeral { ..self, whole: @whole[..@whole.size - count] }.with_exponent(count)
+}

@@ -83,7 +83,14 @@ pub fn significant_count(value: Value) -> Int {
 }
 
 // Counts the zeros that the value's eight digits start with.
-pub fn leading_zeros(value: Value) -> Int { spread(value).trailing_zeros() / 8 }
+pub fn leading_zeros(value: Value) -> Int {
+  spec text = text_of(spread(value))
+  claim 0 <= result <= 8, every i in 0..result { text[i] == '0' }
+  claim if value != 0 { result < 8 and text[result] != '0' }
+
+  proof zeros_come_first(spread(value))
+  spread(value).trailing_zeros() / 8
+}
 
 // The digits that some text starts with, moved to the start of an octet and followed by zeros.
 pub data Run { digits: u64, count: Int where 0 <= it <= 8 }

@@ -160,6 +160,8 @@ pub fn Pen.trace(edit self, letter: Letter, operands: Operands) -> Move fails Ou
       _ = @trace_point(letter, first_control, edit move)
       if @is_implied(verb, first_control, move) { move.verb = :smooth_cubic }
       @control = @trace_point(letter, last_control, edit move)
+      prove exact(@control) == (old self).point_meant(letter, operands, last_control)
+      proof cubic_forms_agree(old self, letter, operands, move)
     }
     :quadratic => {
       control = @trace_point(letter, last_control, edit move)
@@ -175,11 +177,33 @@ pub fn Pen.trace(edit self, letter: Letter, operands: Operands) -> Move fails Ou
 }
 
 inline fn Pen.trace_point(self, letter: Letter, x_slot: Int, edit move: Move) -> Point {
+  proved require x_slot is 0 | 2 | 4, command.long_form(letter.verb).first_slot <= x_slot
+  proved require letter.verb is not :arc or x_slot == endpoint
+
+  spec given = (old move).operands(letter)
+  claim succeeds == @has_point_in_range(letter, given, x_slot)
+  claim if succeeds {
+    exact(result) == @point_meant(letter, given, x_slot)
+      and @has_traced(move, x_slot, exact(result))
+  }
+
   [@trace_slot(letter, x_slot, edit move), @trace_slot(letter, x_slot + 1, edit move)]
 }
 
 // Fills in both forms of one coordinate, whether the command gave it or left it out.
 inline fn Pen.trace_slot(self, letter: Letter, slot: Int, edit move: Move) -> Coordinate {
+  proved require letter.verb is not :close,
+    command.long_form(letter.verb).first_slot <= slot < command.slot_count
+  proved require letter.verb is not :arc or slot >= endpoint
+
+  spec meant = @meaning(letter, (old move).operands(letter), slot)
+  claim succeeds == number.is_in_range(meant)
+  claim if succeeds {
+    result.units() == meant
+      and move.absolute.slots[slot].units() == meant
+      and move.relative.slots[slot].units() == meant - @position[slot % 2].units()
+  }
+
   from = @position[slot % 2]
   if not (letter.verb.first_slot <= slot < letter.verb.end_slot) {
     move.relative.slots[slot] = @implied_offset(command.long_form(letter.verb), slot)

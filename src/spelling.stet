@@ -1,6 +1,8 @@
 // The shortest text for a number. That's its decimal, unless an exponent can take the place of more
 // bytes than its own, which have to be the zeros at one end.
 
+part proofs/spelling
+
 import ./digits { Digits, Lead }
 import ./number { Number }
 import ./numeral { Numeral }
@@ -13,35 +15,33 @@ type Form =
 
 // `zeros` counts those that an exponent replaces, or could.
 pub type Spelling { digits: Digits, form: Form = :plain, zeros: Int = 0 }
+  claim 0 <= @zeros <= number.max_places
+  claim @digits.numeral().is_plain(), has_zeros(@digits.numeral(), @form, @zeros)
 
 // The pieces of the text that `write` adds.
 pub spec fn Spelling.numeral(self) -> Numeral {
-  plain = @digits.numeral()
-  significant = plain.fraction.last_items(max(plain.fraction.size - @zeros, 0))
-  mantissa = match @form {
-    :plain => return plain
-    :round => Numeral { ..plain, whole: plain.whole.first_items(max(plain.whole.size - @zeros, 0)) }
-    :tiny => Numeral { ..plain, whole: significant, fraction: [] }
-    :tiny_with_point => Numeral { ..plain, fraction: significant }
+  claim result.digits().size <= 51
+
+  decimal = @digits.numeral()
+  match @form {
+    :plain => decimal
+    :round => decimal.with_zeros_as_exponent(@zeros)
+    :tiny => Numeral { ..decimal, whole: decimal.fraction[@zeros..], fraction: [] }.with_exponent(
+      @exponent()
+    )
+    :tiny_with_point =>
+      Numeral { ..decimal, fraction: decimal.fraction[@zeros..] }.with_exponent(@exponent())
   }
-
-  Numeral {
-    ..mantissa,
-    part: :exponent,
-    is_exponent_negative: @exponent() < 0,
-    exponent: exponent_digits(@exponent().abs()),
-  }
-}
-
-spec fn exponent_digits(size: Int) -> [u8] {
-  require 0 <= size < 100
-
-  if size < 10 { ['0' + u8(size)] } else { ['0' + u8(size / 10), '0' + u8(size % 10)] }
 }
 
 // If `point_runs_on`, a number that starts with a point needs no space before it. A tie goes to the
 // plain decimal, and then to the exponent with no point.
 pub inline fn Spelling.new(value: Number, point_runs_on: Bool) -> Spelling {
+  // The text has exactly the number's value.
+  claim result.numeral().is_tidy() and result.numeral().units() == value.units() by {
+    has_its_value(result)
+  }
+
   digits = Digits(value)
   if digits.is_round() {
     zeros = digits.trailing_zeros()
@@ -83,22 +83,40 @@ fn Spelling.exponent(self) -> Int {
 }
 
 // Whether a point after it would be read as part of it.
-pub fn Spelling.takes_point(self) -> Bool { (@form is :plain) & (not @digits.has_point()) }
+pub fn Spelling.takes_point(self) -> Bool {
+  claim result == (@numeral().part is :whole)
+
+  (@form is :plain) & (not @digits.has_point())
+}
 
 // Whether it ends in `00`, where `e2` would be no longer.
-pub fn Spelling.is_hundreds(self) -> Bool { @takes_point() & (@zeros == 2) }
+pub fn Spelling.is_hundreds(self) -> Bool {
+  claim if result { @numeral().ends_with_zeros(2) }
+
+  @takes_point() & (@zeros == 2)
+}
 
 pub fn Spelling.lead(self) -> Lead {
+  spec text = @numeral()
+  claim (result is :minus) == text.is_negative
+  claim if result is :point { text.whole.size == 0 }
+  claim if result is :zero { text == Numeral { part: :whole, whole: ['0'] } }
+
   if @form is :tiny and not @digits.is_negative { :digit } else { @digits.lead() }
 }
 
 // The count of bytes that `write` adds.
 pub inline fn Spelling.size(self) -> Int {
+  claim result == @numeral().tidy_text().size
+
   if @form is :plain { return @digits.size() }
   @digits.size() - @zeros - Int(@form is :tiny) + exponent_size(@exponent())
 }
 
 pub inline fn Spelling.write(self, edit output: List<u8>) {
+  claim output == old output + @numeral().tidy_text()
+
+  spec before = output
   @digits.write(edit output)
   if @form is :plain { return }
 
@@ -109,11 +127,13 @@ pub inline fn Spelling.write(self, edit output: List<u8>) {
     output.remove_range(first_place - Int(@form is :tiny), first_place + @zeros)
   }
 
+  prove output == before + @numeral().mantissa().plain_text() by { cases @form }
   write_exponent(@exponent(), edit output)
 }
 
 fn write_exponent(exponent: Int, edit output: List<u8>) {
   require -100 < exponent < 100
+  claim output == old output + Numeral {}.with_exponent(exponent).exponent_text()
 
   output.push('e')
   if exponent < 0 { output.push('-') }

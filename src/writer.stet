@@ -125,6 +125,10 @@ pub fn runs_on(verb: Verb, operands: Operands, tail: Tail) -> Bool {
   tail is not :open and gains_from(operands.slots[verb.first_slot], tail)
 }
 
+// Room for any number, with the separator and the flags before it.
+const max_operand_size = 64
+const max_command_size = 1 + command.slot_count * max_operand_size
+
 pub type Writer {
   output: List<u8> = [],
   implied: Letter? = none,
@@ -136,6 +140,12 @@ pub type Writer {
   // The bytes read back as exactly those commands, with every letter that was left out. A reader
   // would supply `implied` next.
   claim reads_as(@discarded + @output, @tail, Reader { items: @items, letter: @implied })
+  claim @unsettled_size <= min(@output.size, max_command_size)
+  claim if @tail is :hundreds {
+    @unsettled_size >= 2
+      and can_end_in_e2(@discarded + @output, Reader { items: @items, letter: @implied })
+  }
+
   claim if @implied is some(next) {
     next.verb is not :close and not notation.is_path_start(@items)
   }
@@ -194,7 +204,15 @@ pub fn Writer.write(edit self, letter: Letter, operands: Operands) {
 
   prove is_partway(reader, @items, written, 0) by { cases letter.verb }
   for slot in letter.verb.first_slot..letter.verb.end_slot {
-    invariant reads_as(@discarded + @output, @tail, reader), (old @output).is_prefix_of(@output)
+    invariant reads_as(@discarded + @output, @tail, reader),
+      (old self).settled().is_prefix_of(@output)
+    invariant 0 <= @output.size - start <= 1 + slot * max_operand_size
+    invariant if @tail is :hundreds {
+      can_end_in_e2(@discarded + @output, reader)
+        and @output.size >= (old self).settled().size + 2
+        and (slot == letter.verb.first_slot or @output.size >= start + 2)
+    }
+
     invariant is_partway(reader, @items, written, command.count_before(letter.verb, slot))
 
     if has_flags_before(letter.verb, slot) {
@@ -211,12 +229,21 @@ pub fn Writer.write(edit self, letter: Letter, operands: Operands) {
     }
 
     value = operands.slots[slot]
-    if @tail is :hundreds { @tail = settle_hundreds(edit @output, value) }
+    spec text = @discarded + @output
+    if @tail is :hundreds {
+      @tail = settle_hundreds(edit @output, value)
+      prove @discarded + @output
+        == if @tail is :whole { text } else { text[..text.size - 2] + ['e', '2'] }
+    }
 
     word = spell_after(@tail, value)
     before = joint_before(word, @tail)
 
     proof add_number(@discarded + @output, @tail, reader, word, value.units())
+    proof if word.is_hundreds() {
+      add_hundreds(@discarded + @output, @tail, reader, word, value.units())
+    }
+
     spec reader = reader.add(value.units()) else reader
 
     // This too avoids a branch.
@@ -234,6 +261,10 @@ pub fn Writer.write(edit self, letter: Letter, operands: Operands) {
 
 // Turns the `00` that the output ends with into `e2`, if only that lets the next number run on.
 fn settle_hundreds(edit output: List<u8>, next: Number) -> Tail {
+  claim result is :whole | :fraction
+  claim output
+    == if result is :whole { old output } else { (old output)[..old output.size - 2] + ['e', '2'] }
+
   if not gains_from(next, :fraction) or gains_from(next, :whole) { return :whole }
 
   output.truncate(output.size - 2)
@@ -244,6 +275,7 @@ fn settle_hundreds(edit output: List<u8>, next: Number) -> Tail {
 pub fn Writer.end_path(edit self) {
   claim @items == old @items + [:end_of_path]
   claim @continues(old self), @is_at_line_start(), @bytes() == (old self).bytes() + ['\n']
+  claim @settled() == @bytes()
 
   @output.push('\n')
   @implied = none

@@ -10,7 +10,7 @@ pub proof fn read_join(reader: Reader, a: [u8], b: [u8]) {
 pub proof fn read_number(reader: Reader, text: [u8], found: Numeral) {
   require reader.letter is not none, reader.numeral == Numeral {}, not reader.expects_flag()
   require text.size > 0, Numeral {}.read(text) == found
-  require found.digits().size <= 52, found.exponent.size == 0
+  require found.digits().size <= 52, numeral.value_of(found.exponent) < 100
   claim reader.read(text) == Reader { ..reader, numeral: found }
 
   start = text[..text.size - 1]

@@ -106,3 +106,61 @@ pub proof fn keep_last(digits: [u8], count: Int) {
   require 0 <= count <= digits.size, value_of(digits) < pow10(count)
   claim value_of(digits[digits.size - count..]) == value_of(digits)
 }
+
+proof fn read_exponent(numeral: Numeral, digits: [u8]) {
+  require numeral.part is :exponent_mark | :exponent, is_digits(digits)
+  claim numeral.read(digits) == Numeral {
+    ..numeral,
+    part: if digits.size > 0 { :exponent } else { numeral.part },
+    exponent: numeral.exponent + digits,
+  }
+
+  if digits.size > 0 { read_exponent(numeral, digits[..digits.size - 1]) }
+}
+
+pub proof fn tidy_text_reads_back(numeral: Numeral) {
+  require numeral.is_tidy()
+  claim Numeral {}.read(numeral.tidy_text()) == numeral
+
+  mantissa = numeral.mantissa()
+  plain_text_reads_back(mantissa)
+  read_join(Numeral {}, mantissa.plain_text(), numeral.exponent_text())
+  if numeral.part is :exponent {
+    mark: [u8] = if numeral.is_exponent_negative { ['e', '-'] } else { ['e'] }
+    part: Part = if numeral.is_exponent_negative { :exponent } else { :exponent_mark }
+    marked = Numeral { ..numeral, part, exponent: [] }
+    prove mantissa.read(['e']) == Numeral { ..mantissa, part: :exponent_mark }
+    prove mantissa.read(mark) == marked
+    read_exponent(marked, numeral.exponent)
+    read_join(mantissa, mark, numeral.exponent)
+  }
+}
+
+pub proof fn round_has_its_value(decimal: Numeral, zeros: Int) {
+  require decimal.is_plain(), decimal.ends_with_zeros(zeros), zeros < 100
+
+  spec short = decimal.with_zeros_as_exponent(zeros)
+  claim short.is_tidy(), short.units() == decimal.units()
+
+  prove short.digits() == short.whole, decimal.digits() == decimal.whole
+  drop_trailing_zeros(decimal.whole, decimal.whole.size - zeros)
+  shifted_left(value_of(short.whole), zeros, 40)
+}
+
+// A number that fits in `count` digits, and isn't zero, ends with fewer zeros than that.
+pub proof fn zeros_leave_a_digit(digits: [u8], to: Int, count: Int) {
+  require 0 <= to <= digits.size, every i in to..digits.size { digits[i] == '0' }
+  require 0 <= count <= digits.size, 0 < value_of(digits) < pow10(count)
+  claim digits.size - to < count
+
+  keep_last(digits, count)
+  if digits.size - to >= count { value_of_zeros(digits[digits.size - count..]) }
+}
+
+pub proof fn e2_replaces_zeros(before: [u8], decimal: Numeral) {
+  require decimal.is_plain(), decimal.ends_with_zeros(2)
+
+  spec text = before + decimal.tidy_text()
+  claim text.size >= before.size + 2
+  claim text[..text.size - 2] + ['e', '2'] == before + decimal.with_zeros_as_exponent(2).tidy_text()
+}

@@ -25,3 +25,10 @@ pub proof fn first_come_last(word: u64, count: Int) {
     byte_of(word.rotate_right(8 * count), i) == byte_of(word, (i + count) % 8)
   }
 }
+
+proof fn zeros_come_first(word: u64) {
+  spec count = word.trailing_zeros() / 8
+  claim every i in 0..8 {
+    if i <= count { (byte_of(word, i) == 0) == (i < count) }
+  }
+}

@@ -24,6 +24,32 @@ spec fn Pen.stroke_meant(self, letter: Letter, operands: Operands) -> drawing.St
   }
 }
 
+// Whether both forms of the move have this point.
+spec fn Pen.has_traced(self, move: Move, x_slot: Int, point: drawing.Point) -> Bool {
+  require 0 <= x_slot <= endpoint
+
+  move.absolute.slots[x_slot].units() == point.x
+    and move.absolute.slots[x_slot + 1].units() == point.y
+    and move.relative.slots[x_slot].units() == point.x - @position[0].units()
+    and move.relative.slots[x_slot + 1].units() == point.y - @position[1].units()
+}
+
+proof fn cubic_forms_agree(pen: Pen, letter: Letter, operands: Operands, move: Move) {
+  require letter.verb is :cubic | :smooth_cubic, not move.is_still
+  require move.verb is :cubic
+    or (move.verb is :smooth_cubic and pen.is_implied(:cubic, first_control, move))
+  require pen.has_traced(move, first_control, pen.point_meant(letter, operands, first_control))
+  require pen.has_traced(move, last_control, pen.point_meant(letter, operands, last_control))
+  require pen.has_traced(move, endpoint, pen.point_meant(letter, operands, endpoint))
+  claim every form: Letter {
+    every slot in 0..command.slot_count {
+      if move.offers(form) {
+        pen.meaning(letter, operands, slot) == pen.meaning(form, move.operands(form), slot)
+      }
+    }
+  }
+}
+
 proof fn means_its_stroke(pen: Pen, so_far: Drawing, letter: Letter, operands: Operands) {
   require pen.is_at(so_far)
   claim so_far.stroke_for(letter.with_operands(operands)) == pen.stroke_meant(letter, operands)

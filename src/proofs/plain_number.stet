@@ -54,6 +54,8 @@ proof fn places_have_their_value(
   numeral.value_of_join(sixteen, octet.text_of(last.digits))
   prove places[..end - at] == text[at..end]
   numeral.drop_trailing_zeros(places, end - at)
+  pow10_of_sum(24 - (end - at), 16)
+  prove pow10(16) == low_scale
 }
 
 proof fn pieces_spell(text: [u8], start: Int, whole_end: Int, end: Int, value: Number) {

@@ -21,6 +21,7 @@ spec fn Shortener.has_kept_all(self) -> Bool {
   @scanner.is_in_step()
     and @chooser.can_write_to(@writer)
     and @chooser.waiting().size < chooser.lookahead
+    and @ready_size <= @writer.settled().size
     and drawing.draw(items) is some(so_far)
     and @pen.is_at(so_far)
     and leads_to(@writer.items, @chooser.waiting(), so_far)
@@ -31,7 +32,6 @@ spec fn Shortener.has_kept_all(self) -> Bool {
         and @ready_size == @writer.bytes().size
     } else {
       (@chooser.waiting().size > 0 or not notation.is_path_start(@writer.items))
-        and @ready_size <= @writer.bytes().size
     }
 }
 

@@ -10,15 +10,20 @@ spec fn reads_as(text: [u8], tail: Tail, expected: Reader) -> Bool {
     and match tail {
       :open => reader.numeral.part is :start
       :whole | :hundreds => reader.numeral.part is :whole
-      :fraction => reader.numeral.part is :fraction
+      :fraction => reader.numeral.part is :fraction | :exponent
     }
+}
+
+// Whether it reads the same with `e2` for its last two bytes.
+spec fn can_end_in_e2(text: [u8], expected: Reader) -> Bool {
+  text.size >= 2 and reads_as(text[..text.size - 2] + ['e', '2'], :fraction, expected)
 }
 
 // A byte that can't be part of the last number ends it.
 proof fn add_byte(text: [u8], tail: Tail, expected: Reader, byte: u8) {
   require reads_as(text, tail, expected)
   require tail is :open or byte is not '0'..='9' | 'e' | 'E'
-  require tail is not :whole or byte != '.'
+  require tail is not :whole | :hundreds or byte != '.'
   claim Reader {}.read(text + [byte]) == expected.start_with(byte)
 }
 
@@ -42,14 +47,14 @@ proof fn add_flags(text: [u8], tail: Tail, expected: Reader, first: Bool, second
 // Nothing that this number's text starts with can be part of the last number.
 proof fn add_text(text: [u8], tail: Tail, expected: Reader, added: Numeral, value: Int) {
   require reads_as(text, tail, expected), expected.letter is not none, not expected.expects_flag()
-  require added.is_plain(), added.units() == value, added.digits().size <= 52
+  require added.is_tidy(), added.units() == value, added.digits().size <= 52
   require tail is :open or added.is_negative or (tail is :fraction and added.whole.size == 0)
 
-  spec next_tail = if added.part is :fraction { Tail.fraction } else { :whole }
-  claim expected.add(value) is some(next) and reads_as(text + added.plain_text(), next_tail, next)
+  spec next_tail = if added.part is :whole { Tail.whole } else { :fraction }
+  claim expected.add(value) is some(next) and reads_as(text + added.tidy_text(), next_tail, next)
 
-  word = added.plain_text()
-  numeral.plain_text_reads_back(added)
+  word = added.tidy_text()
+  numeral.tidy_text_reads_back(added)
   notation.read_number(expected, word, added)
   add_byte(text, tail, expected, word[0])
   prove expected.read([word[0]]) == expected.start_with(word[0])
@@ -60,10 +65,10 @@ proof fn add_text(text: [u8], tail: Tail, expected: Reader, added: Numeral, valu
 
 proof fn add_number(text: [u8], tail: Tail, expected: Reader, word: Spelling, value: Int) {
   require reads_as(text, tail, expected), expected.letter is not none, not expected.expects_flag()
-  require word.numeral().is_plain(), word.numeral().units() == value
+  require tail is not :hundreds, word.numeral().is_tidy(), word.numeral().units() == value
 
   spec before = joint(tail, word.lead())
-  spec longer = text + before.text() + word.numeral().plain_text()
+  spec longer = text + before.text() + word.numeral().tidy_text()
   claim expected.add(value) is some(next) and reads_as(longer, tail_after(before, word), next)
 
   if before is :nothing {
@@ -73,6 +78,26 @@ proof fn add_number(text: [u8], tail: Tail, expected: Reader, word: Spelling, va
   } else {
     zero = Numeral { part: :fraction, fraction: ['0'] }
     add_text(text, tail, expected, zero, 0)
+  }
+}
+
+proof fn add_hundreds(text: [u8], tail: Tail, expected: Reader, word: Spelling, value: Int) {
+  require reads_as(text, tail, expected), expected.letter is not none, not expected.expects_flag()
+  require tail is not :hundreds, word.numeral().is_tidy(), word.numeral().units() == value
+  require word.is_hundreds()
+
+  spec before = joint(tail, word.lead())
+  spec longer = text + before.text() + word.numeral().tidy_text()
+  claim expected.add(value) is some(next) and can_end_in_e2(longer, next)
+  claim word.numeral().tidy_text().size >= 2
+
+  short = word.numeral().with_zeros_as_exponent(2)
+  numeral.round_has_its_value(word.numeral(), 2)
+  numeral.e2_replaces_zeros(text + before.text(), word.numeral())
+  if before is :nothing {
+    add_text(text, tail, expected, short, value)
+  } else {
+    add_text(text + [' '], :open, expected, short, value)
   }
 }
 
