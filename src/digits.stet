@@ -118,7 +118,6 @@ fn leading_zeros_in(value: number.Low) -> Int {
   claim 0 <= result <= 16, every i in 0..result { sixteen_digits(value)[i] == '0' }
   claim if value != 0 { result < 16 and sixteen_digits(value)[result] != '0' }
 
-  proof zeros_after(0, 0)
   if value >= high_scale { return octet.leading_zeros(value / high_scale) }
   8 + octet.leading_zeros(value)
 }

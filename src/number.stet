@@ -153,10 +153,6 @@ pub fn from_digits(is_negative: Bool, digits: Significand, exponent: Int) -> Num
     invariant units.value() > 0, shifted(units.value(), power + max_places) == exact
     invariant power >= -max_places
 
-    prove shifted(units.value() * high_scale, power - 8 + max_places) == exact by {
-      unfold shifted(units.value(), power + max_places) 8
-    }
-
     units = units.then_eight_zeros()
     power -= 8
   }
@@ -164,7 +160,6 @@ pub fn from_digits(is_negative: Bool, digits: Significand, exponent: Int) -> Num
   limit = i128(high_limit) * low_scale
   while power > -max_places and units.upper < limit {
     invariant units.value() > 0, shifted(units.value(), power + max_places) == exact
-    invariant power >= -max_places
 
     units = units.then(0)
     power -= 1

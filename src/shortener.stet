@@ -119,7 +119,6 @@ fn Shortener.shorten(edit self, chunk: [u8], edit at: Size) {
         move = @pen.trace(@scanner.letter, @scanner.operands)
         proof pen.moves_as_drawn(start, so_far, @scanner.letter, @scanner.operands, move, @pen)
         spec next = drawing.draw(@scanner.reader.items) else so_far
-        proof one_more_waits(written, waiting, move, so_far, next)
 
         @chooser.add(move, @scanner.letter, edit @writer)
         proof the_rest_wait(written, waiting + [move], @writer.items, @chooser.waiting(), next)

@@ -142,7 +142,6 @@ pub proof fn round_has_its_value(decimal: Numeral, zeros: Int) {
   spec short = decimal.with_zeros_as_exponent(zeros)
   claim short.is_tidy(), short.units() == decimal.units()
 
-  prove short.digits() == short.whole, decimal.digits() == decimal.whole
   drop_trailing_zeros(decimal.whole, decimal.whole.size - zeros)
   shifted_left(value_of(short.whole), zeros, 40)
 }
@@ -152,9 +151,6 @@ pub proof fn zeros_leave_a_digit(digits: [u8], to: Int, count: Int) {
   require 0 <= to <= digits.size, every i in to..digits.size { digits[i] == '0' }
   require 0 <= count <= digits.size, 0 < value_of(digits) < pow10(count)
   claim digits.size - to < count
-
-  keep_last(digits, count)
-  if digits.size - to >= count { value_of_zeros(digits[digits.size - count..]) }
 }
 
 pub proof fn e2_replaces_zeros(before: [u8], decimal: Numeral) {

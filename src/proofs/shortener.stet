@@ -63,17 +63,6 @@ proof fn the_rest_wait(
   }
 }
 
-proof fn one_more_waits(
-  written: [Item],
-  waiting: [Move],
-  move: Move,
-  before: Drawing,
-  after: Drawing,
-) {
-  require leads_to(written, waiting, before), move.draws(before, after)
-  claim leads_to(written, waiting + [move], after)
-}
-
 // No more text can mend a drawing that has gone out of range.
 proof fn stays_refused(reader: Reader, text: [u8]) {
   require drawing.draw(reader.items) is none

@@ -60,7 +60,6 @@ proof fn add_text(text: [u8], tail: Tail, expected: Reader, added: Numeral, valu
   prove expected.read([word[0]]) == expected.start_with(word[0])
   notation.read_join(expected, [word[0]], word[1..])
   notation.read_join(Reader {}, text + [word[0]], word[1..])
-  prove [word[0]] + word[1..] == word, text + [word[0]] + word[1..] == text + word
 }
 
 proof fn add_number(text: [u8], tail: Tail, expected: Reader, word: Spelling, value: Int) {
