@@ -79,4 +79,4 @@ The first two are claimed on `Shortener.feed` and `finish`, and rest on a claim 
 - A refusal's line, column and reason, and that just the paths before it are printed.
 - That damaged input causes no panic.
 - The line that reports the savings, the exit codes, and `--out` under crashes.
-- Constant memory on inputs of 100 MB, including one path, one run of ties and one number.
+- Constant memory on inputs of 100 MB, including one path, one number, and one run of ties or zeros.

@@ -50,6 +50,14 @@ test "a number that can't be kept exactly is refused" with scenarios {
   })
 }
 
+test "a 41st place stops the run after the paths before it" with scenarios {
+  with_tool(() => {
+    stderr = "shorten: line 2, column 7: the number has more than 40 decimal places\n"
+    expect run_command("", input: "M0 0\nM1e-41 0\nM1 1\n")
+      == CommandResult { exit_code: 1, stdout: "M0 0\n", stderr }
+  })
+}
+
 test "a file that can't be read or written has its own exit code" with scenarios {
   with_tool(() => {
     expect run_command("x -o new")

@@ -20,6 +20,7 @@ fn shorten(input: Str) -> Text { shorten_in_chunks(input, each(1, 5, 1000)) }
 
 test "each line is a path of its own" {
   expect shorten("M 50 50 L 51 51\nm 1 1 l 1 1\n") == "m50 50 1 1\nm1 1 1 1\n"
+  expect shorten("M0 0L5 5\nM100 100L101 101\n") == "M0 0 5 5\nm100 100 1 1\n"
 }
 
 test "blank lines stay, and no newline is added" {

@@ -63,3 +63,18 @@ for square in (b" H 10 V 10 H -10 V -10", b" h 20 v 20 h -20 v -20"):
     check(f"one run of ties, {terse.decode()}", (b"M-10-10", square, b""), (b"M-10-10", terse, b""))
 
 check("one number", (b"M1.5", b"0", b" 2\n"), (b"M1.5", b"", b" 2\n"))
+
+# Hundreds wait for the next number to show whether they need an exponent, and for no more than that.
+check(
+    "one run of hundreds",
+    (b"M1234 1234", b" h 100 v 100 h -100 v -100", b""),
+    (b"M1234 1234", b"h100v100h-100v-100", b""),
+)
+check("zeros after hundreds", (b"M1 1h100", b" 0", b" .5"), (b"M1 1h1e2", b".0", b".5"))
+
+widest = b"9999999999." + b"9" * 40
+check(
+    "the longest numbers",
+    (b"M0 0", b" H " + widest + b" v 1E-40 H 0 V 0", b""),
+    (b"M0 0", b"H" + widest + b"v1e-40H0V0", b""),
+)
