@@ -1,15 +1,7 @@
 # Notes
 
 ## Open questions about the spec
-- **What is the notation?** SPEC.md describes it but doesn't define it. It's taken to be SVG's path
-  data (M, L, H, V, C, S, Q, T, A and Z, in lower case for relative), with one path on each line.
-- **Can a path be wrapped over several lines?** It's taken not to be, so each line starts with its
-  pen at 0,0. A path that's wrapped just before an M or m is then read as two, with no warning, and
-  that letter's case may change: `M100 100L101 101` becomes `m100 100 1 1`. If you join the lines
-  again, that part has moved. Keeping each line's first letter would help, at up to a byte a line,
-  but only reading the whole file as one path would be safe.
-- **May an arc's flags run together?** They're taken to be single characters and not numbers, as in
-  SVG, so `a5 5 0 0 1 9 9` is written `a5 5 0 019 9`.
+None.
 
 ## Rules that must always hold
 1. Every endpoint and curve control point keeps exactly its value, to the 40th place. Nothing is
@@ -22,6 +14,7 @@
 6. Memory doesn't grow with the input, however long a path or a number is.
 
 ## Other rules
+- An arc's flags run together, so `a5 5 0 0 1 9 9` is written `a5 5 0 019 9`.
 - Blank lines are kept. CR counts as a space, so CR LF becomes LF, and CR alone doesn't end a path.
   No final newline is added.
 - A comma may only stand between two operands. A byte-order mark is refused.

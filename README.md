@@ -3,6 +3,10 @@
 `shorten` rewrites drawing paths in their shortest spelling, without changing any coordinate. It
 reads one path on each line, in SVG's path notation (the text of a `d` attribute).
 
+**Join a wrapped path into one line first, or parts of it may move.** Each line is taken for a whole
+path, with its pen starting at 0,0, so its first letter may change case. You get no warning, since
+the input can't show that a path was wrapped.
+
     $ stet build -o tmp/shorten
     $ echo 'M 12,2 L 12,22 C 12,22 20.50,18 20.50,12 C 20.50,6 12,2 12,2 Z' | tmp/shorten
     M12 2V22s8.5-4 8.5-10S12 2 12 2Z
@@ -34,7 +38,7 @@ It exits with 1 for a refused path, 2 for a wrong option or unreadable input, an
 | shortener.stet | joins those into a stream |
 
 On one core it reads about 100 MB of icons a second, or 150 MB of maps. A single path of 5 GB took
-34 seconds, in under 1 MB of memory.
+31 seconds, in under 1 MB of memory.
 
 ## What's proved
 The proofs compare the program with a plain definition, which shares none of its tables or
@@ -43,8 +47,8 @@ spells, and drawing.stet what those draw. The lemmas are in src/proofs/.
 
 For any input, however it's cut into chunks:
 - **The output draws exactly what the input does.** It has the same paths, with the same kinds of
-  move in the same order. Every endpoint and control point has exactly its value, including one that
-  a shorthand implies, and so do an arc's radii, rotation and flags.
+  move in the same order. Every endpoint and control point has exactly its value, to the 40th place,
+  including one that a shorthand implies, and so do an arc's radii, rotation and flags.
 - **An input is refused if it's malformed or past a limit in NOTES.md, and for nothing else.**
 - The two sizes in the savings are the counts of the bytes that were taken in and passed on.
 - No chunk makes it loop forever. After each one it holds back fewer than 16 moves, and at most
@@ -57,6 +61,7 @@ The first two are claimed on `Shortener.feed` and `finish`, and rest on a claim 
 | scanner | It finds the commands that the text spells. Each number has the value of its text, by the table or by the fast path. |
 | pen | Each form that it offers for a move draws the same stroke as the original. |
 | chooser | It writes each move once, in order, in a form that was offered. |
+| spelling | A number's text has exactly its value, with an exponent or without. |
 | writer | Its bytes read back as the commands that it was given. So no numbers or flags run together, and a letter that's left out is the one that a reader supplies. |
 
 ### Where the proofs stop
@@ -67,7 +72,7 @@ The first two are claimed on `Shortener.feed` and `finish`, and rest on a claim 
 - They're about runs that don't panic. Indexes and overflow are checked at run time wherever the
   compiler can't rule them out.
 - They say nothing about what has been printed when a run is refused.
-- They can't show that the definition is the notation that your other tools use (see NOTES.md).
+- They can't show that the definition is the notation that your other tools use.
 
 ## What's only tested
 - That the definition is right. A separate, plain reader reads the output of generated paths, which
