@@ -11,13 +11,16 @@ None.
 4. A path never gets longer, whatever its spelling, and a second run changes nothing. The savings
    that are reported are real.
 5. A path that can't be read exactly is refused, with its line and column. It's never guessed at.
-6. Memory doesn't grow with the input, however long a path or a number is.
+6. Memory doesn't grow with the input, however long a path, number, name, comment or embedded
+   image is.
+7. Outside the paths' `d` values, every byte of a document is kept, in order.
+8. No file grows, and a crash or a refusal never leaves a file half replaced.
 
 ## Other rules
 - An arc's flags run together, so `a5 5 0 0 1 9 9` is written `a5 5 0 019 9`.
-- Blank lines are kept. CR counts as a space, so CR LF becomes LF, and CR alone doesn't end a path.
-  No final newline is added.
-- A comma may only stand between two operands. A byte-order mark is refused.
+- Without `--svg`, blank lines are kept. CR counts as a space, so CR LF becomes LF, and CR alone
+  doesn't end a path. No final newline is added, and a byte-order mark is refused.
+- A comma may only stand between two operands.
 - Where forms are equally short, it prefers a shorthand, then a letter that lets the next one be
   left out, and then the input's own.
 - An exponent has a lower-case `e`, no plus sign and no padding. Of two that are equally short,
@@ -29,12 +32,39 @@ None.
 - A coordinate runs from -10,000,000,000 up to but not including 10,000,000,000.
 - An implied control point has to be in range too. An offset, a radius or a rotation has to be under
   20 billion in size, and an exponent can have at most 18 digits after its leading zeros.
-- The first refused path stops the run. The paths before it have been printed, and none of it has,
-  unless more than 64 KB of its output was ready.
+- The first refused path stops its input. Without `--svg`, the paths before it have been printed,
+  and none of it has, unless more than 64 KB of its output was ready.
 - `--out` is only all or nothing for a regular file. After a refusal, a pipe that it names may have
   been given just some of the paths before.
-- A run with `--out` that's interrupted or killed leaves a hidden `.saving~` file beside its output,
-  which the next run that saves there removes.
+- A run with `--out` or `--in-place` that's interrupted or killed leaves a hidden `.saving~` file
+  beside its output, which the next run that saves there removes.
 - A refusal's column counts bytes, and for a range or a precision it's just past the number or the
   command. A number with more than 52 significant digits is refused at the first that doesn't fit.
 - The savings count every byte, including newlines, and the percentage is rounded down.
+
+### With `--svg`
+- A path is the value of `d`, in either kind of quote, on an element named exactly `path` or
+  `svg:path`. It comes out as it would alone on a line, so a blank one comes out empty.
+- Nothing is a path in a comment, a CDATA section, an instruction, the DOCTYPE, text, another
+  attribute or an end tag. A `<` before white space is text.
+- In a path, a line break counts as a space, and so does a character reference to a space, tab, CR
+  or LF, with any number of leading zeros. Any other `&`, even `&#XA;`, is refused at its own
+  column, as it is on a line.
+- A bad path refuses the document. So does a zero byte, an attribute without a quoted value, an end
+  inside a tag, a comment or the like, or a start other than `<` after any UTF-8 byte-order mark and
+  white space, which includes an empty document. Nothing else is checked.
+- A refusal's line and column are the document's. Lines end at LF, a byte-order mark takes three
+  columns, and the closing quote ends a path. An early end is refused just past the last byte.
+- Nothing of a refused document is printed, unless more than 64 KB of its output was ready.
+
+### With `--in-place`
+- Files are done in the order given. One that's refused, unreadable or can't be saved stays as it
+  was and is named in the message, and the rest are still done. The exit code is the highest earned.
+- Anything but a regular file, or a link to one, is unreadable.
+- A file keeps its permissions, and a symbolic link stays a link. Its other hard links keep the old
+  contents.
+- A file that would get no smaller isn't touched, so it succeeds even where it couldn't be saved.
+- A file that's seen to change while it's being shortened counts as one that can't be saved.
+- Each file that succeeds gets a savings line that starts with its name, with any control characters
+  escaped. If several were named, a `total: ` line sums those that succeeded, even if none did.
+- It's a wrong option with `--out`, with `-` or with no file, and so are several files without it.
