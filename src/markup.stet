@@ -1,0 +1,220 @@
+// Finds the paths in an SVG document, a byte at a time. It keeps no names and no nesting, so it
+// checks only as much of XML as it needs to tell a path from what looks like one.
+
+import ./scanner
+
+pub table Mistake | message: Str {
+  no_first_tag    | "a document has to start with <"
+  zero_byte       | "a document can't have a zero byte"
+  no_value        | "expected the attribute's value, in quotes"
+  bad_reference   | scanner.Mistake.unexpected_byte.message
+  unfinished      | "the document ends inside a tag, a comment or the like"
+}
+
+const byte_order_mark: [u8] = [0xef, 0xbb, 0xbf]
+const cdata_keyword = "CDATA["
+const path_prefix = "svg:"
+const path_name = "svg:path"
+
+// The subset is the part of a DOCTYPE that's between its brackets.
+pub type Scope = content | subset
+
+pub type Element = path | other
+pub type Attribute = path_data | other(Element)
+pub type Quote = u8 where it == '"' or it == '\''
+
+// How much of a character reference has been read. A larger code than a space's is refused at once.
+pub type Reference = ampersand | hash | decimal(Code) | hexadecimal(Code)
+pub type Code = u8 where it <= ' '
+
+// What the bytes so far have led to. `matched` counts the bytes of a fixed word or a closing mark.
+pub type Place =
+  | byte_order_mark(matched: u8)
+  | before_first_tag
+  | text(Scope)
+  | after_angle(Scope)  // <
+  | after_bang(Scope)   // <!
+  | after_dash(Scope)   // <!-
+  | comment(Scope, matched: u8)
+  | instruction(Scope, matched: u8)
+  | cdata_keyword(matched: u8)
+  | cdata(matched: u8)
+  | declaration
+  | literal(Scope, Quote)
+  | end_tag
+  | path_name(matched: u8)
+  | other_name
+  | tag(Element)
+  | attribute_name(Attribute)
+  | before_equals(Attribute)
+  | before_value(Attribute)
+  | value(Element, Quote)
+  | path(Quote)
+  | reference(Quote, Reference)
+  | refused(Mistake)
+
+pub const start = Place.byte_order_mark(0)
+
+pub fn Place.is_in_path(self) -> Bool { self is :path(_) | :reference(_, _) }
+
+// Returns why a document can't end here.
+pub fn Place.mistake_at_end(self) -> Mistake? {
+  match self {
+    :text(:content) => none
+    :byte_order_mark(_) | :before_first_tag => :no_first_tag
+    else => :unfinished
+  }
+}
+
+pub fn Place.then(self, byte: u8) -> Place {
+  if byte == 0 and self is not :reference(_, _) { return :refused(:zero_byte) }
+
+  match self {
+    :byte_order_mark(matched) => in_byte_order_mark(matched, byte)
+    :before_first_tag => before_first_tag(byte)
+    :text(:content) => if byte == '<' { :after_angle(:content) } else { self }
+    :text(:subset) => in_declaration(:subset, byte)
+
+    :after_angle(scope) if byte == '!' => :after_bang(scope)
+    :after_angle(scope) if byte == '?' => :instruction(scope, 0)
+    :after_angle(:content) => at_tag_start(byte)
+    :after_angle(:subset) => in_declaration(:subset, byte)
+    :after_bang(:content) if byte == '[' => :cdata_keyword(0)
+    :after_bang(scope) => if byte == '-' { :after_dash(scope) } else { in_declaration(scope, byte) }
+    :after_dash(scope) => if byte == '-' { :comment(scope, 0) } else { in_declaration(scope, byte) }
+
+    :comment(scope, 2) | :instruction(scope, 1) if byte == '>' => :text(scope)
+    :comment(scope, matched) => :comment(scope, count_last_two(matched, byte == '-'))
+    :instruction(scope, _) => :instruction(scope, u8(byte == '?'))
+    :cdata_keyword(matched) => in_cdata_keyword(matched, byte)
+    :cdata(2) if byte == '>' => :text(:content)
+    :cdata(matched) => :cdata(count_last_two(matched, byte == ']'))
+    :declaration => in_declaration(:content, byte)
+    :literal(:content, quote) => if byte == quote { :declaration } else { self }
+    :literal(:subset, quote) => if byte == quote { :text(:subset) } else { self }
+
+    :end_tag => if byte == '>' { :text(:content) } else { self }
+    :path_name(matched) => in_path_name(matched, byte)
+    :other_name => in_other_name(byte)
+    :tag(element) => in_tag(element, byte)
+    :attribute_name(attribute) if byte == '=' or ends_name(byte) => before_equals(attribute, byte)
+    :attribute_name(:path_data) => :attribute_name(:other(:path))
+    :attribute_name(:other(_)) => self
+    :before_equals(attribute) => before_equals(attribute, byte)
+    :before_value(attribute) => before_value(attribute, byte)
+    :value(element, quote) => if byte == quote { :tag(element) } else { self }
+
+    :path(quote) if byte == quote => :tag(:path)
+    :path(quote) => if byte == '&' { :reference(quote, :ampersand) } else { self }
+    :reference(quote, :decimal(code) | :hexadecimal(code)) if byte == ';' and is_space(code) => {
+      :path(quote)
+    }
+    :reference(quote, so_far) => {
+      if so_far.then(byte) is some(longer) {
+        :reference(quote, longer)
+      } else {
+        :refused(:bad_reference)
+      }
+    }
+    :refused(_) => self
+  }
+}
+
+fn is_space(byte: u8) -> Bool { byte is ' ' | '\t' | '\r' | '\n' }
+
+fn ends_name(byte: u8) -> Bool { is_space(byte) or byte is '/' | '>' }
+
+// A longer run of dashes or brackets closes just as two do.
+fn count_last_two(matched: u8, is_another: Bool) -> u8 {
+  if not is_another { 0 } else if matched == 0 { 1 } else { 2 }
+}
+
+fn in_byte_order_mark(matched: u8, byte: u8) -> Place {
+  if byte_order_mark.get(matched) != byte {
+    return if matched == 0 { before_first_tag(byte) } else { :refused(:no_first_tag) }
+  }
+
+  if matched + 1 == byte_order_mark.size {
+    :before_first_tag
+  } else {
+    :byte_order_mark(matched + 1)
+  }
+}
+
+fn before_first_tag(byte: u8) -> Place {
+  if byte == '<' { return :after_angle(:content) }
+  if is_space(byte) { :before_first_tag } else { :refused(:no_first_tag) }
+}
+
+// A `>` in the subset only ends one of its declarations, and the DOCTYPE goes on.
+fn in_declaration(scope: Scope, byte: u8) -> Place {
+  if Quote.of(byte) is some(quote) { return :literal(scope, quote) }
+
+  match (scope, byte) {
+    (:content, '>') => :text(:content)
+    (:content, '[') => :text(:subset)
+    (:subset, '<') => :after_angle(:subset)
+    (:content, _) | (:subset, ']') => :declaration
+    (:subset, _) => :text(:subset)
+  }
+}
+
+// After any other word, the bracket before it opened a subset.
+fn in_cdata_keyword(matched: u8, byte: u8) -> Place {
+  if cdata_keyword.get(matched) != byte { return in_declaration(:subset, byte) }
+  if matched + 1 == cdata_keyword.size { :cdata(0) } else { :cdata_keyword(matched + 1) }
+}
+
+fn at_tag_start(byte: u8) -> Place {
+  if byte == '/' { return :end_tag }
+  if is_space(byte) { return :text(:content) }
+  in_path_name(if byte == 'p' { u8(path_prefix.size) } else { 0 }, byte)
+}
+
+fn in_path_name(matched: u8, byte: u8) -> Place {
+  if path_name.get(matched) == byte { return :path_name(matched + 1) }
+  if matched == path_name.size and ends_name(byte) {
+    in_tag(:path, byte)
+  } else {
+    in_other_name(byte)
+  }
+}
+
+fn in_other_name(byte: u8) -> Place {
+  if ends_name(byte) { in_tag(:other, byte) } else { :other_name }
+}
+
+fn in_tag(element: Element, byte: u8) -> Place {
+  if byte == '>' { return :text(:content) }
+  if ends_name(byte) { return :tag(element) }
+  if byte == '=' { return :before_value(:other(element)) }
+  :attribute_name(if element is :path and byte == 'd' { :path_data } else { :other(element) })
+}
+
+fn before_equals(attribute: Attribute, byte: u8) -> Place {
+  if byte == '=' { return :before_value(attribute) }
+  if is_space(byte) { :before_equals(attribute) } else { :refused(:no_value) }
+}
+
+fn before_value(attribute: Attribute, byte: u8) -> Place {
+  if is_space(byte) { return :before_value(attribute) }
+
+  quote = Quote.of(byte) else return :refused(:no_value)
+  match attribute {
+    :path_data => :path(quote)
+    :other(element) => :value(element, quote)
+  }
+}
+
+fn Reference.then(self, byte: u8) -> Reference? {
+  match self {
+    :ampersand => if byte == '#' { :hash } else { none }
+    :hash => if byte == 'x' { :hexadecimal(0) } else { :decimal(try add_digit(0, 10, byte)) }
+    :decimal(code) => :decimal(try add_digit(code, 10, byte))
+    :hexadecimal(code) => :hexadecimal(try add_digit(code, 16, byte))
+  }
+}
+
+inline fn add_digit(code: Code, radix: u8, byte: u8) -> Code? {
+  Code.of(Int(code) * radix + try byte.to_digit(radix))
+}
