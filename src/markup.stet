@@ -120,6 +120,21 @@ pub fn Place.then(self, byte: u8) -> Place {
   }
 }
 
+// Counts the first bytes that can be passed over together, as none of them changes the place or
+// ends a line. That's most of a document.
+pub fn Place.run_size(self, text: [u8]) -> Size {
+  (closer, other): (u8, u8) = match self {
+    :text(:content) => ('<', 0)
+    :comment(_, 0) => ('-', 0)
+    :cdata(0) => (']', 0)
+    :value(_, quote) => (quote, 0)
+    :path(quote) => (quote, '&')
+    else => return 0
+  }
+
+  text.find_where(byte => byte == closer or byte == other or byte is '\n' | 0) else text.size
+}
+
 fn is_space(byte: u8) -> Bool { byte is ' ' | '\t' | '\r' | '\n' }
 
 fn ends_name(byte: u8) -> Bool { is_space(byte) or byte is '/' | '>' }

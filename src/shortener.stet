@@ -16,7 +16,7 @@ import ./writer { Writer }
 pub data Refusal { line: Int, column: Int, reason: Text }
 
 // An unfinished path is held back up to this size, so that a short one is never partly written.
-const max_held_bytes = 1 << 16
+pub const max_held_bytes = 1 << 16
 
 pub type Shortener {
   pub readonly savings: Savings = Savings {},
