@@ -1,3 +1,6 @@
+import random
+import ./markup_model { Span }
+
 fn shorten_in_chunks(input: [u8], chunk_size: Int) -> List<u8> {
   var stream = Document.new(), output = List<u8>()
   for chunk in input.chunks(chunk_size) {
@@ -95,4 +98,142 @@ test "a long path, comment or value is passed on before it ends" {
   stream.finish()
   stream.drain(bytes => output.extend(bytes))
   expect output.utf8_lossy() == start + chunk.repeat(30) + end
+}
+
+// A reason is only known for a path. The table above has the others.
+type Outcome = output(List<u8>) | refused(line: Int, column: Int, reason: Text?)
+
+fn refused_at(input: [u8], offset: Int, reason: Text?) -> Outcome {
+  lines = input[..offset].split('\n').list()
+  :refused(lines.size, lines[lines.size - 1].size + 1, reason)
+}
+
+// Cuts out each path, shortens it alone on a line, and pastes it back.
+fn by_hand(input: [u8]) -> Outcome {
+  var paths = List<Span>(), malformed_at: Int? = none, output = List<u8>(), copied = 0
+  markup_model.find_paths(input, edit paths) catch malformed { malformed_at = malformed.at }
+  for span in paths {
+    output.extend(input[copied..span.start])
+    copied = span.end
+    var path = Shortener.new()
+    {
+      path.feed(markup_model.on_one_line(input[span.start..span.end]))
+      if span.end != malformed_at { path.finish() }
+    } catch refusal {
+      // The input may have ended partway through a good reference.
+      offset = span.start + refusal.column - 1
+      if span.end == input.size
+          and is_start_of_reference(input[offset..])
+          and refusal.reason == markup.Mistake.bad_reference.message {
+        break
+      }
+
+      return refused_at(input, offset, refusal.reason)
+    }
+
+    path.drain(bytes => output.extend(bytes))
+  }
+
+  if malformed_at is some(offset) { return refused_at(input, offset, none) }
+  :output(output + input[copied..])
+}
+
+fn is_start_of_reference(text: [u8]) -> Bool {
+  if "&#x".bytes.starts_with(text) { return true }
+  code = if text.strip_prefix("&#x") is some(hex) {
+    hex.parse_digits(16)
+  } else {
+    text.strip_prefix("&#")?.parse_digits(10)
+  }
+
+  code is some(0..=32)
+}
+
+fn check_by_hand(edit rng: random.Rng, input: [u8]) {
+  chunk_size = 1 + rng.below([3, 300][rng.below(2)])
+  match by_hand(input) {
+    :output(output) => {
+      expect shorten_in_chunks(input, chunk_size) == output
+      expect output.size <= input.size and shorten_in_chunks(output, 1000) == output
+    }
+    :refused(line, column, reason) => {
+      _ = shorten_in_chunks(input, chunk_size) catch refusal {
+        expect (refusal.line, refusal.column) == (line, column)
+        expect reason is none or reason == refusal.reason
+        return
+      }
+
+      panic("it wasn't refused: {input.utf8_lossy()}")
+    }
+  }
+}
+
+fn pick(edit rng: random.Rng, choices: Str) -> Text {
+  list = choices.split('|').list()
+  list[rng.below(list.size)]
+}
+
+fn draw_path(edit rng: random.Rng) -> Text {
+  var path = ""
+  for index in 0..rng.below(6) {
+    path.add(if index == 0 { "M" } else { pick(edit rng, "L|l|m|T|zM| ") })
+    for _ in 0..2 {
+      path.add(pick(edit rng, "0|1|-0.50|100|12.250|1e3|+7"))
+      path.add(pick(edit rng, " | |\t|\n|\r\n  |&#10;|&#xD;|&#x00020;|&#09;"))
+    }
+  }
+
+  path
+}
+
+fn draw_tag(edit rng: random.Rng) -> Text {
+  var tag = "<" + pick(edit rng, "path|path|svg:path|g|paths|svg")
+  for _ in 0..rng.below(4) {
+    quote = pick(edit rng, `'|"`)
+    tag.add(pick(edit rng, " |\n\t") + pick(edit rng, "d|d|id|dx") + pick(edit rng, "=|=| \r\n= "))
+    tag.add(quote + draw_path(edit rng) + quote)
+  }
+
+  tag + pick(edit rng, ">|/>| />")
+}
+
+fn draw_document(edit rng: random.Rng) -> Text {
+  var text = pick(edit rng, "<svg>|\u{feff}<svg>|\r\n<?xml?>")
+  for _ in 0..rng.below(8) {
+    pair =
+      pick(edit rng, "~|~|~|é's~\n|~</g>|<!--~-->|<![CDATA[~]]>|<?a~?>|<!DOCTYPE a [<!--~-->]>")
+    text.add(pair.replace("~", draw_tag(edit rng)))
+  }
+
+  text
+}
+
+test "a document comes out as if each path were cut out and pasted back" (seed: Int) {
+  var rng = random.new(seed)
+  input = draw_document(edit rng)
+  expect by_hand(input) is :output(_)
+  check_by_hand(edit rng, input)
+}
+
+test "a damaged document is refused where it goes wrong, or else shortened" (seed: Int) {
+  var rng = random.new(seed)
+  var input = draw_document(edit rng).into_bytes()
+  bytes = "<>/=!?-[]'\"&#;xd1 \né\u{0}"
+  for _ in 0..8 {
+    at = rng.below(input.size)
+    check_by_hand(edit rng, input[..at])
+    input.insert(at, bytes[rng.below(bytes.size)])
+    if rng.below(2) == 0 { input.remove(at + 1) }
+    check_by_hand(edit rng, input)
+  }
+}
+
+test "any jumble of markup is read as the plain reader reads it" (seed: Int) {
+  var rng = random.new(seed)
+  pieces = `<|>|<!|<!--|-|-->|<?|?|?>|[|]|]]>|<![CDATA[|<![CD|'|"| |</|<a|<path| d=|=|/|'M 1 1'`
+  for _ in 0..20 {
+    var input = "<a>"
+    for _ in 0..rng.below(10) { input.add(pick(edit rng, pieces)) }
+    check_by_hand(edit rng, input + "<path d='M 2 2'/>")
+  }
 }
