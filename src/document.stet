@@ -14,6 +14,7 @@ pub type Document {
   line_start: Int = 0,  // this and the next two are offsets in the input
   path_start: Int = 0,
   reference_start: Int = 0,
+  pub readonly input: ProofOnly<List<u8>> = proof_only([]),
 }
 
 pub fn Document.new() -> Document { Document {} }
@@ -36,6 +37,7 @@ pub fn Document.feed(edit self, chunk: [u8]) fails Refusal {
 fn Document.take_run(edit self, run: [u8]) {
   if @place.is_in_path() { @feed_path(run) } else { @bytes.extend(run) }
   @savings.bytes_in += run.size
+  @input = proof_only(@input + run)
 }
 
 fn Document.take_byte(edit self, byte: u8) {
@@ -62,6 +64,7 @@ fn Document.take_byte(edit self, byte: u8) {
 
   @place = next
   @savings.bytes_in += 1
+  @input = proof_only(@input + [byte])
   if byte == '\n' { (@line, @line_start) = (@line + 1, offset + 1) }
 }
 

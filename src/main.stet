@@ -1,14 +1,15 @@
 import cli
 import io
 import system
-import ./drawing
 import ./savings { Savings }
-import ./shortener { Refusal, Shortener }
+import ./shortener { Refusal }
+import ./stream { Stream }
 
-// Shortens drawing paths, one on each line, without changing any coordinate.
+// Shortens drawing paths, in an SVG document or one on each line, without changing any coordinate.
 data Options {
   file: cli.FileOrDash?,  // the paths to read, or else standard input
   out: cli.FileOrDash?,   // save the result there, all or nothing, and don't print it
+  svg: Bool,              // read a whole SVG document, and shorten the paths in it
   quiet: Bool,            // don't report the savings
 }
 
@@ -19,34 +20,29 @@ Options is cli.Cli {
 // Keeps a failure to read apart from a failure to write, which has another exit code.
 type Unreadable { error: io.Error }
 
-fn shorten(edit stream: Shortener, file: Path?, emit: fn([u8]) fails io.Error) {
-  proved require stream.is_in_step(), stream.input == []
+fn shorten(edit stream: Stream, file: Path?, emit: fn([u8]) fails io.Error) {
+  proved require stream.is_in_step(), stream.input() == []
   claim never uses files except [files.read, emit]
 
   // All of the input is fed in, once and in order, unless it changes while it's being read.
   claim if succeeds {
     any io.reader_or_stdin(path) returned opened {
       path == file and every contents: List<u8> {
-        if io.holds(opened.name, contents) { stream.input == contents }
+        if io.holds(opened.name, contents) { stream.input() == contents }
       }
     }
   }
 
-  // What's passed on draws exactly what was fed in, and the savings count those bytes.
-  claim if succeeds {
-    drawing.of(stream.input) is not none
-      and drawing.of(stream.passed_on()) == drawing.of(stream.input)
-      and stream.has_real_savings()
-  }
+  claim if succeeds { stream.has_passed_on_all() }
 
   var input = io.reader_or_stdin(file) catch error { fail Unreadable { error } }
   spec name = input.name
   {
     while (input.fill(1) catch error { fail Unreadable { error } }) > 0 {
       invariant input.name == name, input.end == system.no_limit
-      invariant stream.is_in_step(), stream.input.size == input.position()
+      invariant stream.is_in_step(), stream.input().size == input.position()
       invariant every contents: List<u8> {
-        if io.holds(name, contents) { stream.input.is_prefix_of(contents) }
+        if io.holds(name, contents) { stream.input().is_prefix_of(contents) }
       }
 
       stream.feed(input.buffered())
@@ -56,7 +52,7 @@ fn shorten(edit stream: Shortener, file: Path?, emit: fn([u8]) fails io.Error) {
 
     stream.finish()
   } catch Refusal(refusal) {
-    stream.drain(emit)  // The paths before it are still good.
+    stream.drain(emit)  // The lines before it are still good.
     fail refusal
   }
 
@@ -64,7 +60,7 @@ fn shorten(edit stream: Shortener, file: Path?, emit: fn([u8]) fails io.Error) {
 }
 
 fn run(options: Options) -> Savings {
-  var stream = Shortener.new()
+  var stream = Stream.new(options.svg)
   file = options.file?.path()
   if options.out?.path() is some(out) {
     io.save_or_print(out, add => shorten(edit stream, file, add))
@@ -73,7 +69,7 @@ fn run(options: Options) -> Savings {
     shorten(edit stream, file, bytes => io.write_stdout(bytes))
   }
 
-  stream.savings
+  stream.savings()
 }
 
 fn main() -> u8 {

@@ -1,6 +1,6 @@
 // These tests run the real main on a simulated machine.
 import server/scenarios { CommandResult, check_all_or_nothing, read_file, run_command }
-import server/scenarios { start_command }
+import server/scenarios { start_command, write_file }
 
 const icon = "M 12,2 L 12,22 C 12,22 20.50,18 20.50,12 C 20.50,6 12,2 12,2 Z\n"
 const short_icon = "M12 2V22s8.5-4 8.5-10S12 2 12 2Z\n"
@@ -73,4 +73,46 @@ test "a file that can't be read or written has its own exit code" with scenarios
 
 test "whatever fails, a file is either shortened or left as it was" with scenarios {
   with_tool(() => check_all_or_nothing("icon -o icon"))
+}
+
+fn picture(first: Str, second: Str) -> Text {
+  """
+    <?xml version="1.0"?>
+    <svg viewBox="0 0 24 24">
+      <path fill="#000" d="{first.trim()}"/>
+      <g><path d="{second}" id="b"></path></g>
+    </svg>
+
+    """
+}
+
+test "with --svg, it shortens a whole document" with scenarios {
+  with_tool(() => {
+    (input, output) = (picture(icon, "M 13,3 L 5,8"), picture(short_icon, "M13 3 5 8"))
+    stderr = "191 -> 158 bytes, saved 33 (17.2%)\n"
+    write_file("icon.svg", input)
+    expect run_command("--svg icon.svg") == CommandResult { stdout: output, stderr }
+    expect run_command("--svg -q", input: input) == CommandResult { stdout: output }
+    expect run_command("--svg icon.svg -o icon.svg") == CommandResult { stderr }
+    expect read_file("icon.svg") == output
+  })
+}
+
+test "nothing of a refused document is printed or saved" with scenarios {
+  (input, problem) = each(
+    (
+      "<svg>\n<path d=\"M 1 1\"/>\n<path d=\"M0 0\n  L5&#10;\"/>\n</svg>\n",
+      "line 4, column 10: expected a number",
+    ),
+    (
+      "<svg>\n<path d=\"M 1 1\"/><path d=\"M 2 2",
+      "line 2, column 32: the document ends inside a tag, a comment or the like",
+    ),
+  )
+  with_tool(() => {
+    expected = CommandResult { exit_code: 1, stderr: "shorten: {problem}\n" }
+    expect run_command("--svg", input: input) == expected
+    expect run_command("--svg -o old", input: input) == expected
+    expect read_file("old") == "M0 0\n"
+  })
 }

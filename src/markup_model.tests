@@ -118,7 +118,12 @@ pub fn on_one_line(value: [u8]) -> List<u8> {
   for at in 0..line.size {
     (reference, some(_)) = value[at..].cut(';') else continue
     digits = reference.strip_prefix("&#") else continue
-    code = if digits.strip_prefix("x") is some(hex) { hex.parse_digits(16) } else { digits.parse_digits(10) }
+    code = if digits.strip_prefix("x") is some(hex) {
+      hex.parse_digits(16)
+    } else {
+      digits.parse_digits(10)
+    }
+
     if code is some(9 | 10 | 13 | 32) {
       for index in at..=at + reference.size { line[index] = ' ' }
     }
