@@ -7,14 +7,19 @@ import ./stream { Stream }
 
 // Shortens drawing paths, in an SVG document or one on each line, without changing any coordinate.
 data Options {
-  file: cli.FileOrDash?,  // the paths to read, or else standard input
-  out: cli.FileOrDash?,   // save the result there, all or nothing, and don't print it
-  svg: Bool,              // read a whole SVG document, and shorten the paths in it
-  quiet: Bool,            // don't report the savings
+  files: List<cli.FileOrDash>,  // what to read, or else standard input
+  svg: Bool,                    // read a whole SVG document, and shorten the paths in it
+  in_place: Bool,               // replace each file with its result, all or nothing
+  out: cli.FileOrDash?,         // save the result there, all or nothing, and don't print it
+  quiet: Bool,                  // don't report the savings
 }
+  where in_place or files.size <= 1, "several files need --in-place",
+    not in_place or out is none, "--in-place can't be used with --out",
+    not in_place or files.size > 0, "--in-place needs a file",
+    not in_place or files.all(file => file.file() is not none), "--in-place can't replace -"
 
 Options is cli.Cli {
-  file as "FILE", out as "-o --out FILE", quiet as "-q --quiet"
+  files as "FILE", out as "-o --out FILE", quiet as "-q --quiet"
 }
 
 // Keeps a failure to read apart from a failure to write, which has another exit code.
@@ -61,7 +66,7 @@ fn shorten(edit stream: Stream, file: Path?, emit: fn([u8]) fails io.Error) {
 
 fn run(options: Options) -> Savings {
   var stream = Stream.new(options.svg)
-  file = options.file?.path()
+  file = options.files.first()?.path()
   if options.out?.path() is some(out) {
     io.save_or_print(out, add => shorten(edit stream, file, add))
   } else {
@@ -72,14 +77,73 @@ fn run(options: Options) -> Savings {
   stream.savings()
 }
 
+fn stat_regular_file(path: Path) -> io.Stat {
+  {
+    stat = io.stat(path) else fail io.error(path, :missing)
+    if stat.kind is :folder { fail io.error(path, :is_folder) }
+    if stat.kind is not :file { fail io.error(path, :not_file) }
+    stat
+  } catch error {
+    fail Unreadable { error }
+  }
+}
+
+fn savings_from(path: Path, is_svg: Bool, emit: fn([u8]) fails io.Error) -> Savings {
+  var stream = Stream.new(is_svg)
+  shorten(edit stream, path, emit)
+  stream.savings()
+}
+
+// A dry run comes first, so that nothing is written for a file that's refused or gets no smaller.
+fn replace_file(path: Path, is_svg: Bool) -> Savings {
+  before = stat_regular_file(path)
+  saved = savings_from(path, is_svg, _ => {})
+  if saved.bytes_out >= saved.bytes_in { return Savings { ..saved, bytes_out: saved.bytes_in } }
+
+  io.save_with(path, add => {
+    // Otherwise this could save part of an export that's still being written, or undo a newer one.
+    is_as_it_was = savings_from(path, is_svg, add) == saved and io.stat(path) == before
+    if not is_as_it_was { fail io.error(path, :changed) }
+  })
+
+  saved
+}
+
+fn run_in_place(options: Options) -> u8 {
+  var total = Savings {}, exit_code: u8 = 0
+  for file in options.files {
+    name = system.unquoted_line(file.text())
+    path = file.path() else panic("the options don't allow - with --in-place")
+    saved = replace_file(path, options.svg) catch failure {
+      code = match failure {
+        Refusal(refusal) => io.report(1, "shorten: {name}: {describe(refusal)}")
+        Unreadable(unreadable) => io.report(2, "shorten: {name}: {unreadable.error.reason}")
+        io.Error(error) => io.report(3, "shorten: {name}: couldn't be saved: {error.reason}")
+      }
+
+      exit_code = max(exit_code, code)
+      continue
+    }
+
+    total.add(saved)
+    if not options.quiet { io.print_error("{name}: {saved.summary()}") }
+  }
+
+  if options.files.size > 1 and not options.quiet { io.print_error("total: {total.summary()}") }
+  exit_code
+}
+
+fn describe(refusal: Refusal) -> LogLine {
+  "line {refusal.line}, column {refusal.column}: {system.unquoted_line(refusal.reason)}"
+}
+
 fn main() -> u8 {
   options = cli.read<Options>("shorten") catch e { return cli.report(e) }
+  if options.in_place { return run_in_place(options) }
+
   saved = run(options) catch failure {
     return match failure {
-      Refusal(refusal) => {
-        reason = system.unquoted_line(refusal.reason)
-        io.report(1, "shorten: line {refusal.line}, column {refusal.column}: {reason}")
-      }
+      Refusal(refusal) => io.report(1, "shorten: {describe(refusal)}")
       Unreadable(unreadable) => io.report(2, "shorten: {unreadable.error}")
       io.Error(error) => io.report(3, "shorten: the output was lost: {error}")
     }

@@ -1,6 +1,7 @@
 // These tests run the real main on a simulated machine.
+import sim
 import server/scenarios { CommandResult, check_all_or_nothing, read_file, run_command }
-import server/scenarios { start_command, write_file }
+import server/scenarios { check_concurrent, main_host, start_command, write_file }
 
 const icon = "M 12,2 L 12,22 C 12,22 20.50,18 20.50,12 C 20.50,6 12,2 12,2 Z\n"
 const short_icon = "M12 2V22s8.5-4 8.5-10S12 2 12 2Z\n"
@@ -114,5 +115,147 @@ test "nothing of a refused document is printed or saved" with scenarios {
     expect run_command("--svg", input: input) == expected
     expect run_command("--svg -o old", input: input) == expected
     expect read_file("old") == "M0 0\n"
+  })
+}
+
+const square = `<svg><path d="M 10,10 L 20,10 L 20,20 Z"/></svg>`
+const short_square = `<svg><path d="M10 10H20V20Z"/></svg>`
+const dot = `<svg><path d="M 0.50 0.50"/></svg>`
+const short_dot = `<svg><path d="M.5.5"/></svg>`
+const broken = `<svg><path d="M0 0 L5"/></svg>`
+
+fn with_documents(scene: fn()) {
+  with_tool(() => {
+    write_file("a.svg", square)
+    write_file("bad.svg", broken)
+    write_file("c.svg", dot)
+    scene()
+  })
+}
+
+fn lines(texts: [Str]) -> Text { texts.map(text => "{text}\n").join("") }
+
+test "--in-place replaces each file, and goes on past a refused one" with scenarios {
+  with_documents(() => {
+    stderr = lines([
+      "a.svg: 48 -> 36 bytes, saved 12 (25.0%)",
+      "shorten: bad.svg: line 1, column 22: expected a number",
+      "c.svg: 34 -> 28 bytes, saved 6 (17.6%)",
+      "total: 82 -> 64 bytes, saved 18 (21.9%)",
+    ])
+    expect run_command("--svg --in-place a.svg bad.svg c.svg")
+      == CommandResult { exit_code: 1, stderr }
+    expect read_file("a.svg") == short_square and read_file("c.svg") == short_dot
+    expect read_file("bad.svg") == broken
+
+    // Files that get no smaller aren't written, so even a full disk doesn't matter.
+    main_host().edit_disk(disk => { disk.free_bytes = 0 })
+    again = lines([
+      "a.svg: 36 -> 36 bytes, saved nothing",
+      "c.svg: 28 -> 28 bytes, saved nothing",
+      "total: 64 -> 64 bytes, saved nothing",
+    ])
+    expect run_command("--svg --in-place a.svg c.svg") == CommandResult { stderr: again }
+  })
+}
+
+test "--in-place works on lines too, and one file has no total" with scenarios {
+  with_tool(() => {
+    expect run_command("--in-place ./icon") == CommandResult { stderr: "./icon: {icon_savings}" }
+    expect read_file("icon") == short_icon
+
+    stderr = "shorten: bad: line 2, column 10: expected a number\n"
+    expect run_command("--in-place bad") == CommandResult { exit_code: 1, stderr }
+    expect read_file("bad") == "M 1 1\nM 2 2 L 3\nM 4 4\n"
+  })
+}
+
+test "a file that would be respelled, but no smaller, is left as it is" with scenarios {
+  with_tool(() => {
+    write_file("same", "M1,2\n")
+    expect run_command("--in-place same").stderr == "same: 5 -> 5 bytes, saved nothing\n"
+    expect read_file("same") == "M1,2\n"
+  })
+}
+
+test "--in-place exits with the highest code, and --quiet keeps the errors" with scenarios {
+  with_documents(() => {
+    write_file("folder/d.svg", dot)
+    main_host().edit_disk(disk => { disk.free_bytes = 0 })
+    refused = "shorten: bad.svg: line 1, column 22: expected a number"
+    missing = "shorten: x.svg: no such file or folder"
+    expect run_command("--svg --in-place -q bad.svg x.svg a.svg folder bad.svg") == CommandResult {
+      exit_code: 3,
+      stderr: lines([
+        refused,
+        missing,
+        "shorten: a.svg: couldn't be saved: the disk is full",
+        "shorten: folder: it's a folder",
+        refused,
+      ]),
+    }
+
+    expect read_file("a.svg") == square
+
+    stderr = lines([missing, refused, "total: 0 -> 0 bytes, saved nothing"])
+    expect run_command("--svg --in-place x.svg bad.svg") == CommandResult { exit_code: 2, stderr }
+  })
+}
+
+test "options that don't go together touch nothing" with scenarios {
+  (arguments, problem) = each(
+    ("a.svg c.svg", "several files need --in-place"),
+    ("a.svg c.svg --out new", "several files need --in-place"),
+    ("--in-place a.svg --out new", "--in-place can't be used with --out"),
+    ("--in-place a.svg --out -", "--in-place can't be used with --out"),
+    ("--in-place a.svg -", "--in-place can't replace -"),
+    ("--in-place", "--in-place needs a file"),
+  )
+  with_documents(() => {
+    outcome = run_command("--svg {arguments}", input: dot)
+    expect outcome.exit_code == 2 and outcome.stdout == "" and outcome.stderr.contains(problem)
+    expect read_file("a.svg") == square and read_file("c.svg") == dot and read_file("new") is none
+  })
+}
+
+test "whatever fails, --in-place leaves a file either shortened or as it was" with scenarios {
+  // A second run doesn't touch a file that's already short, even to sync it. So a power loss may
+  // still undo a first run that failed or was killed, which brings back the whole old file.
+  with_documents(() => check_all_or_nothing("--svg --in-place a.svg", second_run_lasts: false))
+}
+
+test "two runs can shorten the same file at once" with scenarios {
+  with_documents(
+    () => check_concurrent("--svg --in-place -q a.svg", "--svg --in-place -q a.svg", busy: [
+      "changed",
+    ])
+  )
+}
+
+test "a file that's exported again during a run is kept, until the save's last steps"
+    with scenarios {
+  with_documents(() => {
+    var lost = 0
+    for operation in 1..=30 {
+      write_file("a.svg", square)
+      (outcome, export) = sim.pause_at_file_operation(
+        operation,
+        1m,
+        () => run_command("--svg --in-place a.svg"),
+        _ => write_file("a.svg", dot),
+      )
+
+      if operation == 30 { expect export is none }  // So no operation was left out.
+      if outcome.exit_code != 0 {
+        expect read_file("a.svg") == dot
+      } else if read_file("a.svg") == short_square {
+        lost += Int(export is not none)
+      } else {
+        expect read_file("a.svg") == if operation == 1 { short_dot } else { dot }
+      }
+    }
+
+    // The new file is written, synced and renamed after the last look at the old one.
+    expect lost <= 3
   })
 }

@@ -1,5 +1,10 @@
 pub data Savings { bytes_in: Int = 0, bytes_out: Int = 0 }
 
+pub fn Savings.add(edit self, other: Savings) {
+  @bytes_in += other.bytes_in
+  @bytes_out += other.bytes_out
+}
+
 pub fn Savings.summary(self) -> Text {
   sizes = "{@bytes_in.with_commas()} -> {@bytes_out.with_commas()} bytes"
   saved = @bytes_in - @bytes_out
