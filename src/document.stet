@@ -1,6 +1,10 @@
 // Shortens the paths in an SVG document and copies the rest, in constant memory.
 
+part proofs/document
+
+import ./drawing
 import ./markup { Place }
+import ./picture { Reader }
 import ./savings { Savings }
 import ./shortener { Refusal, Shortener }
 
@@ -15,15 +19,57 @@ pub type Document {
   path_start: Int = 0,
   reference_start: Int = 0,
   pub readonly input: ProofOnly<List<u8>> = proof_only([]),
+  pub readonly passed_on: ProofOnly<List<u8>> = proof_only([]),
+  // the output, up to the path that's being read
+  before_path: ProofOnly<List<u8>> = proof_only([]),
 }
 
-pub fn Document.new() -> Document { Document {} }
+// All the output that's ready, including what has been passed on.
+pub spec fn Document.output(self) -> [u8] { @passed_on + @bytes.first_items(@ready_size) }
+
+pub spec fn Document.has_real_savings(self) -> Bool {
+  @savings.bytes_in == @input.size and @savings.bytes_out == @passed_on.size
+}
+
+// This holds until a refusal, or the end of the input.
+pub spec fn Document.is_in_step(self) -> Bool {
+  picture.so_far(@input) is some(reader)
+    and @agrees_with(reader)
+    and @has_real_savings()
+    and @ready_size <= @bytes.size
+}
+
+pub fn Document.new() -> Document {
+  claim result.is_in_step(), result.input == []
+
+  Document {}
+}
 
 // Takes the next chunk of input. After a refusal, only `drain` may be called.
 pub fn Document.feed(edit self, chunk: [u8]) fails Refusal {
+  proved require @is_in_step()
+  claim if succeeds { @is_in_step() and @input == old @input + chunk }
+
+  // It refuses the input as soon as it has bad markup or a bad path, and never otherwise.
+  claim fails == (picture.so_far(old @input + chunk) is none)
+
+  // No input makes it loop forever, or hold back more and more.
+  claim terminates
+  claim if succeeds { @bytes.size - @ready_size <= 65_536 }
+
+  // Before the end, output is only made ready more than 64 KB at a time, and never by a refusal.
+  claim @ready_size == old @ready_size or (succeeds and @ready_size > 65_536)
+
   var at: Size = 0
   while at < chunk.size {
+    decreases chunk.size - at
+    invariant at <= chunk.size, @is_in_step(), @input == old @input + chunk[..at]
+
     size = @place.run_size(chunk[at..])
+    spec end = at + max(size, 1)
+    proof picture.read_join(Reader {}, @input + chunk[at..end], chunk[end..])
+    prove @input + chunk[at..end] + chunk[end..] == old @input + chunk
+    prove if size == 0 { chunk[at..end] == [chunk[at]] }
     if size == 0 { @take_byte(chunk[at]) } else { @take_run(chunk[at..at + size]) }
     at += max(size, 1)
   }
@@ -35,12 +81,33 @@ pub fn Document.feed(edit self, chunk: [u8]) fails Refusal {
 }
 
 fn Document.take_run(edit self, run: [u8]) {
-  if @place.is_in_path() { @feed_path(run) } else { @bytes.extend(run) }
+  proved require @is_in_step(), @place.is_kept_by(run), @place is not :reference(_, _)
+  claim if succeeds { @is_in_step() and @input == old @input + run }
+  claim fails == (picture.so_far(old @input + run) is none)
+
+  spec reader = picture.so_far(@input) else Reader {}
+  proof picture.read_join(Reader {}, @input, run)
+  if @place.is_in_path() {
+    proof picture.read_inside_path(reader, run)
+    @feed_path(run)
+  } else {
+    proof picture.read_outside_path(reader, run)
+    proof picture.read_join(Reader {}, @before_path, run)
+    @bytes.extend(run)
+    @before_path = proof_only(@before_path + run)
+  }
+
   @savings.bytes_in += run.size
   @input = proof_only(@input + run)
 }
 
 fn Document.take_byte(edit self, byte: u8) {
+  proved require @is_in_step()
+  claim if succeeds { @is_in_step() and @input == old @input + [byte] }
+  claim fails == (picture.so_far(old @input + [byte]) is none)
+
+  spec reader = picture.so_far(@input) else Reader {}
+  prove picture.so_far(@input + [byte]) == reader.then(byte)
   offset = @savings.bytes_in
   next = @place.then(byte)
   if next is :refused(mistake) {
@@ -53,13 +120,17 @@ fn Document.take_byte(edit self, byte: u8) {
   if not @place.is_in_path() {
     @bytes.push(byte)
     @path_start = offset + 1
+    prove picture.so_far(@before_path + [byte]) == reader.then(byte)
+    @before_path = proof_only(@before_path + [byte])
   } else if next.is_in_path() {
     // Every byte of a reference becomes a space, so that the path's columns match the input's.
     @feed_path([if @place is :path(_) and byte is not '\n' | '&' { byte } else { ' ' }])
     if byte == '&' { @reference_start = offset }
   } else {
     @end_path()
+    prove picture.so_far(@passed_on + @bytes + [byte]) == reader.then(byte)
     @bytes.push(byte)
+    @before_path = proof_only(@passed_on + @bytes)
   }
 
   @place = next
@@ -69,16 +140,41 @@ fn Document.take_byte(edit self, byte: u8) {
 }
 
 fn Document.feed_path(edit self, text: [u8]) {
+  proved require @path.is_in_step()
+
   @path.feed(text) catch refusal { fail @refusal_of_path(refusal) }
 }
 
 fn Document.end_path(edit self) {
+  proved require @is_in_step(), @place is :path(_)
+
+  spec reader = picture.so_far(old @input) else Reader {}
+  claim fails == (drawing.of(reader.path) is none)
+  claim if succeeds {
+    picture.so_far(@passed_on + @bytes) is some(written)
+      and written.place == reader.place
+      and written.parts == reader.parts
+      and drawing.of(written.path) == drawing.of(reader.path)
+      and @path.is_in_step()
+      and @path.input == []
+      and @path.output() == []
+      and @bytes.size >= old @bytes.size
+  }
+
   @path.finish() catch refusal { fail @refusal_of_path(refusal) }
   @collect_path()
+  proof picture.read_join(Reader {}, @before_path, @path.passed_on())
+  proof picture.read_in_its_place(Reader { ..reader, path: [] }, reader.path, @path.passed_on())
   @path = Shortener.new()
 }
 
-fn Document.collect_path(edit self) { @path.drain(ready => @bytes.extend(ready)) }
+fn Document.collect_path(edit self) {
+  claim @path.passed_on() == (old @path).output(), @path.output() == (old @path).output()
+  claim @bytes == old @bytes + (old @path).output()[(old @path).passed_on().size..]
+  claim @path.input == old @path.input, if (old @path).is_in_step() { @path.is_in_step() }
+
+  @path.drain(ready => @bytes.extend(ready))
+}
 
 // A run never holds a line break, so the path was refused on the current line.
 fn Document.refusal_of_path(self, refusal: Refusal) -> Refusal {
@@ -91,13 +187,26 @@ fn Document.refusal(self, offset: Int, reason: Str) -> Refusal {
 
 // Ends the input.
 pub fn Document.finish(edit self) fails Refusal {
+  proved require @is_in_step()
+
+  // The output has the input's bytes outside the paths, and each path draws exactly what it did.
+  // Only a bad input is refused.
+  claim fails == (picture.of(@input) is none)
+  claim if succeeds { picture.of(@output()) == picture.of(@input) }
+  claim @input == old @input, @has_real_savings(), succeeds or @ready_size == old @ready_size
+
   if @place.mistake_at_end() is some(mistake) { fail @refusal(@savings.bytes_in, mistake.message) }
   @ready_size = @bytes.size
 }
 
 // Passes on the output that's ready.
 pub fn Document.drain<E>(edit self, emit: fn([u8]) fails E) fails E {
+  claim if succeeds { @passed_on == (old self).output() and @input == old @input }
+  claim if succeeds and (old self).has_real_savings() { @has_real_savings() }
+  claim if succeeds and (old self).is_in_step() { @is_in_step() }
+
   emit(@bytes[..@ready_size])
+  @passed_on = proof_only(@passed_on + @bytes[..@ready_size])
   @savings.bytes_out += @ready_size
   @bytes.remove_range(0, @ready_size)
   @ready_size = 0

@@ -1,5 +1,7 @@
 // What a text draws, in exact absolute points. Only claims use this.
 
+part proofs/drawing
+
 import ./notation { Command, Item, Reader }
 import ./numeral
 

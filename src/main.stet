@@ -65,6 +65,10 @@ fn shorten(edit stream: Stream, file: Path?, emit: fn([u8]) fails io.Error) {
 }
 
 fn run(options: Options) -> Savings {
+  // The limits allow any file that's named to be edited, but this only ever saves to --out.
+  claim never uses files except [files.read, io.save_or_print]
+  claim before io.save_or_print(path, _) { path == options.out?.path() }
+
   var stream = Stream.new(options.svg)
   file = options.files.first()?.path()
   if options.out?.path() is some(out) {
@@ -96,6 +100,13 @@ fn savings_from(path: Path, is_svg: Bool, emit: fn([u8]) fails io.Error) -> Savi
 
 // A dry run comes first, so that nothing is written for a file that's refused or gets no smaller.
 fn replace_file(path: Path, is_svg: Bool) -> Savings {
+  // It changes nothing but this file, by one atomic save, and only if that makes it smaller.
+  claim never uses files except [files.read, io.save_with]
+  claim io.save_with.calls.size <= 1
+  claim before io.save_with(target, _, _) {
+    target == path and last savings_from returned trial and trial.bytes_out < trial.bytes_in
+  }
+
   before = stat_regular_file(path)
   saved = savings_from(path, is_svg, _ => {})
   if saved.bytes_out >= saved.bytes_in { return Savings { ..saved, bytes_out: saved.bytes_in } }
@@ -110,6 +121,9 @@ fn replace_file(path: Path, is_svg: Bool) -> Savings {
 }
 
 fn run_in_place(options: Options) -> u8 {
+  claim never uses Stdout
+  claim never uses files except [replace_file]
+
   var total = Savings {}, exit_code: u8 = 0
   for file in options.files {
     name = system.unquoted_line(file.text())
@@ -138,6 +152,9 @@ fn describe(refusal: Refusal) -> LogLine {
 }
 
 fn main() -> u8 {
+  claim never uses files except [run, run_in_place]
+  claim before run_in_place(given) { given.in_place }
+
   options = cli.read<Options>("shorten") catch e { return cli.report(e) }
   if options.in_place { return run_in_place(options) }
 

@@ -67,6 +67,8 @@ pub fn Place.mistake_at_end(self) -> Mistake? {
 }
 
 pub fn Place.then(self, byte: u8) -> Place {
+  claim never panics
+
   if byte == 0 and self is not :reference(_, _) { return :refused(:zero_byte) }
 
   match self {
@@ -120,9 +122,16 @@ pub fn Place.then(self, byte: u8) -> Place {
   }
 }
 
-// Counts the first bytes that can be passed over together, as none of them changes the place or
-// ends a line. That's most of a document.
+// Whether none of these bytes changes the place or ends a line.
+pub spec fn Place.is_kept_by(self, run: [u8]) -> Bool {
+  every byte in run { @then(byte) == self and byte != '\n' }
+}
+
+// Counts the first bytes that can be passed over together. That's most of a document.
 pub fn Place.run_size(self, text: [u8]) -> Size {
+  claim result <= text.size, @is_kept_by(text[..result])
+  claim if result > 0 { self is not :reference(_, _) }
+
   (closer, other): (u8, u8) = match self {
     :text(:content) => ('<', 0)
     :comment(_, 0) => ('-', 0)

@@ -51,7 +51,7 @@ pub spec fn Shortener.is_in_step(self) -> Bool {
 }
 
 pub fn Shortener.new() -> Shortener {
-  claim result.is_in_step(), result.input == []
+  claim result.is_in_step(), result.input == [], result.output() == []
 
   Shortener {}
 }
@@ -60,6 +60,7 @@ pub fn Shortener.new() -> Shortener {
 pub fn Shortener.feed(edit self, chunk: [u8]) fails Refusal {
   proved require @is_in_step()
   claim if succeeds { @is_in_step() and @input == old @input + chunk }
+  claim @passed_on() == (old self).passed_on()
 
   // It refuses the input as soon as it's malformed or past a limit, and never otherwise.
   claim fails == (drawing.so_far(old @input + chunk) is none)
@@ -113,7 +114,7 @@ fn Shortener.shorten(edit self, chunk: [u8], edit at: Size) {
         spec start = @pen
         proof pen.refuses_as_drawn(start, so_far, @scanner.letter, @scanner.operands)
         proof if drawing.draw(@scanner.reader.items) is none {
-          stays_refused(@scanner.reader, chunk[at..])
+          drawing.stays_refused(@scanner.reader, chunk[at..])
         }
 
         move = @pen.trace(@scanner.letter, @scanner.operands)
@@ -146,6 +147,7 @@ pub fn Shortener.finish(edit self) fails Refusal {
   claim fails == (drawing.of(old @input) is none)
   claim if succeeds { drawing.of(@output()) == drawing.of(old @input) }
   claim if succeeds { @input == old @input and @has_real_savings() }
+  claim @passed_on() == (old self).passed_on()
 
   spec whole = @input
   if @line_start == @savings.bytes_in {

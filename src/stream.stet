@@ -2,6 +2,7 @@
 
 import ./document { Document }
 import ./drawing
+import ./picture
 import ./savings { Savings }
 import ./shortener { Refusal, Shortener }
 
@@ -15,18 +16,41 @@ pub spec fn Stream.input(self) -> [u8] {
 }
 
 pub spec fn Stream.is_in_step(self) -> Bool {
-  if self is :lines(lines) { lines.is_in_step() } else { true }
+  opaque
+
+  match self {
+    :lines(lines) => lines.is_in_step()
+    :document(svg) => svg.is_in_step()
+  }
 }
 
-// What's passed on draws exactly what was fed in, and the savings count those bytes.
+pub spec fn Stream.is_finished(self) -> Bool {
+  match self {
+    :lines(lines) => drawing.of(lines.input) is not none
+      and drawing.of(lines.output()) == drawing.of(lines.input)
+      and lines.has_real_savings()
+    :document(svg) => picture.of(svg.input) is not none
+      and picture.of(svg.output()) == picture.of(svg.input)
+      and svg.has_real_savings()
+  }
+}
+
+// What's passed on draws exactly what was fed in, and the savings count those bytes. A document
+// also has the same bytes around its paths.
 pub spec fn Stream.has_passed_on_all(self) -> Bool {
-  :lines(lines) = self else return true
-  drawing.of(lines.input) is not none
-    and drawing.of(lines.passed_on()) == drawing.of(lines.input)
-    and lines.has_real_savings()
+  match self {
+    :lines(lines) => drawing.of(lines.input) is not none
+      and drawing.of(lines.passed_on()) == drawing.of(lines.input)
+      and lines.has_real_savings()
+    :document(svg) => picture.of(svg.input) is not none
+      and picture.of(svg.passed_on) == picture.of(svg.input)
+      and svg.has_real_savings()
+  }
 }
 
 pub fn Stream.new(is_svg: Bool) -> Stream {
+  claim result.is_in_step(), result.input() == [], (result is :document(_)) == is_svg
+
   if is_svg { :document(Document.new()) } else { :lines(Shortener.new()) }
 }
 
@@ -39,6 +63,7 @@ pub fn Stream.savings(self) -> Savings {
 
 pub fn Stream.feed(edit self, chunk: [u8]) fails Refusal {
   proved require @is_in_step()
+  claim if succeeds { @is_in_step() and @input() == (old self).input() + chunk }
 
   match edit self {
     :lines(lines) => lines.feed(chunk)
@@ -48,6 +73,7 @@ pub fn Stream.feed(edit self, chunk: [u8]) fails Refusal {
 
 pub fn Stream.finish(edit self) fails Refusal {
   proved require @is_in_step()
+  claim if succeeds { @is_finished() and @input() == (old self).input() }
 
   match edit self {
     :lines(lines) => lines.finish()
@@ -56,6 +82,10 @@ pub fn Stream.finish(edit self) fails Refusal {
 }
 
 pub fn Stream.drain<E>(edit self, emit: fn([u8]) fails E) fails E {
+  claim if succeeds { @input() == (old self).input() }
+  claim if succeeds and (old self).is_in_step() { @is_in_step() }
+  claim if succeeds and (old self).is_finished() { @has_passed_on_all() }
+
   match edit self {
     :lines(lines) => lines.drain(emit)
     :document(svg) => svg.drain(emit)

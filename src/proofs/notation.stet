@@ -37,3 +37,30 @@ pub proof fn end_early(reader: Reader, text: [u8], at: Int) {
   read_first(reader, text, at)
   if reader.end_number() is some(next) { read_first(next, text, at) }
 }
+
+pub proof fn counts_lines(text: [u8]) {
+  claim if Reader {}.read(text) is some(reader) {
+    reader.items.count_of(:end_of_path) == text.count_of('\n')
+  }
+
+  if text.size > 0 {
+    counts_lines(text[..text.size - 1])
+    if Reader {}.read(text[..text.size - 1]) is some(earlier) {
+      counts_line(earlier, text[text.size - 1])
+    }
+  }
+}
+
+proof fn counts_line(reader: Reader, byte: u8) {
+  claim if reader.then(byte) is some(next) {
+    next.items.count_of(:end_of_path) == reader.items.count_of(:end_of_path) + Int(byte == '\n')
+  }
+}
+
+// The notation has none of the bytes that would end or break an attribute's value.
+pub proof fn has_no_markup(text: [u8]) {
+  require Reader {}.read(text) is not none
+  claim every byte in text { byte is not '"' | '\'' | '&' | 0 }
+
+  if text.size > 0 { has_no_markup(text[..text.size - 1]) }
+}

@@ -63,24 +63,6 @@ proof fn the_rest_wait(
   }
 }
 
-// No more text can mend a drawing that has gone out of range.
-proof fn stays_refused(reader: Reader, text: [u8]) {
-  require drawing.draw(reader.items) is none
-  claim if reader.read(text) is some(later) { drawing.draw(later.items) is none }
-
-  if text.size > 0 {
-    stays_refused(reader, text[..text.size - 1])
-    if reader.read(text[..text.size - 1]) is some(earlier) {
-      refusal_survives(earlier, text[text.size - 1])
-    }
-  }
-}
-
-proof fn refusal_survives(reader: Reader, byte: u8) {
-  require drawing.draw(reader.items) is none
-  claim if reader.then(byte) is some(next) { drawing.draw(next.items) is none }
-}
-
 proof fn line_is_ended(text: [u8], reader: Reader) {
   require ends_a_line(text), Reader {}.read(text) == reader
   claim reader == Reader { items: reader.items }, notation.is_path_start(reader.items)

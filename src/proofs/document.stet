@@ -1,0 +1,18 @@
+part of document
+
+// Whether the output reads as the input does, apart from a path that hasn't ended yet.
+spec fn Document.agrees_with(self, reader: Reader) -> Bool {
+  reader.place == @place
+    and @place is not :refused(_)
+    and @path.is_in_step()
+    and @path.input == reader.path
+    and not reader.path.has('\n')
+    and drawing.so_far(reader.path) is not none
+    and @passed_on + @bytes == @before_path + @path.passed_on()
+    and match @place {
+      :path(quote) | :reference(quote, _) => {
+        picture.so_far(@before_path) == Reader { place: :path(quote), parts: reader.parts }
+      }
+      else => picture.so_far(@before_path) == reader and reader.path == [] and @path.output() == []
+    }
+}
