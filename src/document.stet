@@ -68,8 +68,6 @@ pub fn Document.feed(edit self, chunk: [u8]) fails Refusal {
     size = @place.run_size(chunk[at..])
     spec end = at + max(size, 1)
     proof picture.read_join(Reader {}, @input + chunk[at..end], chunk[end..])
-    prove @input + chunk[at..end] + chunk[end..] == old @input + chunk
-    prove if size == 0 { chunk[at..end] == [chunk[at]] }
     if size == 0 { @take_byte(chunk[at]) } else { @take_run(chunk[at..at + size]) }
     at += max(size, 1)
   }
@@ -86,7 +84,6 @@ fn Document.take_run(edit self, run: [u8]) {
   claim fails == (picture.so_far(old @input + run) is none)
 
   spec reader = picture.so_far(@input) else Reader {}
-  proof picture.read_join(Reader {}, @input, run)
   if @place.is_in_path() {
     proof picture.read_inside_path(reader, run)
     @feed_path(run)

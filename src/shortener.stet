@@ -153,7 +153,6 @@ pub fn Shortener.finish(edit self) fails Refusal {
   if @line_start == @savings.bytes_in {
     proof line_is_ended(whole, @scanner.reader)
     proof same_after_a_newline(whole, @writer.text(), @scanner.reader.items, @writer.items)
-    prove @output() == @writer.text()
     return
   }
 

@@ -26,7 +26,6 @@ pub proof fn read_inside_path(reader: Reader, run: [u8]) {
     start = run[..run.size - 1]
     read_inside_path(reader, start)
     drawing.refusal_is_final(reader.path + start, [run[run.size - 1]])
-    prove reader.path + start + [run[run.size - 1]] == path
   }
 }
 
@@ -38,9 +37,7 @@ pub proof fn read_in_its_place(reader: Reader, original: [u8], text: [u8]) {
 
   drawing.counts_lines(original + ['\n'])
   drawing.counts_lines(text + ['\n'])
-  prove not text.has('\n')
   drawing.refusal_is_final(text, ['\n'])
   notation.has_no_markup(text)
-  prove reader.place.is_kept_by(text)
   read_inside_path(reader, text)
 }
