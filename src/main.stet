@@ -38,7 +38,9 @@ fn shorten(edit stream: Stream, file: Path?, emit: fn([u8]) fails io.Error) {
     }
   }
 
-  claim if succeeds { stream.has_passed_on_all() }
+  claim if succeeds {
+    stream.has_passed_on_all() and stream.is_svg() == (old stream).is_svg()
+  }
 
   var input = io.reader_or_stdin(file) catch error { fail Unreadable { error } }
   spec name = input.name
@@ -46,6 +48,7 @@ fn shorten(edit stream: Stream, file: Path?, emit: fn([u8]) fails io.Error) {
     while (input.fill(1) catch error { fail Unreadable { error } }) > 0 {
       invariant input.name == name, input.end == system.no_limit
       invariant stream.is_in_step(), stream.input().size == input.position()
+      invariant stream.is_svg() == (old stream).is_svg()
       invariant every contents: List<u8> {
         if io.holds(name, contents) { stream.input().is_prefix_of(contents) }
       }

@@ -8,6 +8,8 @@ import ./shortener { Refusal, Shortener }
 
 pub type Stream = lines(Shortener) | document(Document)
 
+pub spec fn Stream.is_svg(self) -> Bool { self is :document(_) }
+
 pub spec fn Stream.input(self) -> [u8] {
   match self {
     :lines(lines) => lines.input
@@ -49,7 +51,7 @@ pub spec fn Stream.has_passed_on_all(self) -> Bool {
 }
 
 pub fn Stream.new(is_svg: Bool) -> Stream {
-  claim result.is_in_step(), result.input() == [], (result is :document(_)) == is_svg
+  claim result.is_in_step(), result.input() == [], result.is_svg() == is_svg
 
   if is_svg { :document(Document.new()) } else { :lines(Shortener.new()) }
 }
@@ -64,6 +66,7 @@ pub fn Stream.savings(self) -> Savings {
 pub fn Stream.feed(edit self, chunk: [u8]) fails Refusal {
   proved require @is_in_step()
   claim if succeeds { @is_in_step() and @input() == (old self).input() + chunk }
+  claim @is_svg() == (old self).is_svg()
 
   match edit self {
     :lines(lines) => lines.feed(chunk)
@@ -74,6 +77,7 @@ pub fn Stream.feed(edit self, chunk: [u8]) fails Refusal {
 pub fn Stream.finish(edit self) fails Refusal {
   proved require @is_in_step()
   claim if succeeds { @is_finished() and @input() == (old self).input() }
+  claim @is_svg() == (old self).is_svg()
 
   match edit self {
     :lines(lines) => lines.finish()
@@ -85,6 +89,7 @@ pub fn Stream.drain<E>(edit self, emit: fn([u8]) fails E) fails E {
   claim if succeeds { @input() == (old self).input() }
   claim if succeeds and (old self).is_in_step() { @is_in_step() }
   claim if succeeds and (old self).is_finished() { @has_passed_on_all() }
+  claim @is_svg() == (old self).is_svg()
 
   match edit self {
     :lines(lines) => lines.drain(emit)
