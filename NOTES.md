@@ -61,10 +61,13 @@ None.
 - Files are done in the order given. One that's refused, unreadable or can't be saved stays as it
   was and is named in the message, and the rest are still done. The exit code is the highest earned.
 - Anything but a regular file, or a link to one, is unreadable.
-- A file keeps its permissions, and a symbolic link stays a link. Its other hard links keep the old
-  contents.
+- A file keeps its permissions, apart from any set-user-ID or set-group-ID bit, and a symbolic link
+  stays a link. Its other hard links keep the old contents.
+- A file can't be saved unless the user may write both it and its folder.
 - A file that would get no smaller isn't touched, so it succeeds even where it couldn't be saved.
-- A file that's seen to change while it's being shortened counts as one that can't be saved.
+- A file that's seen to change while it's being shortened counts as one that can't be saved. An
+  export that lands after the last look, while the new file is being synced and renamed, is lost.
 - Each file that succeeds gets a savings line that starts with its name, with any control characters
   escaped. If several were named, a `total: ` line sums those that succeeded, even if none did.
-- It's a wrong option with `--out`, with `-` or with no file, and so are several files without it.
+- It's a wrong option with `--out`, with `-`, with an empty name or with no file, and so are several
+  files without it.
