@@ -1,20 +1,44 @@
 # Icon Path Shortener
 
-`shorten` rewrites drawing paths in their shortest spelling, without changing any coordinate. It
-reads one path on each line, in SVG's path notation (the text of a `d` attribute).
+`shorten` makes SVG files smaller, a folder's worth at a time. It rewrites their paths in the
+shortest spelling, without changing any coordinate, and copies every other byte.
+
+    $ stet build -o tmp/shorten
+    $ tmp/shorten --svg --in-place icons/*.svg
+    icons/a.svg: 48 -> 36 bytes, saved 12 (25.0%)
+    shorten: icons/bad.svg: line 1, column 22: expected a number
+    icons/c.svg: 34 -> 28 bytes, saved 6 (17.6%)
+    total: 82 -> 64 bytes, saved 18 (21.9%)
+
+**A path that an animation morphs may stop morphing,** since its letters can change, and a morph
+needs the same letters in each of its shapes. You get no warning, so leave such files out.
+
+| Option | What it does |
+|-|-|
+| `--svg` | Reads a whole document, and shortens the `d` of each `path` or `svg:path`. |
+| `--in-place FILE...` | Replaces each file, all or nothing, keeping its permissions and any symbolic link. A file that fails, or would get no smaller, stays as it was, and the rest are still done. |
+| `--out FILE` | Saves one result, all or nothing. That may be the input file. |
+| `--quiet` | Drops the savings, which go to standard error, but no errors. |
+
+Without `--in-place` it reads one file, or else standard input, and prints the result unless you
+pass `--out`.
+
+It exits with 1 for a refused path or document, 2 for a wrong option or unreadable input, and 3 for
+output that was lost or couldn't be saved. For several files, it exits with the highest of those.
+
+## Bare paths
+Without `--svg` it reads one path on each line, in SVG's path notation (the text of a `d`
+attribute).
 
 **Join a wrapped path into one line first, or parts of it may move.** Each line is taken for a whole
 path, with its pen starting at 0,0, so its first letter may change case. You get no warning, since
 the input can't show that a path was wrapped.
 
-    $ stet build -o tmp/shorten
     $ echo 'M 12,2 L 12,22 C 12,22 20.50,18 20.50,12 C 20.50,6 12,2 12,2 Z' | tmp/shorten
     M12 2V22s8.5-4 8.5-10S12 2 12 2Z
     63 -> 33 bytes, saved 30 (47.6%)
 
-`shorten FILE` reads a file. The savings go to standard error, unless you pass `--quiet`. With
-`--out FILE` the result is saved all or nothing, and that may be the input file.
-
+## Numbers
 No path gets longer. A number is written with an exponent wherever that makes the path shorter,
 counting separators, so `M1000 100` becomes `M1e3 100`, and `M100 .5` becomes `M1e2.5`.
 
@@ -25,8 +49,6 @@ refused, as a malformed one is:
     $ echo 'M0 0 L5' | tmp/shorten
     shorten: line 1, column 8: expected a number
 
-It exits with 1 for a refused path, 2 for a wrong option or unreadable input, and 3 for lost output.
-
 ## How it works
 | In src/ | Its job |
 |-|-|
@@ -36,16 +58,20 @@ It exits with 1 for a refused path, 2 for a wrong option or unreadable input, an
 | writer.stet | drops the letters and separators that aren't needed |
 | spelling.stet | writes a number as digits.stet's decimal, or with an exponent in place of its zeros |
 | shortener.stet | joins those into a stream |
+| markup.stet | finds the paths in a document, a byte at a time |
+| document.stet | gives each of those paths to a shortener, and copies the rest |
+| stream.stet | lets main.stet read lines or a document with one loop |
 
 On one core it reads about 100 MB of icons a second, or 150 MB of maps. A single path of 5 GB took
-31 seconds, in under 1 MB of memory.
+31 seconds, in under 1 MB of memory. A document of 2 GB took 21 seconds, in under 2 MB. In place it
+took 41, since a trial run comes first to see whether the file gets smaller.
 
 ## What's proved
 The proofs compare the program with a plain definition, which shares none of its tables or
 arithmetic. numeral.stet says what a number's text is worth, notation.stet what commands a text
 spells, and drawing.stet what those draw. The lemmas are in src/proofs/.
 
-For any input, however it's cut into chunks:
+For any input of bare paths, however it's cut into chunks:
 - **The output draws exactly what the input does.** It has the same paths, with the same kinds of
   move in the same order. Every endpoint and control point has exactly its value, to the 40th place,
   including one that a shorthand implies, and so do an arc's radii, rotation and flags.
@@ -64,6 +90,20 @@ The first two are claimed on `Shortener.feed` and `finish`, and rest on a claim 
 | spelling | A number's text has exactly its value, with an exponent or without. |
 | writer | Its bytes read back as the commands that it was given. So no numbers or flags run together, and a letter that's left out is the one that a reader supplies. |
 
+### Documents and files
+picture.stet says what a document is made of. It asks markup.stet where the paths are and which
+markup is bad, as the program does, so **finding the paths and the bad markup is only tested.** For
+any document, however it's cut into chunks:
+- **Every byte outside the paths that were found is kept, in order, and each of those paths draws
+  exactly what it did.**
+- It's refused if a bad path or bad markup was found, and for nothing else.
+- Before its end, output is only made ready more than 64 KB at a time, and never by a refusal.
+- Its savings count the bytes that were taken in and passed on, and no chunk makes it loop forever.
+
+`--in-place` prints nothing to standard output. For each file, it changes only that file, by at most
+one call of the library's all-or-nothing save, and only after a trial run has reported a saving.
+Without `--in-place`, the only file that can change is the one that `--out` names.
+
 ### Where the proofs stop
 - They start at the file or standard input. A run that succeeds has taken in all of it, once and in
   order, provided that it didn't change meanwhile.
@@ -71,7 +111,7 @@ The first two are claimed on `Shortener.feed` and `finish`, and rest on a claim 
   only tested.
 - They're about runs that don't panic. Indexes and overflow are checked at run time wherever the
   compiler can't rule them out.
-- They say nothing about what has been printed when a run is refused.
+- They say nothing about what has been printed when a run on bare paths is refused.
 - They can't show that the definition is the notation that your other tools use.
 
 ## What's only tested
@@ -79,9 +119,16 @@ The first two are claimed on `Shortener.feed` and `finish`, and rest on a claim 
   have commas, signs, padding and exponents, and points on both sides of the limits.
 - That no spelling is shorter, against an exhaustive search. The exception is a run of ties
   that each depend on the next, which can cost a byte for every 16 moves in it.
-- That a path never gets longer, and that a second run changes nothing.
+- That a path or a document never gets longer, and that a second run changes nothing. Before it
+  replaces a file, `--in-place` also checks that the sizes are those of its trial run.
 - That an exponent is only written where it saves a byte, or is free and comes before a zero.
-- A refusal's line, column and reason, and that just the paths before it are printed.
+- That a document's paths and bad markup are found, and that each path comes out as it would alone
+  on a line. A separate, plain reader cuts the paths out of generated and damaged documents.
+- A refusal's line, column and reason, and what's printed before it: just the earlier bare paths,
+  or nothing of a short document.
 - That damaged input causes no panic.
-- The line that reports the savings, the exit codes, and `--out` under crashes.
-- Constant memory on inputs of 100 MB, including one path, one number, and one run of ties or zeros.
+- The lines that report the savings, the exit codes, and `--out` and `--in-place` under crashes.
+- That `--in-place` keeps permissions and links, and the time of a file that gets no smaller, and
+  what it does when another run or an export changes the same file.
+- Constant memory on inputs of 100 MB, including one path, one number, one run of ties or zeros,
+  and one name, comment, character reference or embedded image.
