@@ -1,7 +1,12 @@
 # Notes
 
 ## Open questions about the spec
-None.
+- **May `--space-flags` make a path or a file longer?** `M0 0a5 5 0 019 9` has no saving to pay for
+  two spaces, and nor has any file that was already shortened. The ticket gives up "a little of the
+  saving" and doesn't lift rules 4 and 8, so those win: such flags stay together, the savings line
+  says so, and an older editor still can't read them. Shortening the original export does work.
+- **Should `--in-place` save a file whose flags come apart at exactly the same size?** Today it's
+  left alone like any file that gets no smaller, and the savings line says that its flags stayed.
 
 ## Rules that must always hold
 1. Every endpoint and curve control point keeps exactly its value, to the 40th place. Nothing is
@@ -17,7 +22,7 @@ None.
 8. No file grows, and a crash or a refusal never leaves a file half replaced.
 
 ## Other rules
-- An arc's flags run together, so `a5 5 0 0 1 9 9` is written `a5 5 0 019 9`.
+- Without `--space-flags`, an arc's flags run together: `a5 5 0 0 1 9 9` is written `a5 5 0 019 9`.
 - Without `--svg`, blank lines are kept. CR counts as a space, so CR LF becomes LF, and CR alone
   doesn't end a path. No final newline is added, and a byte-order mark is refused.
 - A comma may only stand between two operands.
@@ -41,6 +46,19 @@ None.
 - A refusal's column counts bytes, and for a range or a precision it's just past the number or the
   command. A number with more than 52 significant digits is refused at the first that doesn't fit.
 - The savings count every byte, including newlines, and the percentage is rounded down.
+
+### With `--space-flags`
+- Flags that are apart have a space before each, and one after the second unless a minus sign comes
+  next. Those spaces count when the shortest form is chosen.
+- An arc whose flags came apart always has them apart. They came together if a digit or a point came
+  right after either one.
+- Flags that came together are parted too, unless that would make their path longer or the path has
+  no saving at all. Then all of those in that path are written as they are without the option. One
+  path's saving never pays for another's spaces.
+- To keep rule 6, a path with more than 64 KB of output after such an arc is decided 64 KB at a
+  time. Each stretch's flags are parted if the path, up to that stretch's end, still saves a byte.
+- A savings line ends with the count of arcs whose flags are still together, if there are any. They
+  aren't an error, so the exit code is 0 and `--quiet` drops the count.
 
 ### With `--svg`
 - A path is the value of `d`, in either kind of quote, on an element named exactly `path` or
