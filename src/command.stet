@@ -46,6 +46,7 @@ pub data Operands {
   slots: [Number; slot_count] = [number.zero; slot_count],
   is_large_arc: Bool = false,
   is_clockwise: Bool = false,
+  has_joined_flags: Bool = false,  // in the input, a digit or a point came right after a flag
 }
 
 // The operand that comes at this position in the text.

@@ -162,6 +162,7 @@ pub type Scanner {
   state: State = :path_start,
   slot: Slot = 0,
   has_first_flag: Bool = false,
+  is_after_flag: Bool = false,
   numeral: Numeral = Numeral {},
   pub readonly reader: ProofOnly<Reader> = proof_only(Reader {}),
 }
@@ -215,6 +216,7 @@ pub fn Scanner.next(edit self, chunk: [u8], edit at: Size) -> Event? {
     invariant at <= chunk.size, @agrees_with(@reader), @reader.items == before
     invariant if at < chunk.size { @may_meet(chunk[at]) } else { not @has_just_repeated() }
 
+    if @is_after_flag { @look_past_flag(chunk[at]) }
     if @state is :before_number | :between_numbers
         and chunk.slice(at, at + plain_number.window_size) is some(window)
         and plain_number.parse(window, @state is :between_numbers) is some(found) {
@@ -350,7 +352,20 @@ fn Scanner.add_number(edit self, value: Number) {
 }
 
 fn Scanner.add_flag(edit self, flag: Bool) {
-  if @has_first_flag { @operands.is_clockwise = flag } else { @operands.is_large_arc = flag }
+  if @has_first_flag {
+    @operands.is_clockwise = flag
+  } else {
+    @operands.is_large_arc = flag
+    @operands.has_joined_flags = false
+  }
+
   @state = if @has_first_flag { :between_numbers } else { :between_flags }
   @has_first_flag = not @has_first_flag
+  @is_after_flag = true
+}
+
+// Notes whether a reader that takes flags for numbers would read this byte as part of the flag.
+fn Scanner.look_past_flag(edit self, byte: u8) {
+  if byte is '0'..='9' | '.' { @operands.has_joined_flags = true }
+  @is_after_flag = false
 }

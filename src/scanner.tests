@@ -79,6 +79,33 @@ test "numbers run together at a sign or a second point, and flags anywhere" {
   expect scan("M0 0a1 1 0 011.5.5 1 1 0 10.5-1") == "M 0 0; a 1 1 0 0 1 1.5 0.5; a 1 1 0 1 0 0.5 -1"
 }
 
+// Whether each arc's flags ran together, which no cut into chunks may change.
+fn joined_flags(arcs: Str) -> List<Bool> {
+  var scanner = Scanner.new(), found = List<Bool>()
+  input = "M0 0a{arcs}{"\n".repeat(plain_number.window_size)}"
+  for chunk in input.bytes.chunks(each(1, 2, 1000)) {
+    var at: Size = 0
+    while scanner.next(chunk, edit at) is some(event) {
+      if event is :command and scanner.letter.verb is :arc {
+        found.push(scanner.operands.has_joined_flags)
+      }
+    }
+  }
+
+  found
+}
+
+test joined_flags {
+  "5 5 0 0 1 9 9"                          => [false]
+  "5,5,0,0,1,.5.5"                         => [false]
+  "5 5 0 0\t1-9 9"                         => [false]
+  "5 5 0 0 1+9 9"                          => [false]
+  "5 5 0 01 9 9"                           => [true]
+  "5 5 0 0 19 9"                           => [true]
+  "5 5 0 0 1.5.5"                          => [true]
+  "5 5 0 019 9 5 5 0 0 1 9 9 5 5 0 01-9 9" => [true, false, true]
+}
+
 test "exponents are exact" {
   expect scan("M1e3 1.5E-2 1e+1.5 1.e1-.1e1") == "M 1000 0.015; L 10 0.5; L 10 -1"
   expect scan("M6.12323e-17 0e99") == "M 0.0000000000000000612323 0"
