@@ -10,7 +10,7 @@ part proofs/chooser
 import ./command { Letter, Verb }
 import ./notation { Item }
 import ./pen { Move }
-import ./writer { Tail, Writer }
+import ./writer { Spacing, Tail, Writer }
 
 // If this many ties in a row each depend on the next, they're decided anyway. That can cost a byte.
 pub const lookahead = 16
@@ -61,7 +61,7 @@ fn Ties.add(edit self, letter: Letter, tail: Tail) {
 }
 
 // A shorthand drops at least two bytes, so its long form never needs to be tried.
-fn Ties.after(self, move: Move) -> Ties {
+fn Ties.after(self, move: Move, spacing: Spacing) -> Ties {
   claim result.letters.suits(move)
 
   var ties = Ties {}, shortest = Int.max_value()
@@ -78,7 +78,7 @@ fn Ties.after(self, move: Move) -> Ties {
     }
 
     tail = @tail_before(letter)
-    extent = writer.measure(letter.verb, move.operands(letter), tail)
+    extent = writer.measure(letter.verb, move.operands(letter), tail, spacing)
     size = Int(tail is :open) + extent.size
     if size < shortest { (ties, shortest) = (Ties {}, size) }
     proof add_offered(ties.letters, move, letter)
@@ -147,7 +147,7 @@ pub fn Chooser.add(edit self, move: Move, original: Letter, edit output: Writer)
   claim if moves.size <= lookahead { @waiting().size < lookahead }
 
   earlier = @ties
-  @ties = earlier.after(move)
+  @ties = earlier.after(move, output.spacing)
   @held.push(Held { move, original, letters: @ties.letters, earlier })
   if @ties.letters.is_single() {
     @decide(@held.size, none, edit output)

@@ -1,9 +1,9 @@
 import ./pen { Pen }
 import ./scanner { Scanner }
 
-fn shorten(path: Str) -> Text {
-  var reader = Scanner.new(), tracer = Pen.new(), chooser = Chooser.new(), output = Writer.new()
-  var at: Size = 0
+fn shorten(path: Str, spacing: Spacing = :joined) -> Text {
+  var reader = Scanner.new(), tracer = Pen.new(), chooser = Chooser.new()
+  var output = Writer.new(spacing), at: Size = 0
   while reader.next("{path}\n", edit at) is some(:command) {
     chooser.add(tracer.trace(reader.letter, reader.operands), reader.letter, edit output)
     expect chooser.held.size < lookahead
@@ -23,6 +23,17 @@ test shorten {
   "M7 7H100007"                                => "M7 7h1e5"
   "M998999 7h1001"                             => "M998999 7H1e6"
   "M1 1h2V5z"                                  => "M1 1h2V5z"
+}
+
+test "the spaces around flags count when a form is chosen" {
+  expect shorten("M20 0A5 5 0 0 1 15 5") == "M20 0A5 5 0 0115 5"
+  expect shorten("M20 0A5 5 0 0 1 15 5", :apart) == "M20 0a5 5 0 0 1-5 5"
+
+  // They can make a tie too, which goes to the input's letter unless the next move breaks it.
+  expect shorten("M9 0a5 5 0 0 1-5 5") == "M9 0A5 5 0 014 5"
+  expect shorten("M9 0a5 5 0 0 1-5 5", :apart) == "M9 0a5 5 0 0 1-5 5"
+  expect shorten("M9 0A5 5 0 0 1 4 5", :apart) == "M9 0A5 5 0 0 1 4 5"
+  expect shorten("M9 0A5 5 0 0 1 4 5a5 5 0 0 1 9 9", :apart) == "M9 0a5 5 0 0 1-5 5 5 5 0 0 1 9 9"
 }
 
 test "a tie is broken by the moves that follow it" {

@@ -33,6 +33,8 @@ pub spec fn Number.units(self) -> Int {
   (@high * low_scale + @middle) * low_scale + @low
 }
 
+pub fn Number.is_negative(self) -> Bool { @high < 0 }
+
 pub spec fn is_in_range(units: Int) -> Bool {
   limit = coordinate_limit * low_scale * low_scale
   -limit <= units < limit

@@ -10,7 +10,7 @@ import ./numeral { Numeral }
 import ./scanner
 import ./spelling { Spelling }
 
-// What has just been written. It's `open` after a letter or a flag, which nothing can run into.
+// What has just been written. It's `open` after a letter or the flags, which nothing can run into.
 // An exponent counts as a `fraction`, since a point can't join either. So does `hundreds`, whose
 // last two zeros are turned into `e2` if the next number needs that.
 pub type Tail = open | whole | fraction | hundreds
@@ -91,17 +91,44 @@ inline fn tail_after(before: Joint, word: Spelling) -> Tail {
 
 fn has_flags_before(verb: Verb, slot: Int) -> Bool { verb is :arc and slot == command.endpoint }
 
-// A space, since a flag would run into the number before it, and then the two flags.
-const flags_size = 3
+// How an arc's flags are written.
+pub type Spacing = joined | as_given | apart
+
+fn Spacing.joins(self, operands: Operands) -> Bool {
+  match self {
+    :joined => true
+    :as_given => operands.has_joined_flags
+    :apart => false
+  }
+}
+
+// The first space is always needed, since a flag would run into the number before it.
+fn write_flags(operands: Operands, spacing: Spacing, edit output: List<u8>) {
+  (first, second) = ('0' + u8(operands.is_large_arc), '0' + u8(operands.is_clockwise))
+  if spacing.joins(operands) {
+    output.extend([' ', first, second])
+  } else {
+    output.extend([' ', first, ' ', second])
+    if not has_minus_after_flags(operands) { output.push(' ') }
+  }
+}
+
+fn flags_size(operands: Operands, spacing: Spacing) -> Int {
+  if spacing.joins(operands) { 3 } else if has_minus_after_flags(operands) { 4 } else { 5 }
+}
+
+fn has_minus_after_flags(operands: Operands) -> Bool {
+  operands.slots[command.endpoint].is_negative()
+}
 
 pub data Extent { size: Int, tail: Tail }
 
 // Returns how many bytes a command's operands would take after `tail`, and how they would end.
-pub fn measure(verb: Verb, operands: Operands, tail: Tail) -> Extent {
+pub fn measure(verb: Verb, operands: Operands, tail: Tail, spacing: Spacing) -> Extent {
   var extent = Extent { size: 0, tail }
   for slot in verb.first_slot..verb.end_slot {
     if has_flags_before(verb, slot) {
-      extent = Extent { size: extent.size + flags_size, tail: :open }
+      extent = Extent { size: extent.size + flags_size(operands, spacing), tail: :open }
     }
 
     word = spell_after(extent.tail, operands.slots[slot])
@@ -130,6 +157,7 @@ const max_operand_size = 64
 const max_command_size = 1 + command.slot_count * max_operand_size
 
 pub type Writer {
+  pub spacing: Spacing,
   output: List<u8> = [],
   implied: Letter? = none,
   tail: Tail = :open,
@@ -163,10 +191,10 @@ pub spec fn Writer.is_at_line_start(self) -> Bool {
   Reader {}.read(@text()) == Reader { items: @items }
 }
 
-pub fn Writer.new() -> Writer {
+pub fn Writer.new(spacing: Spacing = :joined) -> Writer {
   claim result.text() == [], result.items == []
 
-  Writer {}
+  Writer { spacing }
 }
 
 pub fn Writer.bytes(self) -> [u8] { @output }
@@ -224,7 +252,7 @@ pub fn Writer.write(edit self, letter: Letter, operands: Operands) {
         operands.is_clockwise,
       )
       spec reader = Reader { ..reader, values: written.values[..5], mark: :nothing }
-      @output.extend([' ', '0' + u8(operands.is_large_arc), '0' + u8(operands.is_clockwise)])
+      write_flags(operands, @spacing, edit @output)
       @tail = :open
     }
 

@@ -3,8 +3,8 @@ import ./numbers
 import ./scanner { Scanner }
 
 // Writes the same commands again.
-fn respell(path: Str) -> Text {
-  var reader = Scanner.new(), writer = Writer.new(), at: Size = 0
+fn respell(path: Str, spacing: Spacing = :joined) -> Text {
+  var reader = Scanner.new(), writer = Writer.new(spacing), at: Size = 0
   while reader.next("{path}\n", edit at) is some(:command) {
     writer.write(reader.letter, reader.operands)
   }
@@ -45,6 +45,19 @@ test "hundreds take an exponent only to let a point or a zero run on" {
   expect respell("M 1 100 h .5 a 1 1 100 0 1 .5 1") == "M1 100h.5a1 1 100 01.5 1"
 }
 
+test "flags that are apart have a space after each, unless a minus sign comes next" {
+  expect respell("M0 0a5 5 0 019 9", :apart) == "M0 0a5 5 0 0 1 9 9"
+  expect respell("M0 0a2 2 0 01.5.5", :apart) == "M0 0a2 2 0 0 1 .5.5"
+  expect respell("M0 0a5 5 0 10-9 .5", :apart) == "M0 0a5 5 0 1 0-9 .5"
+  expect respell("M0 0a5 5 0 10-1e-40.5", :apart) == "M0 0a5 5 0 1 0-1e-40.5"
+  expect respell("M0 0a5 5 .5 00-0 .5", :apart) == "M0 0a5 5 .5 0 0 0 .5"
+  expect respell("M0 0a5 5 100 00.0001.5", :apart) == "M0 0a5 5 100 0 0 1e-4.5"
+}
+
+test "each arc's flags can stay as they came" {
+  expect respell("M0 0a5 5 0 01 9 9a5,5,0,0,1,9,9", :as_given) == "M0 0a5 5 0 019 9 5 5 0 0 1 9 9"
+}
+
 // Each kind of number that the separators depend on.
 table Sample   | digits: Int | exponent: Int {
   zero         | 0           | 0
@@ -63,21 +76,35 @@ table Sample   | digits: Int | exponent: Int {
 
 fn Sample.value(self) -> Number { numbers.decimal(@digits, @exponent) }
 
-data Written { letter: Letter, samples: [Sample; 6], is_large_arc: Bool, is_clockwise: Bool }
+data Written {
+  letter: Letter,
+  samples: [Sample; 6],
+  is_large_arc: Bool,
+  is_clockwise: Bool,
+  has_joined_flags: Bool,
+}
 
 fn Written.operands(self) -> Operands {
-  var operands = Operands { is_large_arc: @is_large_arc, is_clockwise: @is_clockwise }
+  var operands = Operands {
+    is_large_arc: @is_large_arc,
+    is_clockwise: @is_clockwise,
+    has_joined_flags: @has_joined_flags,
+  }
+
   for slot, sample in @samples { operands.slots[slot] = sample.value() }
   operands
 }
 
-test "what's written reads back the same, and is as long as it measured" (commands: List<Written>) {
-  var writer = Writer.new()
+test "what's written reads back the same, and is as long as it measured" (
+  commands: List<Written>,
+  spacing: Spacing,
+) {
+  var writer = Writer.new(spacing)
   writer.write(Letter { verb: :move, is_relative: false }, Operands {})
   for written in commands {
     is_implied = writer.implied == written.letter
     tail = if is_implied { writer.tail } else { :open }
-    extent = measure(written.letter.verb, written.operands(), tail)
+    extent = measure(written.letter.verb, written.operands(), tail, spacing)
     size_before = writer.bytes().size
     writer.write(written.letter, written.operands())
     expect writer.bytes().size - size_before == Int(not is_implied) + extent.size
