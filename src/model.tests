@@ -66,7 +66,12 @@ pub fn read_path(text: Str) -> List<Stroke> {
   read_words(text, _ => {})
 }
 
-pub fn read_words(text: Str, visit: fn(Word)) -> List<Stroke> {
+// Takes an arc's flags for ordinary numbers.
+pub fn read_as_older_editor(text: Str) -> List<Stroke> {
+  read_words(text, _ => {}, knows_flags: false)
+}
+
+pub fn read_words(text: Str, visit: fn(Word), knows_flags: Bool = true) -> List<Stroke> {
   var strokes = List<Stroke>(), at = 0, letter = u8(0)
   while at < text.size {
     letter = if text[at].is_letter() { text[at] } else { repeated(letter) }
@@ -74,7 +79,7 @@ pub fn read_words(text: Str, visit: fn(Word)) -> List<Stroke> {
     var numbers = List<Integer>()
     for index in 0..operand_count(letter.upper_ascii()) {
       if text[at] == ' ' { at += 1 }
-      if is_flag(letter, index) {
+      if knows_flags and is_flag(letter, index) {
         numbers.push(decimal(text[at] - '0'))
         at += 1
       } else {
@@ -203,13 +208,22 @@ pub fn Spelling.short_size(self) -> Int {
 
 // A start of a path, with its last letter, and its last number unless a letter or a flag came
 // later.
-type Draft { text: Text, letter: u8, last_number: Text }
+type Draft { text: Text, letter: u8, last_number: Text, ends_in_flag: Bool = false }
 
-fn Draft.then(self, word: Str, is_flag_word: Bool) -> Draft {
-  runs_on =
+fn Draft.then(self, word: Str, is_flag_word: Bool, space_flags: Bool) -> Draft {
+  runs_on = if space_flags and @ends_in_flag {
+    word[0] == '-'
+  } else {
     @last_number.is_empty() or word[0] == '-' or (word[0] == '.' and not takes_point(@last_number))
+  }
+
   text = "{@text}{if runs_on { "" } else { " " }}{word}"
-  Draft { text, letter: @letter, last_number: if is_flag_word { "" } else { word } }
+  Draft {
+    text,
+    letter: @letter,
+    last_number: if is_flag_word { "" } else { word },
+    ends_in_flag: is_flag_word,
+  }
 }
 
 // Keeps the shortest of the drafts that can go on in the same ways.
@@ -224,7 +238,7 @@ fn shortest_drafts(drafts: [Draft]) -> List<Draft> {
 }
 
 // Searches every letter, with and without writing it, and every way to write each number.
-pub fn shortest_text(strokes: [Stroke]) -> Text {
+pub fn shortest_text(strokes: [Stroke], space_flags: Bool = false) -> Text {
   var drafts: List<Draft> = [Draft { text: "", letter: 0, last_number: "" }]
   for count, stroke in strokes {
     var longer = List<Draft>()
@@ -246,7 +260,9 @@ pub fn shortest_text(strokes: [Stroke]) -> Text {
         }
 
         open = shortest_drafts(
-          open.flat_map(draft => words.map(word => draft.then(word, is_flag(letter, index))))
+          open.flat_map(
+            draft => words.map(word => draft.then(word, is_flag(letter, index), space_flags))
+          )
         )
       }
 

@@ -23,7 +23,7 @@ pub type Shortener {
   scanner: Scanner = Scanner.new(),
   pen: Pen = Pen.new(),
   chooser: Chooser = Chooser.new(),
-  writer: Writer = Writer.new(),
+  writer: Writer,
   line: Int = 1,
   line_start: Int = 0,
   ready_size: Size = 0,  // how many of the writer's bytes can be passed on
@@ -50,10 +50,10 @@ pub spec fn Shortener.is_in_step(self) -> Bool {
     and ends_a_line(@input[..@line_start])
 }
 
-pub fn Shortener.new() -> Shortener {
+pub fn Shortener.new(space_flags: Bool = false) -> Shortener {
   claim result.is_in_step(), result.input == [], result.output() == []
 
-  Shortener {}
+  Shortener { writer: Writer.new(if space_flags { :as_given } else { :joined }) }
 }
 
 // Takes the next chunk of input. After a refusal, only `drain` may be called.

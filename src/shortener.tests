@@ -3,8 +3,8 @@ import random
 import ./model { Stroke }
 import ./speller { Style }
 
-fn shorten_in_chunks(input: [u8], chunk_size: Int) -> Text {
-  var stream = Shortener.new(), output = List<u8>()
+fn shorten_in_chunks(input: [u8], chunk_size: Int, space_flags: Bool = false) -> Text {
+  var stream = Shortener.new(space_flags), output = List<u8>()
   for chunk in input.chunks(chunk_size) {
     stream.feed(chunk)
     stream.drain(bytes => output.extend(bytes))
@@ -132,8 +132,12 @@ fn Grid.draw(self, edit rng: random.Rng) -> Integer {
   if rng.below(2) == 0 { value.neg() } else { value }
 }
 
-fn draw_path(edit rng: random.Rng, grid: Grid, count: Int) -> List<Stroke> {
-  letters = "MLHVCSQTAZmlhvcsqtaz"
+fn draw_path(
+  edit rng: random.Rng,
+  grid: Grid,
+  count: Int,
+  letters: Str = "MLHVCSQTAZmlhvcsqtaz",
+) -> List<Stroke> {
   var strokes = List<Stroke>(), letter: u8 = 'M'
   for _ in 0..count {
     strokes.push(
@@ -388,4 +392,33 @@ test "a damaged path is refused, or else shortened for good" (seed: Int, grid: G
   output = shorten_in_chunks(input, 1 + rng.below(200)) catch _ { return }
   expect shorten_in_chunks(output, 1000) == output
   expect output.size <= input.size
+}
+
+// Shortens with `space_flags`, and checks the rules that hold for every input.
+fn space_in_chunks(input: Str, chunk_size: Int) -> Text {
+  output = shorten_in_chunks(input, chunk_size, space_flags: true)
+  expect output.size <= input.size
+  expect shorten_in_chunks(output, 1000, space_flags: true) == output
+  output
+}
+
+const mostly_arcs = "AaAaAaMlHcZ"
+
+test "flags that came apart stay apart, and no such spelling is shorter" (seed: Int, grid: Grid) {
+  var rng = random.new(seed)
+  for count in [2, 5, chooser.lookahead] {
+    strokes = draw_path(edit rng, grid, count, mostly_arcs)
+    shortest = model.shortest_text(strokes, space_flags: true)
+    for input in [shortest, any_text(edit rng, strokes)] {
+      output = space_in_chunks(input, 1 + rng.below(200))
+      expect model.read_as_older_editor(output) == strokes
+      expect output.size == shortest.size
+    }
+  }
+}
+
+test "spacing flags changes no path that has no arc" (seed: Int, grid: Grid, style: Style) {
+  var rng = random.new(seed)
+  input = speller.any_text(edit rng, draw_path(edit rng, grid, 20, "MLHVCSQTZmlhvcsqtz"), style)
+  expect space_in_chunks(input, 1 + rng.below(200)) == shorten_in_chunks(input, 1000)
 }
