@@ -89,7 +89,7 @@ fn Ties.after(self, move: Move, spacing: Spacing) -> Ties {
 }
 
 // `original` is the letter that the input had, and `earlier` is the ties of the move before.
-type Held { move: Move, original: Letter, letters: LetterSet, earlier: Ties }
+type Held { move: Move, original: Letter, spacing: Spacing, letters: LetterSet, earlier: Ties }
 
 // Returns the letters that rely on the move before to imply them. The rest can follow any letter,
 // since leaving them out would only trade them for a space.
@@ -138,7 +138,7 @@ pub fn Chooser.new() -> Chooser {
   Chooser {}
 }
 
-pub fn Chooser.add(edit self, move: Move, original: Letter, edit output: Writer) {
+pub fn Chooser.add(edit self, move: Move, original: Letter, spacing: Spacing, edit output: Writer) {
   proved require @can_write_to(output), @waiting().size > 0 or move.can_follow(output.items)
   claim @can_write_to(output), output.continues(old output)
 
@@ -147,8 +147,8 @@ pub fn Chooser.add(edit self, move: Move, original: Letter, edit output: Writer)
   claim if moves.size <= lookahead { @waiting().size < lookahead }
 
   earlier = @ties
-  @ties = earlier.after(move, output.spacing)
-  @held.push(Held { move, original, letters: @ties.letters, earlier })
+  @ties = earlier.after(move, spacing)
+  @held.push(Held { move, original, spacing, letters: @ties.letters, earlier })
   if @ties.letters.is_single() {
     @decide(@held.size, none, edit output)
   } else if @held.size == lookahead {
@@ -183,6 +183,15 @@ pub fn Chooser.end_path(edit self, edit output: Writer) {
   output.end_path()
 }
 
+// How many bytes `output` would hold if the path ended here, counting its newline.
+pub fn Chooser.size_if_ended(self, output: Writer) -> Int {
+  proved require @can_write_to(output)
+
+  var ending = copy self, rest = output.fork()
+  ending.end_path(edit rest)
+  output.settled().size + rest.bytes().size
+}
+
 // Writes the first `count` moves, so that they imply `following`. A tie that nothing breaks goes to
 // the input's own letter, so running out of lookahead can't make a path longer than it was.
 fn Chooser.decide(edit self, count: Size, following: Letter?, edit output: Writer) {
@@ -213,7 +222,7 @@ fn Chooser.decide(edit self, count: Size, following: Letter?, edit output: Write
 
     letter = held.letters.pick(held.original)
     proof is_offered(held.letters, held.move, letter)
-    output.write(letter, held.move.operands(letter))
+    output.write(letter, held.move.operands(letter), held.spacing)
   }
 
   if @held.last() is some(last) { @ties.letters = last.letters }

@@ -2,10 +2,10 @@ import ./pen { Pen }
 import ./scanner { Scanner }
 
 fn shorten(path: Str, spacing: Spacing = :joined) -> Text {
-  var reader = Scanner.new(), tracer = Pen.new(), chooser = Chooser.new()
-  var output = Writer.new(spacing), at: Size = 0
+  var reader = Scanner.new(), tracer = Pen.new(), chooser = Chooser.new(), output = Writer.new()
+  var at: Size = 0
   while reader.next("{path}\n", edit at) is some(:command) {
-    chooser.add(tracer.trace(reader.letter, reader.operands), reader.letter, edit output)
+    chooser.add(tracer.trace(reader.letter, reader.operands), reader.letter, spacing, edit output)
     expect chooser.held.size < lookahead
   }
 

@@ -10,7 +10,7 @@ import ./number
 import ./pen { Move, Pen }
 import ./savings { Savings }
 import ./scanner { Scanner }
-import ./writer { Writer }
+import ./writer { Spacing, Writer }
 
 // The column counts bytes from 1, and is where the problem showed, which may be just after it.
 pub data Refusal { line: Int, column: Int, reason: Text }
@@ -18,14 +18,22 @@ pub data Refusal { line: Int, column: Int, reason: Text }
 // An unfinished path is held back up to this size, so that a short one is never partly written.
 pub const max_held_bytes = 1 << 16
 
+// Flags that came apart can stay so without making a path longer. Parting those that came together
+// may cost more than the path saves. So from such an arc on, the path is also written with all its
+// flags apart, on trial. `start` is the offset in the output where that writer's bytes would go.
+type Trial { chooser: Chooser, writer: Writer, start: Int }
+
 pub type Shortener {
+  pub readonly space_flags: Bool,
   pub readonly savings: Savings = Savings {},
   scanner: Scanner = Scanner.new(),
   pen: Pen = Pen.new(),
   chooser: Chooser = Chooser.new(),
-  writer: Writer,
+  writer: Writer = Writer.new(),
+  trial: Trial? = none,
   line: Int = 1,
   line_start: Int = 0,
+  output_line_start: Int = 0,
   ready_size: Size = 0,  // how many of the writer's bytes can be passed on
   pub readonly input: ProofOnly<List<u8>> = proof_only([]),
 }
@@ -53,7 +61,7 @@ pub spec fn Shortener.is_in_step(self) -> Bool {
 pub fn Shortener.new(space_flags: Bool = false) -> Shortener {
   claim result.is_in_step(), result.input == [], result.output() == []
 
-  Shortener { writer: Writer.new(if space_flags { :as_given } else { :joined }) }
+  Shortener { space_flags }
 }
 
 // Takes the next chunk of input. After a refusal, only `drain` may be called.
@@ -86,7 +94,9 @@ pub fn Shortener.feed(edit self, chunk: [u8]) fails Refusal {
 
   @savings.bytes_in += chunk.size
   @input = proof_only(@input + chunk)
-  if @writer.bytes().size - @ready_size > max_held_bytes { @ready_size = @writer.settled().size }
+  if @writer.bytes().size - @ready_size > max_held_bytes {
+    @ready_size = if @trial is some(trial) { @size_before(trial) } else { @writer.settled().size }
+  }
 }
 
 fn Shortener.shorten(edit self, chunk: [u8], edit at: Size) {
@@ -121,21 +131,66 @@ fn Shortener.shorten(edit self, chunk: [u8], edit at: Size) {
         proof pen.moves_as_drawn(start, so_far, @scanner.letter, @scanner.operands, move, @pen)
         spec next = drawing.draw(@scanner.reader.items) else so_far
 
-        @chooser.add(move, @scanner.letter, edit @writer)
+        if @space_flags { @add_to_trial(move) }
+        @chooser.add(move, @scanner.letter, @safe_spacing(), edit @writer)
         proof the_rest_wait(written, waiting + [move], @writer.items, @chooser.waiting(), next)
+        if @is_trial_full() { @end_trial(at) }
       }
       :end_of_path => {
+        if @trial is not none { @end_trial(at) }
         @chooser.end_path(edit @writer)
         proof any_forms_will_do(written, waiting, @writer.items[..@writer.items.size - 1], so_far)
         @pen = Pen.new()
         @line += 1
         @line_start = @savings.bytes_in + at
         @ready_size = @writer.bytes().size
+        @output_line_start = @savings.bytes_out + @ready_size
         prove @has_kept_all()
       }
     }
 
     spec before = @scanner.reader.items
+  }
+}
+
+// The spacing for the command that was just read, which can't make its path longer.
+fn Shortener.safe_spacing(self) -> Spacing {
+  if @space_flags and not @scanner.operands.has_joined_flags { :apart } else { :joined }
+}
+
+// How many of the writer's bytes don't depend on the trial.
+fn Shortener.size_before(self, trial: Trial) -> Int { trial.start - @savings.bytes_out }
+
+fn Shortener.is_trial_full(self) -> Bool {
+  @trial is some(trial) and @writer.bytes().size - @size_before(trial) > max_held_bytes
+}
+
+fn Shortener.add_to_trial(edit self, move: Move) {
+  if @trial is none and move.verb is :arc and @scanner.operands.has_joined_flags {
+    start = @savings.bytes_out + @writer.settled().size
+    @trial = Trial { chooser: @chooser, writer: @writer.fork(), start }
+  }
+
+  if edit @trial is some(trial) {
+    trial.chooser.add(move, @scanner.letter, :apart, edit trial.writer)
+  }
+}
+
+// Keeps the trial if the path can pay for it, having been read up to `at` in this chunk.
+fn Shortener.end_trial(edit self, at: Size) {
+  trial = @trial.take() else panic("there's a trial to end")
+
+  // Partway through a path, the two ends count a newline and the limit doesn't. That leaves a byte
+  // spare, which is the most that the input can gain from running on into its next move.
+  limit = @output_line_start + (@savings.bytes_in + at - @line_start)
+  end_apart = trial.start + trial.chooser.size_if_ended(trial.writer)
+  end_as_given = @savings.bytes_out + @chooser.size_if_ended(@writer)
+
+  // With no saving, a trial could only fit by settling a long run of ties better. A second run must
+  // change nothing, so that doesn't count.
+  if end_apart <= limit and end_as_given < limit {
+    @writer.adopt(trial.writer, @size_before(trial))
+    @chooser = trial.chooser
   }
 }
 

@@ -92,20 +92,12 @@ inline fn tail_after(before: Joint, word: Spelling) -> Tail {
 fn has_flags_before(verb: Verb, slot: Int) -> Bool { verb is :arc and slot == command.endpoint }
 
 // How an arc's flags are written.
-pub type Spacing = joined | as_given | apart
-
-fn Spacing.joins(self, operands: Operands) -> Bool {
-  match self {
-    :joined => true
-    :as_given => operands.has_joined_flags
-    :apart => false
-  }
-}
+pub type Spacing = joined | apart
 
 // The first space is always needed, since a flag would run into the number before it.
 fn write_flags(operands: Operands, spacing: Spacing, edit output: List<u8>) {
   (first, second) = ('0' + u8(operands.is_large_arc), '0' + u8(operands.is_clockwise))
-  if spacing.joins(operands) {
+  if spacing is :joined {
     output.extend([' ', first, second])
   } else {
     output.extend([' ', first, ' ', second])
@@ -114,7 +106,7 @@ fn write_flags(operands: Operands, spacing: Spacing, edit output: List<u8>) {
 }
 
 fn flags_size(operands: Operands, spacing: Spacing) -> Int {
-  if spacing.joins(operands) { 3 } else if has_minus_after_flags(operands) { 4 } else { 5 }
+  if spacing is :joined { 3 } else if has_minus_after_flags(operands) { 4 } else { 5 }
 }
 
 fn has_minus_after_flags(operands: Operands) -> Bool {
@@ -157,7 +149,6 @@ const max_operand_size = 64
 const max_command_size = 1 + command.slot_count * max_operand_size
 
 pub type Writer {
-  pub spacing: Spacing,
   output: List<u8> = [],
   implied: Letter? = none,
   tail: Tail = :open,
@@ -191,10 +182,10 @@ pub spec fn Writer.is_at_line_start(self) -> Bool {
   Reader {}.read(@text()) == Reader { items: @items }
 }
 
-pub fn Writer.new(spacing: Spacing = :joined) -> Writer {
+pub fn Writer.new() -> Writer {
   claim result.text() == [], result.items == []
 
-  Writer { spacing }
+  Writer {}
 }
 
 pub fn Writer.bytes(self) -> [u8] { @output }
@@ -213,8 +204,35 @@ pub fn Writer.discard(edit self, count: Size) {
   @discarded = proof_only(@discarded + first[..count])
 }
 
+// Returns a writer that goes on from the same text, but doesn't hold the settled bytes.
+pub fn Writer.fork(self) -> Writer {
+  claim result.discarded == @discarded + @settled(), result.items == @items
+
+  Writer {
+    output: @output.last_items(@unsettled_size),
+    implied: @implied,
+    tail: @tail,
+    unsettled_size: @unsettled_size,
+    discarded: proof_only(@discarded + @settled()),
+    items: @items,
+  }
+}
+
+// Replaces all but the first `kept` bytes with those of a fork that was made there.
+pub fn Writer.adopt(edit self, fork: Writer, kept: Size) {
+  proved require kept <= @bytes().size, fork.discarded == @discarded + @bytes()[..kept]
+  claim @items == fork.items, @discarded == old @discarded, @settled().size >= kept
+
+  @output.truncate(kept)
+  @output.extend(fork.output)
+  @implied = fork.implied
+  @tail = fork.tail
+  @unsettled_size = fork.unsettled_size
+  @items = fork.items
+}
+
 // Leaves out the letter whenever it's implied, since a separator is never longer.
-pub fn Writer.write(edit self, letter: Letter, operands: Operands) {
+pub fn Writer.write(edit self, letter: Letter, operands: Operands, spacing: Spacing) {
   proved require letter.verb is :move or not notation.is_path_start(@items)
 
   spec written = letter.with_operands(operands)
@@ -252,7 +270,7 @@ pub fn Writer.write(edit self, letter: Letter, operands: Operands) {
         operands.is_clockwise,
       )
       spec reader = Reader { ..reader, values: written.values[..5], mark: :nothing }
-      write_flags(operands, @spacing, edit @output)
+      write_flags(operands, spacing, edit @output)
       @tail = :open
     }
 

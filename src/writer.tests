@@ -4,9 +4,9 @@ import ./scanner { Scanner }
 
 // Writes the same commands again.
 fn respell(path: Str, spacing: Spacing = :joined) -> Text {
-  var reader = Scanner.new(), writer = Writer.new(spacing), at: Size = 0
+  var reader = Scanner.new(), writer = Writer.new(), at: Size = 0
   while reader.next("{path}\n", edit at) is some(:command) {
-    writer.write(reader.letter, reader.operands)
+    writer.write(reader.letter, reader.operands, spacing)
   }
 
   writer.bytes().utf8_lossy()
@@ -54,10 +54,6 @@ test "flags that are apart have a space after each, unless a minus sign comes ne
   expect respell("M0 0a5 5 100 00.0001.5", :apart) == "M0 0a5 5 100 0 0 1e-4.5"
 }
 
-test "each arc's flags can stay as they came" {
-  expect respell("M0 0a5 5 0 01 9 9a5,5,0,0,1,9,9", :as_given) == "M0 0a5 5 0 019 9 5 5 0 0 1 9 9"
-}
-
 // Each kind of number that the separators depend on.
 table Sample   | digits: Int | exponent: Int {
   zero         | 0           | 0
@@ -99,14 +95,14 @@ test "what's written reads back the same, and is as long as it measured" (
   commands: List<Written>,
   spacing: Spacing,
 ) {
-  var writer = Writer.new(spacing)
-  writer.write(Letter { verb: :move, is_relative: false }, Operands {})
+  var writer = Writer.new()
+  writer.write(Letter { verb: :move, is_relative: false }, Operands {}, spacing)
   for written in commands {
     is_implied = writer.implied == written.letter
     tail = if is_implied { writer.tail } else { :open }
     extent = measure(written.letter.verb, written.operands(), tail, spacing)
     size_before = writer.bytes().size
-    writer.write(written.letter, written.operands())
+    writer.write(written.letter, written.operands(), spacing)
     expect writer.bytes().size - size_before == Int(not is_implied) + extent.size
     expect writer.tail == extent.tail
   }
