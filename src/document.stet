@@ -11,7 +11,7 @@ import ./shortener { Refusal, Shortener }
 pub type Document {
   pub readonly savings: Savings = Savings {},
   place: Place = markup.start,
-  path: Shortener = Shortener.new(),  // each path has a new one, as if it were alone on a line
+  path: Shortener,  // each path has a new one, as if it were alone on a line
   bytes: List<u8> = [],
   ready_size: Size = 0,  // how many of those bytes can be passed on
   line: Int = 1,
@@ -39,10 +39,10 @@ pub spec fn Document.is_in_step(self) -> Bool {
     and @ready_size <= @bytes.size
 }
 
-pub fn Document.new() -> Document {
+pub fn Document.new(space_flags: Bool = false) -> Document {
   claim result.is_in_step(), result.input == []
 
-  Document {}
+  Document { path: Shortener.new(space_flags) }
 }
 
 // Takes the next chunk of input. After a refusal, only `drain` may be called.
@@ -162,7 +162,7 @@ fn Document.end_path(edit self) {
   @collect_path()
   proof picture.read_join(Reader {}, @before_path, @path.passed_on())
   proof picture.read_in_its_place(Reader { ..reader, path: [] }, reader.path, @path.passed_on())
-  @path = Shortener.new()
+  @path = Shortener.new(@path.space_flags)
 }
 
 fn Document.collect_path(edit self) {

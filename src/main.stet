@@ -9,6 +9,7 @@ import ./stream { Stream }
 data Options {
   files: List<cli.FileOrDash>,  // what to read, or else standard input
   svg: Bool,                    // read a whole SVG document, and shorten the paths in it
+  space_flags: Bool,            // keep arc flags apart for older editors, but lengthen no path
   in_place: Bool,               // replace each file with its result, all or nothing
   out: cli.FileOrDash?,         // save the result there, all or nothing, and don't print it
   quiet: Bool,                  // don't report the savings
@@ -72,7 +73,7 @@ fn run(options: Options) -> Savings {
   claim never uses files except [files.read, io.save_or_print]
   claim before io.save_or_print(path, _) { path == options.out?.path() }
 
-  var stream = Stream.new(options.svg)
+  var stream = Stream.new(options.svg, options.space_flags)
   file = options.files.first()?.path()
   if options.out?.path() is some(out) {
     io.save_or_print(out, add => shorten(edit stream, file, add))
@@ -95,14 +96,14 @@ fn stat_regular_file(path: Path) -> io.Stat {
   }
 }
 
-fn savings_from(path: Path, is_svg: Bool, emit: fn([u8]) fails io.Error) -> Savings {
-  var stream = Stream.new(is_svg)
+fn savings_from(path: Path, options: Options, emit: fn([u8]) fails io.Error) -> Savings {
+  var stream = Stream.new(options.svg, options.space_flags)
   shorten(edit stream, path, emit)
   stream.savings()
 }
 
 // A dry run comes first, so that nothing is written for a file that's refused or gets no smaller.
-fn replace_file(path: Path, is_svg: Bool) -> Savings {
+fn replace_file(path: Path, options: Options) -> Savings {
   // It changes nothing but this file, by one atomic save, and only if that makes it smaller.
   claim never uses files except [files.read, io.save_with]
   claim io.save_with.calls.size <= 1
@@ -111,12 +112,12 @@ fn replace_file(path: Path, is_svg: Bool) -> Savings {
   }
 
   before = stat_regular_file(path)
-  saved = savings_from(path, is_svg, _ => {})
+  saved = savings_from(path, options, _ => {})
   if saved.bytes_out >= saved.bytes_in { return Savings { ..saved, bytes_out: saved.bytes_in } }
 
   io.save_with(path, add => {
     // Otherwise this could save part of an export that's still being written, or undo a newer one.
-    is_as_it_was = savings_from(path, is_svg, add) == saved and io.stat(path) == before
+    is_as_it_was = savings_from(path, options, add) == saved and io.stat(path) == before
     if not is_as_it_was { fail io.error(path, :changed) }
   })
 
@@ -131,7 +132,7 @@ fn run_in_place(options: Options) -> u8 {
   for file in options.files {
     name = system.unquoted_line(file.text())
     path = file.path() else panic("the options don't allow - with --in-place")
-    saved = replace_file(path, options.svg) catch failure {
+    saved = replace_file(path, options) catch failure {
       code = match failure {
         Refusal(refusal) => io.report(1, "shorten: {name}: {describe(refusal)}")
         Unreadable(unreadable) => io.report(2, "shorten: {name}: {unreadable.error.reason}")

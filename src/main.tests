@@ -259,3 +259,54 @@ test "a file that's exported again during a run is kept, until the save's last s
     expect lost <= 3
   })
 }
+
+test "--space-flags keeps an arc's flags apart" with scenarios {
+  (input, stdout) = each(
+    ("M 0,0 A 5,5 0 0 1 9,9\n", "M0 0A5 5 0 0 1 9 9\n"),
+    (
+      "M 0,0 a 5,5 0 1 0 -9,0.5\nM 0,0 a 2,2 0 0 1 0.5,0.5\nM 0,0 a 5,5 0 1,1 0,9\n",
+      "M0 0a5 5 0 1 0-9 .5\nM0 0a2 2 0 0 1 .5.5\nM0 0a5 5 0 1 1 0 9\n",
+    ),
+    ("M 20,0 A 5,5 0 0 1 15,5\n", "M20 0a5 5 0 0 1-5 5\n"),
+    (
+      "M 10,10 A 5.00,5.00 0 0115.00,15.00 A 5,5 0 0 0 20,20\nM 10,10 L 20,10 L 20,20 Z\n",
+      "M10 10a5 5 0 0 1 5 5 5 5 0 0 0 5 5\nM10 10H20V20Z\n",
+    ),
+  )
+  with_tool(() => {
+    expect run_command("--space-flags -q", input: input) == CommandResult { stdout }
+  })
+}
+
+test "--space-flags is listed, has to be asked for, and works with --out" with scenarios {
+  with_tool(() => {
+    expect run_command("--help").stdout.contains("--space-flags")
+    expect run_command("", input: "M 20,0 A 5,5 0 0 1 15,5\n").stdout == "M20 0A5 5 0 0115 5\n"
+    expect run_command("--space-flags -o new", input: "M 0,0 A 5,5 0 0 1 9,9\n")
+      == CommandResult { stderr: "22 -> 19 bytes, saved 3 (13.6%)\n" }
+    expect read_file("new") == "M0 0A5 5 0 0 1 9 9\n"
+  })
+}
+
+fn with_comment(path: Str, count: Int) -> Text {
+  paths = "<path d=\"{path}\"/>\n".repeat(count)
+  "<svg viewBox=\"0 0 24 24\">\n<!-- a5 5 0 019 9 -->\n{paths}</svg>\n"
+}
+
+test "--space-flags reaches each path of a document, and nothing else" with scenarios {
+  count = each(1, 3)
+  with_tool(() => {
+    input = with_comment("M 2,12 A 10,10 0 1\n0 22,12 A 10,10 0 1&#10;0 2,9 Z", count)
+    stdout = with_comment("M2 12a10 10 0 1 0 20 0A10 10 0 1 0 2 9Z", count)
+    expect run_command("--svg --space-flags -q", input: input) == CommandResult { stdout }
+  })
+}
+
+test "--space-flags works in place" with scenarios {
+  with_tool(() => {
+    write_file("a.svg", `<svg><path d="M 10,10 A 5,5 0 0 1 15,15"/></svg>`)
+    expect run_command("--svg --space-flags --in-place a.svg")
+      == CommandResult { stderr: "a.svg: 48 -> 43 bytes, saved 5 (10.4%)\n" }
+    expect read_file("a.svg") == `<svg><path d="M10 10a5 5 0 0 1 5 5"/></svg>`
+  })
+}

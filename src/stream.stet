@@ -50,10 +50,10 @@ pub spec fn Stream.has_passed_on_all(self) -> Bool {
   }
 }
 
-pub fn Stream.new(is_svg: Bool) -> Stream {
+pub fn Stream.new(is_svg: Bool, space_flags: Bool) -> Stream {
   claim result.is_in_step(), result.input() == [], result.is_svg() == is_svg
 
-  if is_svg { :document(Document.new()) } else { :lines(Shortener.new()) }
+  if is_svg { :document(Document.new(space_flags)) } else { :lines(Shortener.new(space_flags)) }
 }
 
 pub fn Stream.savings(self) -> Savings {
