@@ -113,7 +113,7 @@ fn replace_file(path: Path, options: Options) -> Savings {
 
   before = stat_regular_file(path)
   saved = savings_from(path, options, _ => {})
-  if saved.bytes_out >= saved.bytes_in { return Savings { ..saved, bytes_out: saved.bytes_in } }
+  if saved.bytes_out >= saved.bytes_in { return saved.forgone() }
 
   io.save_with(path, add => {
     // Otherwise this could save part of an export that's still being written, or undo a newer one.

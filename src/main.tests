@@ -310,3 +310,29 @@ test "--space-flags works in place" with scenarios {
     expect read_file("a.svg") == `<svg><path d="M10 10a5 5 0 0 1 5 5"/></svg>`
   })
 }
+
+test "--space-flags lengthens no path, and counts the arcs that it had to leave" with scenarios {
+  with_tool(() => {
+    tight = "M0 0a5 5 0 019 9 5 5 0 019 9h1\n"
+    input = "{tight}M 0 0 a 5 5 0 019 9\n"
+    stdout = "{tight}M0 0a5 5 0 0 1 9 9\n"
+    stderr = "51 -> 50 bytes, saved 1 (1.9%); too little saved to space the flags of 2 arcs\n"
+    expect run_command("--space-flags", input: input) == CommandResult { stdout, stderr }
+    expect run_command("--space-flags -q", input: input) == CommandResult { stdout }
+  })
+}
+
+test "a file that --space-flags makes no smaller is left, and its arcs are counted" with scenarios {
+  with_tool(() => {
+    (tight, even) = (`<path d="M0 0a5 5 0 019 9"/>`, `<path d="M 0 0 a5 5 0 019 9"/>`)
+    write_file("a.svg", tight)
+    write_file("b.svg", even)
+    stderr = lines([
+      "a.svg: 28 -> 28 bytes, saved nothing; too little saved to space the flags of 1 arc",
+      "b.svg: 30 -> 30 bytes, saved nothing; too little saved to space the flags of 1 arc",
+      "total: 58 -> 58 bytes, saved nothing; too little saved to space the flags of 2 arcs",
+    ])
+    expect run_command("--svg --space-flags --in-place a.svg b.svg") == CommandResult { stderr }
+    expect read_file("a.svg") == tight and read_file("b.svg") == even
+  })
+}

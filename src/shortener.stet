@@ -21,7 +21,7 @@ pub const max_held_bytes = 1 << 16
 // Flags that came apart can stay so without making a path longer. Parting those that came together
 // may cost more than the path saves. So from such an arc on, the path is also written with all its
 // flags apart, on trial. `start` is the offset in the output where that writer's bytes would go.
-type Trial { chooser: Chooser, writer: Writer, start: Int }
+type Trial { chooser: Chooser, writer: Writer, start: Int, parted_arcs: Int = 0 }
 
 pub type Shortener {
   pub readonly space_flags: Bool,
@@ -166,19 +166,22 @@ fn Shortener.is_trial_full(self) -> Bool {
 }
 
 fn Shortener.add_to_trial(edit self, move: Move) {
-  if @trial is none and move.verb is :arc and @scanner.operands.has_joined_flags {
+  is_joined_arc = move.verb is :arc and @scanner.operands.has_joined_flags
+  if is_joined_arc and @trial is none {
     start = @savings.bytes_out + @writer.settled().size
     @trial = Trial { chooser: @chooser, writer: @writer.fork(), start }
   }
 
   if edit @trial is some(trial) {
     trial.chooser.add(move, @scanner.letter, :apart, edit trial.writer)
+    trial.parted_arcs += Int(is_joined_arc)
   }
 }
 
 // Keeps the trial if the path can pay for it, having been read up to `at` in this chunk.
 fn Shortener.end_trial(edit self, at: Size) {
   trial = @trial.take() else panic("there's a trial to end")
+  @savings.joined_arcs_in += trial.parted_arcs
 
   // Partway through a path, the two ends count a newline and the limit doesn't. That leaves a byte
   // spare, which is the most that the input can gain from running on into its next move.
@@ -191,6 +194,8 @@ fn Shortener.end_trial(edit self, at: Size) {
   if end_apart <= limit and end_as_given < limit {
     @writer.adopt(trial.writer, @size_before(trial))
     @chooser = trial.chooser
+  } else {
+    @savings.joined_arcs_out += trial.parted_arcs
   }
 }
 
