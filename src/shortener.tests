@@ -501,5 +501,5 @@ test "a second run doesn't part flags by settling long runs of ties another way"
   // Here it moves where the lookahead runs out, to a letter that the first run changes.
   shifter = "M19 0a{joined}-9-1{joined}-130-2{joined}110-2{ties}"
     + "A{apart}-25 5{apart}-26-5{apart} 49-7{joined}19-8{joined}10-9"
-  for count in 0..8 { _ = space(saver.repeat(count) + shifter) }
+  _ = space(saver.repeat(each(0..8)) + shifter)
 }
