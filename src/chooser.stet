@@ -61,7 +61,7 @@ fn Ties.add(edit self, letter: Letter, tail: Tail) {
 }
 
 // A shorthand drops at least two bytes, so its long form never needs to be tried.
-fn Ties.after(self, move: Move, spacing: Spacing) -> Ties {
+inline fn Ties.after(self, move: Move, spacing: Spacing) -> Ties {
   claim result.letters.suits(move)
 
   var ties = Ties {}, shortest = Int.max_value()
@@ -138,7 +138,14 @@ pub fn Chooser.new() -> Chooser {
   Chooser {}
 }
 
-pub fn Chooser.add(edit self, move: Move, original: Letter, spacing: Spacing, edit output: Writer) {
+// A run is 5% slower unless this, `Ties.after` and `writer.measure` are all inlined.
+pub inline fn Chooser.add(
+  edit self,
+  move: Move,
+  original: Letter,
+  spacing: Spacing,
+  edit output: Writer,
+) {
   proved require @can_write_to(output), @waiting().size > 0 or move.can_follow(output.items)
   claim @can_write_to(output), output.continues(old output)
 

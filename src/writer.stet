@@ -116,7 +116,7 @@ fn has_minus_after_flags(operands: Operands) -> Bool {
 pub data Extent { size: Int, tail: Tail }
 
 // Returns how many bytes a command's operands would take after `tail`, and how they would end.
-pub fn measure(verb: Verb, operands: Operands, tail: Tail, spacing: Spacing) -> Extent {
+pub inline fn measure(verb: Verb, operands: Operands, tail: Tail, spacing: Spacing) -> Extent {
   var extent = Extent { size: 0, tail }
   for slot in verb.first_slot..verb.end_slot {
     if has_flags_before(verb, slot) {
