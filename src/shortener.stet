@@ -117,7 +117,6 @@ fn Shortener.shorten(edit self, chunk: [u8], edit at: Size) {
     invariant @has_kept_all(), before == @scanner.reader.items
 
     spec so_far = drawing.draw(before) else Drawing {}
-    spec (written, waiting) = (@writer.items, @chooser.waiting())
     prove @scanner.reader.items[..before.size] == before
     match event {
       :command => {
@@ -129,15 +128,13 @@ fn Shortener.shorten(edit self, chunk: [u8], edit at: Size) {
 
         move = @pen.trace(@scanner.letter, @scanner.operands)
         proof pen.moves_as_drawn(start, so_far, @scanner.letter, @scanner.operands, move, @pen)
-        spec next = drawing.draw(@scanner.reader.items) else so_far
-
-        if @space_flags { @add_to_trial(move) }
-        @chooser.add(move, @scanner.letter, @safe_spacing(), edit @writer)
-        proof the_rest_wait(written, waiting + [move], @writer.items, @chooser.waiting(), next)
-        if @is_trial_full() { @end_trial(at) }
+        @add_move(move)
+        if @is_trial_full() { @end_trial(at, proof_only(@scanner.reader.items)) }
+        prove @has_kept_all()
       }
       :end_of_path => {
-        if @trial is not none { @end_trial(at) }
+        if @trial is not none { @end_trial(at, proof_only(before)) }
+        spec (written, waiting) = (@writer.items, @chooser.waiting())
         @chooser.end_path(edit @writer)
         proof any_forms_will_do(written, waiting, @writer.items[..@writer.items.size - 1], so_far)
         @pen = Pen.new()
@@ -153,6 +150,18 @@ fn Shortener.shorten(edit self, chunk: [u8], edit at: Size) {
   }
 }
 
+inline fn Shortener.add_move(edit self, move: Move) {
+  proved require @awaits(move, @scanner.reader.items)
+  claim @has_drafted(@scanner.reader.items), @passed_on() == (old self).passed_on()
+
+  if @space_flags { @add_to_trial(move) }
+
+  spec (written, moves) = (@writer.items, @chooser.waiting() + [move])
+  spec next = drawing.draw(@scanner.reader.items) else Drawing {}
+  @chooser.add(move, @scanner.letter, @safe_spacing(), edit @writer)
+  proof the_rest_wait(written, moves, @writer.items, @chooser.waiting(), next)
+}
+
 // The spacing for the command that was just read, which can't make its path longer.
 fn Shortener.safe_spacing(self) -> Spacing {
   if @space_flags and not @scanner.operands.has_joined_flags { :apart } else { :joined }
@@ -166,6 +175,9 @@ fn Shortener.is_trial_full(self) -> Bool {
 }
 
 fn Shortener.add_to_trial(edit self, move: Move) {
+  proved require @awaits(move, @scanner.reader.items), @space_flags
+  claim @has_sound_trial(@scanner.reader.items)
+
   is_joined_arc = move.verb is :arc and @scanner.operands.has_joined_flags
   if is_joined_arc and @trial is none {
     start = @savings.bytes_out + @writer.settled().size
@@ -173,13 +185,20 @@ fn Shortener.add_to_trial(edit self, move: Move) {
   }
 
   if edit @trial is some(trial) {
+    spec (written, moves) = (trial.writer.items, trial.chooser.waiting() + [move])
+    spec next = drawing.draw(@scanner.reader.items) else Drawing {}
     trial.chooser.add(move, @scanner.letter, :apart, edit trial.writer)
+    proof the_rest_wait(written, moves, trial.writer.items, trial.chooser.waiting(), next)
     trial.parted_arcs += Int(is_joined_arc)
   }
 }
 
 // Keeps the trial if the path can pay for it, having been read up to `at` in this chunk.
-fn Shortener.end_trial(edit self, at: Size) {
+fn Shortener.end_trial(edit self, at: Size, drafted: ProofOnly<List<Item>>) {
+  proved require @has_drafted(drafted), @trial is not none
+  claim @has_drafted(drafted), @trial is none
+  claim @passed_on() == (old self).passed_on(), @savings.bytes_in == old @savings.bytes_in
+
   trial = @trial.take() else panic("there's a trial to end")
   @savings.joined_arcs_in += trial.parted_arcs
 

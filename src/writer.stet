@@ -95,7 +95,16 @@ fn has_flags_before(verb: Verb, slot: Int) -> Bool { verb is :arc and slot == co
 pub type Spacing = joined | apart
 
 // The first space is always needed, since a flag would run into the number before it.
+spec fn flags_text(operands: Operands, spacing: Spacing) -> [u8] {
+  (first, second) = ('0' + u8(operands.is_large_arc), '0' + u8(operands.is_clockwise))
+  if spacing is :joined { return [' ', first, second] }
+  if operands.slots[command.endpoint].units() < 0 { return [' ', first, ' ', second] }
+  [' ', first, ' ', second, ' ']
+}
+
 fn write_flags(operands: Operands, spacing: Spacing, edit output: List<u8>) {
+  claim output == old output + flags_text(operands, spacing)
+
   (first, second) = ('0' + u8(operands.is_large_arc), '0' + u8(operands.is_clockwise))
   if spacing is :joined {
     output.extend([' ', first, second])
@@ -106,6 +115,8 @@ fn write_flags(operands: Operands, spacing: Spacing, edit output: List<u8>) {
 }
 
 fn flags_size(operands: Operands, spacing: Spacing) -> Int {
+  claim result == flags_text(operands, spacing).size
+
   if spacing is :joined { 3 } else if has_minus_after_flags(operands) { 4 } else { 5 }
 }
 
@@ -262,13 +273,7 @@ pub fn Writer.write(edit self, letter: Letter, operands: Operands, spacing: Spac
     invariant is_partway(reader, @items, written, command.count_before(letter.verb, slot))
 
     if has_flags_before(letter.verb, slot) {
-      proof add_flags(
-        @discarded + @output,
-        @tail,
-        reader,
-        operands.is_large_arc,
-        operands.is_clockwise,
-      )
+      proof add_flags(@discarded + @output, @tail, reader, operands, spacing)
       spec reader = Reader { ..reader, values: written.values[..5], mark: :nothing }
       write_flags(operands, spacing, edit @output)
       @tail = :open

@@ -16,23 +16,67 @@ spec fn leads_to(written: [Item], waiting: [Move], so_far: Drawing) -> Bool {
 
 spec fn ends_a_line(text: [u8]) -> Bool { text.size == 0 or text.last() == '\n' }
 
+// Whether a chooser and its writer draw these items between them, and can take more.
+spec fn is_draft(choices: Chooser, output: Writer, items: [Item]) -> Bool {
+  choices.can_write_to(output)
+    and choices.waiting().size < chooser.lookahead
+    and drawing.draw(items) is some(so_far)
+    and leads_to(output.items, choices.waiting(), so_far)
+    and (notation.is_path_start(items)
+      or choices.waiting().size > 0
+      or not notation.is_path_start(output.items))
+}
+
+// Whether the trial goes on from some of the settled bytes, and from all that are ready.
+spec fn Shortener.can_adopt(self, trial: Trial) -> Bool {
+  kept = trial.start - @writer.discarded.size
+  @ready_size <= kept <= @writer.settled().size
+    and trial.writer.discarded == @writer.discarded + @writer.bytes()[..kept]
+}
+
+spec fn Shortener.has_drafted(self, items: [Item]) -> Bool {
+  is_draft(@chooser, @writer, items)
+    and @ready_size <= @writer.settled().size
+    and @savings.bytes_out == @writer.discarded.size
+    and @has_sound_trial(items)
+}
+
+spec fn Shortener.has_sound_trial(self, items: [Item]) -> Bool {
+  trial = @trial else return true
+  @space_flags
+    and not notation.is_path_start(items)
+    and is_draft(trial.chooser, trial.writer, items)
+    and @can_adopt(trial)
+}
+
 spec fn Shortener.has_kept_all(self) -> Bool {
   items = @scanner.reader.items
   @scanner.is_in_step()
-    and @chooser.can_write_to(@writer)
-    and @chooser.waiting().size < chooser.lookahead
-    and @ready_size <= @writer.settled().size
+    and @has_drafted(items)
+    and (if @trial is some(trial) {
+      @writer.text().size - trial.start <= max_held_bytes
+    } else {
+      true
+    })
     and drawing.draw(items) is some(so_far)
     and @pen.is_at(so_far)
-    and leads_to(@writer.items, @chooser.waiting(), so_far)
-    and if notation.is_path_start(items) {
-      @chooser.waiting().size == 0
+    and (not notation.is_path_start(items)
+      or (@chooser.waiting().size == 0
         and @writer.is_at_line_start()
         and @writer.text().last() == (if items.size == 0 { none } else { some(u8('\n')) })
-        and @ready_size == @writer.bytes().size
-    } else {
-      (@chooser.waiting().size > 0 or not notation.is_path_start(@writer.items))
-    }
+        and @ready_size == @writer.bytes().size))
+}
+
+// Whether the move draws the last of the items, and all the others have been drafted.
+spec fn Shortener.awaits(self, move: Move, items: [Item]) -> Bool {
+  if notation.is_path_start(items) { return false }
+
+  earlier = items[..items.size - 1]
+  @has_drafted(earlier)
+    and move.can_follow(earlier)
+    and drawing.draw(earlier) is some(before)
+    and drawing.draw(items) is some(after)
+    and move.draws(before, after)
 }
 
 proof fn any_forms_will_do(before: [Item], moves: [Move], after: [Item], so_far: Drawing) {

@@ -32,16 +32,27 @@ proof fn add_letter(text: [u8], tail: Tail, expected: Reader, letter: Letter) {
   claim expected.begin(letter) is some(next) and reads_as(text + [letter.byte()], :open, next)
 }
 
-proof fn add_flags(text: [u8], tail: Tail, expected: Reader, first: Bool, second: Bool) {
+proof fn add_flags(text: [u8], tail: Tail, expected: Reader, operands: Operands, spacing: Spacing) {
   require reads_as(text, tail, expected), expected.expects_flag(), expected.values.size == 3
-  claim reads_as(text + [' ', '0' + u8(first), '0' + u8(second)], :open, Reader {
+
+  spec (first, second) = (operands.is_large_arc, operands.is_clockwise)
+  spec next = Reader {
     ..expected,
     values: expected.values + [Int(first), Int(second)],
     mark: :nothing,
-  })
+  }
+
+  claim reads_as(text + flags_text(operands, spacing), :open, next)
 
   add_byte(text, tail, expected, ' ')
-  prove Reader {}.read(text + [' '] + ['0' + u8(first)]) == expected.add(Int(first))
+  to_first = text + [' '] + ['0' + u8(first)]
+  prove Reader {}.read(to_first) == expected.add(Int(first))
+  if spacing is :apart {
+    prove Reader {}.read(to_first + [' ']) == expected.add(Int(first))
+    to_second = to_first + [' '] + ['0' + u8(second)]
+    prove Reader {}.read(to_second) == next
+    prove Reader {}.read(to_second + [' ']) == next
+  }
 }
 
 // Nothing that this number's text starts with can be part of the last number.
