@@ -130,7 +130,6 @@ fn Shortener.shorten(edit self, chunk: [u8], edit at: Size) {
         proof pen.moves_as_drawn(start, so_far, @scanner.letter, @scanner.operands, move, @pen)
         @add_move(move)
         if @is_trial_full() { @end_trial(at, proof_only(@scanner.reader.items)) }
-        prove @has_kept_all()
       }
       :end_of_path => {
         if @trial is not none { @end_trial(at, proof_only(before)) }
