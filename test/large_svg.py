@@ -26,6 +26,12 @@ check_svg("one element's name", (b"<", b"path", b" d='M 1 1'/>"))
 check_svg("one attribute's name", (b"<path ", b"d", b"='M 1 1'/>"))
 check_svg("one comment", (b"<!--", b"<path d='M 1 1'/> - ", b"-->"))
 check_svg("one image", (b"<image href='data:image/png;base64,", b"iVBORw0K", b"'/>"))
+check(
+    "many paths with --space-flags",
+    (b"", b"<path d='M0 0a5 5 0 019 9'/><path d='M0&#32;0a5 5 0 019 9'/>", b""),
+    (b"", b"<path d='M0 0a5 5 0 019 9'/><path d='M0 0a5 5 0 0 1 9 9'/>", b""),
+    ["--svg", "--space-flags"],
+)
 
 # With --in-place, a file of 100 MB is whole after a kill, and is never held in memory.
 image = b"<image href='" + b"iVBORw0K" * 12_500_000 + b"'/>"
