@@ -16,6 +16,7 @@ needs the same letters in each of its shapes. You get no warning, so leave such 
 | Option | What it does |
 |-|-|
 | `--svg` | Reads a whole document, and shortens the `d` of each `path` or `svg:path`. |
+| `--space-flags` | Keeps an arc's two flags apart, [for older editors](#older-editors). |
 | `--in-place FILE...` | Replaces each file, all or nothing, keeping its permissions and any symbolic link. A file that fails, or would get no smaller, stays as it was, and the rest are still done. |
 | `--out FILE` | Saves one result, all or nothing. That may be the input file. |
 | `--quiet` | Drops the savings, which go to standard error, but no errors. |
@@ -25,6 +26,19 @@ pass `--out`.
 
 It exits with 1 for a refused path or document, 2 for a wrong option or unreadable input, and 3 for
 output that was lost or couldn't be saved. For several files, it exits with the highest of those.
+
+## Older editors
+Use `--space-flags` if an editor or an importer opens your exports but not the shortened files. Some
+read an arc's two flags as ordinary numbers, and so take the `019` in `a5 5 0 019 9` for nineteen.
+The option writes `a5 5 0 0 1 9 9`, which costs up to two bytes an arc.
+
+**Run it on your exports, and not on files that are already shortened.** Flags that came apart
+always stay apart. But no path ever gets longer, so those that came together are only parted if
+their path saves enough to pay for the spaces. The savings line counts any that weren't:
+
+    $ echo 'M0 0a5 5 0 019 9' | tmp/shorten --space-flags
+    M0 0a5 5 0 019 9
+    17 -> 17 bytes, saved nothing; too little saved to space the flags of 1 arc
 
 ## Bare paths
 Without `--svg` it reads one path on each line, in SVG's path notation (the text of a `d`
@@ -57,7 +71,7 @@ refused, as a malformed one is:
 | chooser.stet | picks the shortest form, looking up to 16 moves ahead to break ties |
 | writer.stet | drops the letters and separators that aren't needed |
 | spelling.stet | writes a number as digits.stet's decimal, or with an exponent in place of its zeros |
-| shortener.stet | joins those into a stream |
+| shortener.stet | joins those into a stream, and tries whether a path can pay to part its flags |
 | markup.stet | finds the paths in a document, a byte at a time |
 | document.stet | gives each of those paths to a shortener, and copies the rest |
 | stream.stet | lets main.stet read lines or a document with one loop |
@@ -71,7 +85,7 @@ The proofs compare the program with a plain definition, which shares none of its
 arithmetic. numeral.stet says what a number's text is worth, notation.stet what commands a text
 spells, and drawing.stet what those draw. The lemmas are in src/proofs/.
 
-For any input of bare paths, however it's cut into chunks:
+For any input of bare paths, however it's cut into chunks, and with `--space-flags` or without:
 - **The output draws exactly what the input does.** It has the same paths, with the same kinds of
   move in the same order. Every endpoint and control point has exactly its value, to the 40th place,
   including one that a shorthand implies, and so do an arc's radii, rotation and flags.
@@ -93,7 +107,7 @@ The first two are claimed on `Shortener.feed` and `finish`, and rest on a claim 
 ### Documents and files
 picture.stet says what a document is made of. It asks markup.stet where the paths are and which
 markup is bad, as the program does, so **finding the paths and the bad markup is only tested.** For
-any document, however it's cut into chunks:
+any document, however it's cut into chunks, and with `--space-flags` or without:
 - **Every byte outside the paths that were found is kept, in order, and each of those paths draws
   exactly what it did.**
 - It's refused if a bad path or bad markup was found, and for nothing else.
@@ -121,6 +135,8 @@ Without `--in-place`, the only file that can change is the one that `--out` name
   that each depend on the next, which can cost a byte for every 16 moves in it.
 - That a path or a document never gets longer, and that a second run changes nothing. Before it
   replaces a file, `--in-place` also checks that the sizes are those of its trial run.
+- Which arcs have their flags apart with `--space-flags`, and the count of the others. A reader that
+  takes flags for numbers reads the output, and a path with no arc comes out as it does without it.
 - That an exponent is only written where it saves a byte, or is free and comes before a zero.
 - That a document's paths and bad markup are found, and that each path comes out as it would alone
   on a line. A separate, plain reader cuts the paths out of generated and damaged documents.
@@ -130,5 +146,5 @@ Without `--in-place`, the only file that can change is the one that `--out` name
 - The lines that report the savings, the exit codes, and `--out` and `--in-place` under crashes.
 - That `--in-place` keeps permissions and links, and the time of a file that gets no smaller, and
   what it does when another run or an export changes the same file.
-- Constant memory on inputs of 100 MB, including one path, one number, one run of ties or zeros,
-  and one name, comment, character reference or embedded image.
+- Constant memory on inputs of 100 MB, including one path, one number, one run of ties, zeros or
+  arcs, and one name, comment, character reference or embedded image.
