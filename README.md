@@ -34,7 +34,8 @@ The option writes `a5 5 0 0 1 9 9`, which costs up to two bytes an arc.
 
 **Run it on your exports, and not on files that are already shortened.** Flags that came apart
 always stay apart. But no path ever gets longer, so those that came together are only parted if
-their path saves enough to pay for the spaces. The savings line counts any that weren't:
+their path saves enough to pay for the spaces, which a very long path has to do 64 KB at a time. The
+savings line counts any that weren't:
 
     $ echo 'M0 0a5 5 0 019 9' | tmp/shorten --space-flags
     M0 0a5 5 0 019 9
