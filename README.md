@@ -86,14 +86,18 @@ The proofs compare the program with a plain definition, which shares none of its
 arithmetic. numeral.stet says what a number's text is worth, notation.stet what commands a text
 spells, and drawing.stet what those draw. The lemmas are in src/proofs/.
 
-For any input of bare paths, however it's cut into chunks, and with `--space-flags` or without:
+The proofs hold with `--space-flags` or without, but **that the option spaces any flags is only
+tested.** The definition reads `019` as two flags and a 9, so it can't speak for an older editor.
+
+Input is read a chunk at a time. For any input of bare paths, wherever its chunks end:
 - **The output draws exactly what the input does.** It has the same paths, with the same kinds of
   move in the same order. Every endpoint and control point has exactly its value, to the 40th place,
   including one that a shorthand implies, and so do an arc's radii, rotation and flags.
 - **An input is refused if it's malformed or past a limit in NOTES.md, and for nothing else.**
 - The two sizes in the savings are the counts of the bytes that were taken in and passed on.
 - No chunk makes it loop forever. After each one it holds back fewer than 16 moves, and at most
-  64 KB of output.
+  64 KB of output. That leaves out a second draft that `--space-flags` may keep, whose size is only
+  tested.
 
 The first two are claimed on `Shortener.feed` and `finish`, and rest on a claim for each stage:
 
@@ -103,27 +107,29 @@ The first two are claimed on `Shortener.feed` and `finish`, and rest on a claim 
 | pen | Each form that it offers for a move draws the same stroke as the original. |
 | chooser | It writes each move once, in order, in a form that was offered. |
 | spelling | A number's text has exactly its value, with an exponent or without. |
-| writer | Its bytes read back as the commands that it was given. So no numbers or flags run together, and a letter that's left out is the one that a reader supplies. |
+| writer | Its bytes read back as the commands that it was given. So a separator or a letter is only left out where that changes nothing. |
 
 ### Documents and files
-picture.stet says what a document is made of. It asks markup.stet where the paths are and which
-markup is bad, as the program does, so **finding the paths and the bad markup is only tested.** For
-any document, however it's cut into chunks, and with `--space-flags` or without:
+**Finding a document's paths and its bad markup is only tested,** and so is telling which character
+references stand for a space. That's because picture.stet, the definition of a document, leaves
+those jobs to markup.stet, as the program does. For any document, wherever its chunks end:
 - **Every byte outside the paths that were found is kept, in order, and each of those paths draws
   exactly what it did.**
 - It's refused if a bad path or bad markup was found, and for nothing else.
-- Before its end, output is only made ready more than 64 KB at a time, and never by a refusal.
+- Output is held back until there's more than 64 KB of it, or the whole document has been accepted.
 - Its savings count the bytes that were taken in and passed on, and no chunk makes it loop forever.
 
-`--in-place` prints nothing to standard output. For each file, it changes only that file, by at most
-one call of the library's all-or-nothing save, and only after a trial run has reported a saving.
+`--in-place` prints nothing to standard output. While it works on a file, it changes no other. It
+saves that file at most once, all or nothing, and only after a trial run has found a saving.
 Without `--in-place`, the only file that can change is the one that `--out` names.
 
 ### Where the proofs stop
 - They start at the file or standard input. A run that succeeds has taken in all of it, once and in
   order, provided that it didn't change meanwhile.
-- They end at the bytes that `drain` counts as passed on. That just those are printed or saved is
-  only tested.
+- They end where the output is passed on to be printed or saved. That just those bytes reach the
+  screen or the file is only tested.
+- That good input is never refused is proved of the shortening itself. That the command around it
+  adds no refusal of its own is only tested.
 - They're about runs that don't panic. Indexes and overflow are checked at run time wherever the
   compiler can't rule them out.
 - They say nothing about what has been printed when a run on bare paths is refused.
