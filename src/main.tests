@@ -336,3 +336,32 @@ test "a file that --space-flags makes no smaller is left, and its arcs are count
     expect read_file("a.svg") == tight and read_file("b.svg") == even
   })
 }
+
+test "a document that animates a path is refused, and stays as it was" with scenarios {
+  with_tool(() => {
+    input = lines([
+      `<svg><path d="M 10,10 L 20,10 L 20,20">`,
+      `<animate attributeName='d' to="M 10,10 L 25,15 L 20,30"/></path></svg>`,
+    ])
+    problem = "line 2, column 26: the document animates a path\n"
+    expect run_command("--svg", input: input)
+      == CommandResult { exit_code: 1, stderr: "shorten: {problem}" }
+
+    write_file("a.svg", input)
+    expect run_command("--svg --in-place a.svg")
+      == CommandResult { exit_code: 1, stderr: "shorten: a.svg: {problem}" }
+    expect read_file("a.svg") == input
+  })
+}
+
+test "what only looks like an animated path is shortened" with scenarios {
+  with_tool(() => {
+    input = lines([
+      `<svg><!-- <animate attributeName="d"/> --><text>attributeName="d"</text>`,
+      `<path d="M 1 1" data-attributeName="d" id='attributeName="d"'>`
+        + `<animate attributeName="display"/><animate attributeName=""/></path></svg>`,
+    ])
+    expect run_command("--svg -q", input: input)
+      == CommandResult { stdout: input.replace("M 1 1", "M1 1") }
+  })
+}
