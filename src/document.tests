@@ -237,3 +237,33 @@ test "any jumble of markup is read as the plain reader reads it" (seed: Int) {
     check_by_hand(edit rng, input + "<path d='M 2 2'/>")
   }
 }
+
+// Returns the word half of the time, and otherwise one that's nearly it.
+fn word_or_near_miss(edit rng: random.Rng, word: Str) -> Text {
+  if rng.below(2) == 0 { return word }
+  at = rng.below(word.size + 1)
+  word[..at] + pick(edit rng, "|a|d|n|D|:|svg:") + word[min(at + rng.below(2), word.size)..]
+}
+
+test "any element that animates d refuses its document, and no near miss does" (seed: Int) {
+  var rng = random.new(seed)
+  for _ in 0..10 {
+    (name, quote) = (word_or_near_miss(edit rng, "attributeName"), pick(edit rng, `'|"`))
+    other_quote = if quote == "'" { `"` } else { "'" }
+    value = pick(edit rng, "d|d|d|d||D|dd|xd|dx| d|d |d\n|d{other_quote}|&#100;")
+    start = draw_document(edit rng)
+      + pick(edit rng, "<animate |<set\n|<svg:animate to='a' |<path |<path d='M 1 1'|<svg |<a/")
+      + name
+      + pick(edit rng, "=| \r\n=\t")
+      + quote
+      + value
+    input = "{start}{quote} d='M 2 2'/>"
+    if name == "attributeName" and value == "d" {
+      expect by_hand(input) == refused_at(input, start.size, none)
+    } else {
+      expect by_hand(input) is :output(_)
+    }
+
+    check_by_hand(edit rng, input)
+  }
+}

@@ -79,6 +79,7 @@ fn Cursor.read_tag(edit self, edit paths: List<Span>) {
       paths.push(Span { start: @at, end: @at + @text[@at..].find_or_end(quote) })
     }
 
+    if attribute == "attributeName" and @accept(['d', quote]) { fail Malformed { at: @at - 1 } }
     @skip_past([quote])
   }
 }
