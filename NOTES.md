@@ -68,6 +68,8 @@
 - In a path, a line break counts as a space, and so does a character reference to a space, tab, CR
   or LF, with any number of leading zeros. Any other `&`, even `&#XA;`, is refused at its own
   column, as it is on a line.
+- A document animates a path if any element has an `attributeName` whose value is written exactly
+  `d`, in either kind of quote, so not `&#100;` or a `d` with spaces. It's refused at the closing quote.
 - A bad path refuses the document. So does a zero byte, an attribute without a quoted value, an end
   inside a tag, a comment or the like, or a start other than `<` after any UTF-8 byte-order mark and
   white space, which includes an empty document. Nothing else is checked.

@@ -10,8 +10,9 @@ shortest spelling, without changing any coordinate, and copies every other byte.
     icons/c.svg: 34 -> 28 bytes, saved 6 (17.6%)
     total: 82 -> 64 bytes, saved 18 (21.9%)
 
-**A path that an animation morphs may stop morphing,** since its letters can change, and a morph
-needs the same letters in each of its shapes. You get no warning, so leave such files out.
+A morph needs the same letters in each of its shapes, and shortening can change a path's. So a
+document that animates one with `attributeName="d"` is refused. **A morph made by CSS or a script
+isn't noticed,** and may stop working, so leave such files out.
 
 | Option | What it does |
 |-|-|

@@ -8,6 +8,7 @@ pub table Mistake | message: Str {
   zero_byte       | "a document can't have a zero byte"
   no_value        | "expected the attribute's value, in quotes"
   bad_reference   | scanner.Mistake.unexpected_byte.message
+  animated_path   | "the document animates a path"
   unfinished      | "the document ends inside a tag, a comment or the like"
 }
 
@@ -15,12 +16,13 @@ const byte_order_mark: [u8] = [0xef, 0xbb, 0xbf]
 const cdata_keyword = "CDATA["
 const path_prefix = "svg:"
 const path_name = "svg:path"
+const target_name = "attributeName"  // says which attribute an animation changes
 
 // The subset is the part of a DOCTYPE that's between its brackets.
 pub type Scope = content | subset
 
 pub type Element = path | other
-pub type Attribute = path_data | other(Element)
+pub type Attribute = path_data | target(Element, matched: u8) | other(Element)
 pub type Quote = u8 where it == '"' or it == '\''
 
 // How much of a character reference has been read. A larger code than a space's is refused at once.
@@ -49,6 +51,7 @@ pub type Place =
   | before_equals(Attribute)
   | before_value(Attribute)
   | value(Element, Quote)
+  | target(Element, Quote, matched: u8)
   | path(Quote)
   | reference(Quote, Reference)
   | refused(Mistake)
@@ -101,10 +104,17 @@ pub fn Place.then(self, byte: u8) -> Place {
     :tag(element) => in_tag(element, byte)
     :attribute_name(attribute) if byte == '=' or ends_name(byte) => before_equals(attribute, byte)
     :attribute_name(:path_data) => :attribute_name(:other(:path))
+    :attribute_name(:target(element, matched)) => in_target_name(element, matched, byte)
     :attribute_name(:other(_)) => self
     :before_equals(attribute) => before_equals(attribute, byte)
     :before_value(attribute) => before_value(attribute, byte)
-    :value(element, quote) => if byte == quote { :tag(element) } else { self }
+
+    // A morph needs the same letters in each of its shapes, so its path can't be respelled.
+    :target(element, quote, 0) if byte == 'd' => :target(element, quote, 1)
+    :target(_, quote, 1) if byte == quote => :refused(:animated_path)
+    :target(element, quote, _) | :value(element, quote) => {
+      if byte == quote { :tag(element) } else { :value(element, quote) }
+    }
 
     :path(quote) if byte == quote => :tag(:path)
     :path(quote) => if byte == '&' { :reference(quote, :ampersand) } else { self }
@@ -212,7 +222,13 @@ fn in_tag(element: Element, byte: u8) -> Place {
   if byte == '>' { return :text(:content) }
   if ends_name(byte) { return :tag(element) }
   if byte == '=' { return :before_value(:other(element)) }
-  :attribute_name(if element is :path and byte == 'd' { :path_data } else { :other(element) })
+  if element is :path and byte == 'd' { return :attribute_name(:path_data) }
+  in_target_name(element, 0, byte)
+}
+
+fn in_target_name(element: Element, matched: u8, byte: u8) -> Place {
+  if target_name.get(matched) != byte { return :attribute_name(:other(element)) }
+  :attribute_name(:target(element, matched + 1))
 }
 
 fn before_equals(attribute: Attribute, byte: u8) -> Place {
@@ -226,7 +242,8 @@ fn before_value(attribute: Attribute, byte: u8) -> Place {
   quote = Quote.of(byte) else return :refused(:no_value)
   match attribute {
     :path_data => :path(quote)
-    :other(element) => :value(element, quote)
+    :target(element, matched) if matched == target_name.size => :target(element, quote, 0)
+    :target(element, _) | :other(element) => :value(element, quote)
   }
 }
 
