@@ -365,3 +365,28 @@ test "what only looks like an animated path is shortened" with scenarios {
       == CommandResult { stdout: input.replace("M 1 1", "M1 1") }
   })
 }
+
+test "an export that has paused between two tags is refused, and stays as it was" with scenarios {
+  (input, line) = each(
+    ("<svg><path d=\"M 1 1\"/>\n", 2),
+    ("<svg><svg><path d=\"M 1 1\"/></svg>\n<!-- </svg> -->\n", 3),
+  )
+  with_tool(() => {
+    write_file("p.svg", input)
+    problem = "line {line}, column 1: the document ends with an svg element still open"
+    expect run_command("--svg --in-place p.svg")
+      == CommandResult { exit_code: 1, stderr: "shorten: p.svg: {problem}\n" }
+    expect read_file("p.svg") == input
+  })
+}
+
+test "only svg elements have to be closed, and a spare end tag is ignored" with scenarios {
+  with_tool(() => {
+    input = lines([
+      `<svg:svg><svg/><svg id="a/"><svgs><g><path d="M 1 1"/></svg`,
+      "></svg:svg></svg><!-- <svg> -->",
+    ])
+    expect run_command("--svg -q", input: input)
+      == CommandResult { stdout: input.replace("M 1 1", "M1 1") }
+  })
+}
