@@ -205,7 +205,7 @@ fn draw_document(edit rng: random.Rng) -> Text {
     text.add(pair.replace("~", draw_tag(edit rng)))
   }
 
-  text
+  text + "</svg>".repeat(text.count("<svg"))  // Any that are spare are ignored.
 }
 
 test "a document comes out as if each path were cut out and pasted back" (seed: Int) {
@@ -266,4 +266,38 @@ test "any element that animates d refuses its document, and no near miss does" (
 
     check_by_hand(edit rng, input)
   }
+}
+
+// Its last byte is the one that closes it.
+fn draw_svg(edit rng: random.Rng, depth: Int) -> Text {
+  name = pick(edit rng, "svg|svg:svg")
+  var text = "<" + name + pick(edit rng, "||\n| id='a/'| id='/>' |/ id=''| attributeName='x'")
+  if rng.below(4) == 0 { return text + "/>" }
+
+  text.add(pick(edit rng, ">|>|>|/ >"))
+  for _ in 0..rng.below(4) {
+    wrapper = pick(edit rng, "<!--~-->|<![CDATA[~]]>|<?a~?>|<g id='~'>|<!A '~'>")
+    other = pick(edit rng, "g|s|sv|svgs|SVG|svg:|svg:s|svg:svgs|svg:path|x:svg|svg:svg:svg| svg")
+    text.add(match rng.below(4) {
+      0 | 1 if depth > 0 => draw_svg(edit rng, depth - 1)
+      2 => wrapper.replace("~", pick(edit rng, "<svg>|</svg>"))
+      3 => pick(edit rng, "<~>|</~>|<~/>").replace("~", other)
+      else => "<path d='M 1 1'/>\n"
+    })
+  }
+
+  text + "</" + name + pick(edit rng, ">|>|\r\n>| a>|/>")
+}
+
+test "an export is refused wherever it's cut off, and accepted once it's whole" (seed: Int) {
+  var rng = random.new(seed)
+  start = pick(edit rng, "|<?xml?>\n|</svg>|<svg></svg></svg:svg>|<html>")
+  input = start + draw_svg(edit rng, 2)
+  for size in start.size + 1..input.size {
+    expect by_hand(input[..size]) == refused_at(input, size, none)
+    check_by_hand(edit rng, input[..size])
+  }
+
+  expect by_hand(input) is :output(_)
+  check_by_hand(edit rng, input)
 }

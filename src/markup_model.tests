@@ -11,7 +11,7 @@ const tag_gaps = ascii_set(" \t\r\n/")
 const element_name_ends = ascii_set(" \t\r\n/>")
 const attribute_name_ends = ascii_set(" \t\r\n/>=")
 
-type Cursor { text: List<u8>, at: Int = 0 }
+type Cursor { text: List<u8>, at: Int = 0, open_svgs: List<Text> = [] }
 
 fn Cursor.peek(self) -> u8 { @text.get(@at) else fail Malformed { at: @at } }
 
@@ -68,7 +68,7 @@ fn Cursor.read_tag(edit self, edit paths: List<Span>) {
   element = @name(element_name_ends).utf8_lossy()
   loop {
     @skip(tag_gaps)
-    if @accept(">") { return }
+    if @accept(">") { break }
 
     attribute = @name(attribute_name_ends).utf8_lossy()
     @skip(spaces)
@@ -82,6 +82,14 @@ fn Cursor.read_tag(edit self, edit paths: List<Span>) {
     if attribute == "attributeName" and @accept(['d', quote]) { fail Malformed { at: @at - 1 } }
     @skip_past([quote])
   }
+
+  if element is "svg" | "svg:svg" and not @text[..@at].ends_with("/>") { @open_svgs.push(element) }
+}
+
+fn Cursor.read_end_tag(edit self) {
+  element = @name(element_name_ends).utf8_lossy()
+  @skip_past(">")
+  if element is "svg" | "svg:svg" { _ = @open_svgs.pop() }
 }
 
 // Adds each path that starts before the document ends or is refused.
@@ -102,7 +110,7 @@ pub fn find_paths(text: [u8], edit paths: List<Span>) fails Malformed {
     } else if cursor.accept("<!") {
       cursor.skip_declaration()
     } else if cursor.accept("</") {
-      cursor.skip_past(">")
+      cursor.read_end_tag()
     } else if not cursor.accept("<") {
       cursor.at += 1
     } else if not spaces.has(cursor.peek()) {
@@ -110,7 +118,7 @@ pub fn find_paths(text: [u8], edit paths: List<Span>) fails Malformed {
     }
   }
 
-  if cursor.at < text.size { fail Malformed { at: cursor.at } }
+  if cursor.at < text.size or not cursor.open_svgs.is_empty() { fail Malformed { at: cursor.at } }
 }
 
 // Puts a space for each byte of a line break, or of a reference to white space.
