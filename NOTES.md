@@ -70,6 +70,9 @@
   column, as it is on a line.
 - A document animates a path if any element has an `attributeName` whose value is written exactly
   `d`, in either kind of quote, so not `&#100;` or a `d` with spaces. It's refused at the closing quote.
+- A document can't end with an `svg` or `svg:svg` element still open. Nested ones count, and a tag
+  that ends in `/>` closes itself. An end tag of either name closes one of either, and is ignored if
+  none is open. Other elements needn't be closed.
 - A bad path refuses the document. So does a zero byte, an attribute without a quoted value, an end
   inside a tag, a comment or the like, or a start other than `<` after any UTF-8 byte-order mark and
   white space, which includes an empty document. Nothing else is checked.

@@ -14,6 +14,8 @@ A morph needs the same letters in each of its shapes, and shortening can change 
 document that animates one with `attributeName="d"` is refused. **A morph made by CSS or a script
 isn't noticed,** and may stop working, so leave such files out.
 
+A document that ends with an `svg` element still open is refused too, as an unfinished export.
+
 | Option | What it does |
 |-|-|
 | `--svg` | Reads a whole document, and shortens the `d` of each `path` or `svg:path`. |

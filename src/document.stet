@@ -11,6 +11,7 @@ import ./shortener { Refusal, Shortener }
 pub type Document {
   pub readonly savings: Savings = Savings {},
   place: Place = markup.start,
+  open_svgs: Int = 0,
   path: Shortener,  // each path has a new one, as if it were alone on a line
   bytes: List<u8> = [],
   ready_size: Size = 0,  // how many of those bytes can be passed on
@@ -130,6 +131,7 @@ fn Document.take_byte(edit self, byte: u8) {
     @before_path = proof_only(@passed_on + @bytes)
   }
 
+  @open_svgs = max(@open_svgs + @place.svgs_opened_by(byte), 0)  // A spare end tag is ignored.
   @place = next
   @savings.bytes_in += 1
   @input = proof_only(@input + [byte])
@@ -150,6 +152,7 @@ fn Document.end_path(edit self) {
   claim if succeeds {
     picture.so_far(@passed_on + @bytes) is some(written)
       and written.place == reader.place
+      and written.open_svgs == reader.open_svgs
       and written.parts == reader.parts
       and drawing.of(written.path) == drawing.of(reader.path)
       and @path.is_in_step()
@@ -193,7 +196,10 @@ pub fn Document.finish(edit self) fails Refusal {
   claim if succeeds { picture.of(@output()) == picture.of(@input) }
   claim @input == old @input, @has_real_savings(), succeeds or @ready_size == old @ready_size
 
-  if @place.mistake_at_end() is some(mistake) { fail @refusal(@savings.bytes_in, mistake.message) }
+  if @place.mistake_at_end(@open_svgs) is some(mistake) {
+    fail @refusal(@savings.bytes_in, mistake.message)
+  }
+
   @ready_size = @bytes.size
 }
 

@@ -1,5 +1,5 @@
-// Finds the paths in an SVG document, a byte at a time. It keeps no names and no nesting, so it
-// checks only as much of XML as it needs to tell a path from what looks like one.
+// Finds the paths in an SVG document, a byte at a time. It keeps no names, so it checks only as
+// much of XML as it needs to tell a path, an animation or an svg tag from what looks like one.
 
 import ./scanner
 
@@ -10,18 +10,21 @@ pub table Mistake | message: Str {
   bad_reference   | scanner.Mistake.unexpected_byte.message
   animated_path   | "the document animates a path"
   unfinished      | "the document ends inside a tag, a comment or the like"
+  open_svg        | "the document ends with an svg element still open"
 }
 
 const byte_order_mark: [u8] = [0xef, 0xbb, 0xbf]
 const cdata_keyword = "CDATA["
-const path_prefix = "svg:"
-const path_name = "svg:path"
+const svg_prefix = "svg:"
+const svg_name = "svg:svg"
+const path_name = "path"
 const target_name = "attributeName"  // says which attribute an animation changes
 
 // The subset is the part of a DOCTYPE that's between its brackets.
 pub type Scope = content | subset
 
-pub type Element = path | other
+pub type Tag = start | end
+pub type Element = path | svg | other
 pub type Attribute = path_data | target(Element, matched: u8) | other(Element)
 pub type Quote = u8 where it == '"' or it == '\''
 
@@ -43,10 +46,12 @@ pub type Place =
   | cdata(matched: u8)
   | declaration
   | literal(Scope, Quote)
-  | end_tag
+  | end_tag(Element)
+  | svg_name(Tag, matched: u8)
   | path_name(matched: u8)
   | other_name
   | tag(Element)
+  | after_slash(Element)
   | attribute_name(Attribute)
   | before_equals(Attribute)
   | before_value(Attribute)
@@ -61,11 +66,24 @@ pub const start = Place.byte_order_mark(0)
 pub fn Place.is_in_path(self) -> Bool { self is :path(_) | :reference(_, _) }
 
 // Returns why a document can't end here.
-pub fn Place.mistake_at_end(self) -> Mistake? {
+pub fn Place.mistake_at_end(self, open_svgs: Int) -> Mistake? {
   match self {
-    :text(:content) => none
+    :text(:content) => if open_svgs == 0 { none } else { :open_svg }
     :byte_order_mark(_) | :before_first_tag => :no_first_tag
     else => :unfinished
+  }
+}
+
+// Returns 1 if this byte opens an svg element, and -1 if it closes one. `<svg/>` does neither.
+pub fn Place.svgs_opened_by(self, byte: u8) -> Int {
+  if byte != '>' { return 0 }
+
+  match self {
+    :svg_name(:start, matched) if is_svg_name(matched) => 1
+    :svg_name(:end, matched) if is_svg_name(matched) => -1
+    :tag(:svg) => 1
+    :end_tag(:svg) => -1
+    else => 0
   }
 }
 
@@ -98,10 +116,11 @@ pub fn Place.then(self, byte: u8) -> Place {
     :literal(:content, quote) => if byte == quote { :declaration } else { self }
     :literal(:subset, quote) => if byte == quote { :text(:subset) } else { self }
 
-    :end_tag => if byte == '>' { :text(:content) } else { self }
+    :end_tag(element) => in_end_tag(element, byte)
+    :svg_name(tag, matched) => in_svg_name(tag, matched, byte)
     :path_name(matched) => in_path_name(matched, byte)
     :other_name => in_other_name(byte)
-    :tag(element) => in_tag(element, byte)
+    :tag(element) | :after_slash(element) => in_tag(element, byte)
     :attribute_name(attribute) if byte == '=' or ends_name(byte) => before_equals(attribute, byte)
     :attribute_name(:path_data) => :attribute_name(:other(:path))
     :attribute_name(:target(element, matched)) => in_target_name(element, matched, byte)
@@ -200,9 +219,25 @@ fn in_cdata_keyword(matched: u8, byte: u8) -> Place {
 }
 
 fn at_tag_start(byte: u8) -> Place {
-  if byte == '/' { return :end_tag }
+  if byte == '/' { return :svg_name(:end, 0) }
   if is_space(byte) { return :text(:content) }
-  in_path_name(if byte == 'p' { u8(path_prefix.size) } else { 0 }, byte)
+  in_svg_name(:start, 0, byte)
+}
+
+fn is_svg_name(matched: u8) -> Bool { matched == "svg".size or matched == svg_name.size }
+
+// Every element's name starts here, since a path's may have the same prefix.
+fn in_svg_name(tag: Tag, matched: u8, byte: u8) -> Place {
+  if svg_name.get(matched) == byte { return :svg_name(tag, matched + 1) }
+
+  is_svg = is_svg_name(matched) and ends_name(byte)
+  if tag is :end {
+    return in_end_tag(if is_svg { :svg } else { :other }, byte)
+  }
+
+  if is_svg { return in_tag(:svg, byte) }
+  if matched == 0 or matched == svg_prefix.size { return in_path_name(0, byte) }
+  in_other_name(byte)
 }
 
 fn in_path_name(matched: u8, byte: u8) -> Place {
@@ -218,9 +253,14 @@ fn in_other_name(byte: u8) -> Place {
   if ends_name(byte) { in_tag(:other, byte) } else { :other_name }
 }
 
+fn in_end_tag(element: Element, byte: u8) -> Place {
+  if byte == '>' { :text(:content) } else { :end_tag(element) }
+}
+
 fn in_tag(element: Element, byte: u8) -> Place {
   if byte == '>' { return :text(:content) }
-  if ends_name(byte) { return :tag(element) }
+  if byte == '/' { return :after_slash(element) }
+  if is_space(byte) { return :tag(element) }
   if byte == '=' { return :before_value(:other(element)) }
   if element is :path and byte == 'd' { return :attribute_name(:path_data) }
   in_target_name(element, 0, byte)

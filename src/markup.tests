@@ -12,7 +12,7 @@ fn find(text: [u8]) -> Text {
     place = next
   }
 
-  if place.mistake_at_end() is some(mistake) { "{mistake.name} at the end" } else { found }
+  if place.mistake_at_end(0) is some(mistake) { "{mistake.name} at the end" } else { found }
 }
 
 test "a path is the d of a path or an svg:path, however it's spaced and quoted" {

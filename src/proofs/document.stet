@@ -3,6 +3,8 @@ part of document
 // Whether the output reads as the input does, apart from a path that hasn't ended yet.
 spec fn Document.agrees_with(self, reader: Reader) -> Bool {
   reader.place == @place
+    and reader.open_svgs == @open_svgs
+    and @open_svgs >= 0
     and @place is not :refused(_)
     and @path.is_in_step()
     and @path.input == reader.path
@@ -11,7 +13,7 @@ spec fn Document.agrees_with(self, reader: Reader) -> Bool {
     and @passed_on + @bytes == @before_path + @path.passed_on()
     and match @place {
       :path(quote) | :reference(quote, _) => {
-        picture.so_far(@before_path) == Reader { place: :path(quote), parts: reader.parts }
+        picture.so_far(@before_path) == Reader { ..reader, place: :path(quote), path: [] }
       }
       else => picture.so_far(@before_path) == reader and reader.path == [] and @path.output() == []
     }

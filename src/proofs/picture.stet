@@ -8,8 +8,8 @@ pub proof fn read_join(reader: Reader, a: [u8], b: [u8]) {
 
 pub proof fn read_outside_path(reader: Reader, run: [u8]) {
   require not reader.place.is_in_path(), reader.place is not :refused(_), reader.path == []
-  require reader.place.is_kept_by(run)
-  claim reader.read(run) is some(next) and next.place == reader.place and next.path == []
+  require reader.place.is_kept_by(run), reader.open_svgs >= 0
+  claim reader.read(run) is some(next) and next == Reader { ..reader, parts: next.parts }
 
   if run.size > 0 { read_outside_path(reader, run[..run.size - 1]) }
 }
