@@ -390,3 +390,25 @@ test "only svg elements have to be closed, and a spare end tag is ignored" with 
       == CommandResult { stdout: input.replace("M 1 1", "M1 1") }
   })
 }
+
+// Also returns whether the command got as far as that file operation.
+fn export_during(command: Str, operation: Int, export: Str) -> (CommandResult, Bool) {
+  write_file("a.svg", square)
+  (outcome, exported) = sim.pause_at_file_operation(
+    operation,
+    1m,
+    () => run_command("--svg -q {command}"),
+    _ => write_file("a.svg", export),
+  )
+
+  (outcome, exported is not none)
+}
+
+test "--out onto its input keeps a line that's added meanwhile" with scenarios {
+  with_tool(() => {
+    longer = "{square}\n<!-- more -->\n"
+    stderr = "shorten: the output was lost: \"a.svg\": it has changed since it was read\n"
+    expect export_during("--out a.svg a.svg", 8, longer).0 == CommandResult { exit_code: 3, stderr }
+    expect read_file("a.svg") == longer
+  })
+}
