@@ -412,3 +412,25 @@ test "--out onto its input keeps a line that's added meanwhile" with scenarios {
     expect read_file("a.svg") == longer
   })
 }
+
+test "every command that replaces its input reports any change, until the save's last steps"
+    with scenarios {
+  command = each("--in-place a.svg", "--out a.svg a.svg", "--out ./a.svg a.svg")
+  export = each("{square}\n", dot, "", square.replace("</svg>", "<g></g>"))
+  with_tool(() => {
+    var lost = 0
+    for operation in 2..=30 {
+      (outcome, was_exported) = export_during(command, operation, export)
+      if operation == 30 { expect not was_exported }  // So no operation was left out.
+      if outcome.exit_code != 0 {
+        expect outcome.exit_code == 3 and outcome.stderr.contains("it has changed")
+        expect read_file("a.svg") == export
+      } else if read_file("a.svg") != export {
+        expect read_file("a.svg") == short_square
+        lost += Int(was_exported)
+      }
+    }
+
+    expect lost <= 3
+  })
+}
