@@ -41,6 +41,10 @@
   and none of it has, unless more than 64 KB of its output was ready.
 - `--out` is only all or nothing for a regular file. After a refusal, a pipe that it names may have
   been given just some of the paths before.
+- With `--in-place`, or an `--out` that's the input under any name, including a link or standard
+  input, a file that's seen to change during the run is kept and counts as one that can't be saved.
+  That's so even if the change made it malformed or unreadable. An export that lands after the last
+  look, while the new file is being synced and renamed, is lost.
 - A run with `--out` or `--in-place` that's interrupted or killed leaves a hidden `.saving~` file
   beside its output, which the next run that saves there removes.
 - A refusal's column counts bytes, and for a range or a precision it's just past the number or the
@@ -88,8 +92,6 @@
   stays a link. Its other hard links keep the old contents.
 - A file can't be saved unless the user may write both it and its folder.
 - A file that would get no smaller isn't touched, so it succeeds even where it couldn't be saved.
-- A file that's seen to change while it's being shortened counts as one that can't be saved. An
-  export that lands after the last look, while the new file is being synced and renamed, is lost.
 - Each file that succeeds gets a savings line that starts with its name, with any control characters
   escaped. If several were named, a `total: ` line sums those that succeeded, even if none did.
 - It's a wrong option with `--out`, with `-`, with an empty name or with no file, and so are several

@@ -21,7 +21,7 @@ A document that ends with an `svg` element still open is refused too, as an unfi
 | `--svg` | Reads a whole document, and shortens the `d` of each `path` or `svg:path`. |
 | `--space-flags` | Keeps an arc's two flags apart, [for older editors](#older-editors). |
 | `--in-place FILE...` | Replaces each file, all or nothing, keeping its permissions and any symbolic link. A file that fails, or would get no smaller, stays as it was, and the rest are still done. |
-| `--out FILE` | Saves one result, all or nothing. That may be the input file. |
+| `--out FILE` | Saves one result, all or nothing. That may be the input file, and then, as with `--in-place`, it isn't replaced if it changes during the run. |
 | `--quiet` | Drops the savings, which go to standard error, but no errors. |
 
 Without `--in-place` it reads one file, or else standard input, and prints the result unless you

@@ -1,6 +1,7 @@
 import cli
 import io
 import system
+import ./destination { Destination, Source }
 import ./savings { Savings }
 import ./shortener { Refusal }
 import ./stream { Stream }
@@ -68,6 +69,12 @@ fn shorten(edit stream: Stream, file: Path?, emit: fn([u8]) fails io.Error) {
   stream.drain(emit)
 }
 
+fn find_source(file: Path?) -> Source? {
+  path = file else "/dev/stdin"
+  stat = io.stat(path) catch error { fail Unreadable { error } }
+  Source { path, stat: try stat }
+}
+
 fn run(options: Options) -> Savings {
   // The limits allow any file that's named to be edited, but this only ever saves to --out.
   claim never uses files except [files.read, io.save_or_print]
@@ -76,7 +83,8 @@ fn run(options: Options) -> Savings {
   var stream = Stream.new(options.svg, options.space_flags)
   file = options.files.first()?.path()
   if options.out?.path() is some(out) {
-    io.save_or_print(out, add => shorten(edit stream, file, add))
+    saving = Destination.new(out, find_source(file))
+    io.save_or_print(out, add => saving.fill(() => shorten(edit stream, file, add)))
   } else {
     // This isn't buffered, so each path comes out as soon as its line has come in.
     shorten(edit stream, file, bytes => io.write_stdout(bytes))
@@ -111,15 +119,17 @@ fn replace_file(path: Path, options: Options) -> Savings {
     target == path and last savings_from returned trial and trial.bytes_out < trial.bytes_in
   }
 
-  before = stat_regular_file(path)
-  saved = savings_from(path, options, _ => {})
+  saving = Destination { path, original: Source { path, stat: stat_regular_file(path) } }
+  saved = savings_from(path, options, _ => {}) catch failure {
+    saving.fail_if_changed()
+    fail failure
+  }
+
   if saved.bytes_out >= saved.bytes_in { return saved.forgone() }
 
-  io.save_with(path, add => {
-    // Otherwise this could save part of an export that's still being written, or undo a newer one.
-    is_as_it_was = savings_from(path, options, add) == saved and io.stat(path) == before
-    if not is_as_it_was { fail io.error(path, :changed) }
-  })
+  io.save_with(path, add => saving.fill(() => {
+    if savings_from(path, options, add) != saved { fail io.error(path, :changed) }
+  }))
 
   saved
 }

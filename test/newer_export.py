@@ -71,6 +71,10 @@ for arguments in (
     assert run(arguments, lambda: None) == (0, b""), arguments
     assert icon.read_bytes() == (short.partition(b"\n")[2] if "read" in arguments else short)
 
+# The export may take the input's name, and leave the output's as it was.
+assert run("shorten icon -o hard", move)[0] == 3
+assert icon.read_bytes() == newer and Path("hard").read_bytes() == old
+
 # A file that isn't the input is replaced, whatever has become of it.
 Path("other").write_bytes(old)
 assert run("shorten other -o icon", move) == (0, b"") and icon.read_bytes() == short

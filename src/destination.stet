@@ -1,0 +1,47 @@
+// Looks at the file that a run writes to, which may be the one that it reads.
+
+import io
+
+// The input, as it was before any of it was read.
+pub data Source { path: Path, stat: io.Stat }
+
+fn Source.is_at(self, path: Path) -> Bool {
+  io.stat(path) is some(found) and found.is_same_file(@stat)
+}
+
+// Whether the output goes straight into this file. A save doesn't replace a file that it reaches
+// by a link, such as /dev/stdout, if a standard stream is redirected there.
+fn Source.is_printed_into(self, out: Path) -> Bool {
+  @is_at(out)
+    and io.stat_no_follow(out)?.kind is some(:link)
+    and (@is_at("/dev/stdout") or @is_at("/dev/stderr"))
+}
+
+// A file that's saved all or nothing. It has an `original` if it's also the input.
+pub data Destination { path: Path, original: Source? }
+
+pub fn Destination.new(path: Path, input: Source?) -> Destination {
+  is_input = input is some(source)
+    and source.stat.kind is :file
+    and source.is_at(path)
+    and not source.is_printed_into(path)
+  Destination { path, original: if is_input { input } else { none } }
+}
+
+// Otherwise a save could cut off an export that's still being written, or undo a newer one.
+pub fn Destination.fail_if_changed(self) {
+  original = @original else return
+  if io.stat(original.path) != original.stat { fail io.error(original.path, :changed) }
+  if io.stat(@path) != original.stat { fail io.error(@path, :changed) }
+}
+
+// Runs the part of a save that writes the new contents. A change outranks any other failure, which
+// it may well have caused.
+pub fn Destination.fill<E>(self, write: fn() fails E) fails E | io.Error {
+  write() catch failure {
+    @fail_if_changed()
+    fail failure
+  }
+
+  @fail_if_changed()
+}
