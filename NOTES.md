@@ -45,6 +45,9 @@
   input, a file that's seen to change during the run is kept and counts as one that can't be saved.
   That's so even if the change made it malformed or unreadable. An export that lands after the last
   look, while the new file is being synced and renamed, is lost.
+- Output that's added to the input file, as by `shorten < f >> f`, isn't read: the run stops where
+  the file ended. If that's standard input, and is partly read or open for writing, the run exits
+  with 2 before it writes anything. So it does if the input and the output are one pipe.
 - A run with `--out` or `--in-place` that's interrupted or killed leaves a hidden `.saving~` file
   beside its output, which the next run that saves there removes.
 - A refusal's column counts bytes, and for a range or a precision it's just past the number or the

@@ -27,8 +27,9 @@ A document that ends with an `svg` element still open is refused too, as an unfi
 Without `--in-place` it reads one file, or else standard input, and prints the result unless you
 pass `--out`.
 
-It exits with 1 for a refused path or document, 2 for a wrong option or unreadable input, and 3 for
-output that was lost or couldn't be saved. For several files, it exits with the highest of those.
+It exits with 1 for a refused path or document, 2 for a wrong option, unreadable input or output
+that would be read back as input, and 3 for output that was lost or couldn't be saved. For several
+files, it exits with the highest of those.
 
 ## Older editors
 Use `--space-flags` if an editor or an importer opens your exports but not the shortened files. Some

@@ -3,7 +3,7 @@
 import io
 
 // The input, as it was before any of it was read.
-pub data Source { path: Path, stat: io.Stat }
+pub data Source { path: Path, stat: io.Stat, is_stdin: Bool = false }
 
 fn Source.is_at(self, path: Path) -> Bool {
   io.stat(path) is some(found) and found.is_same_file(@stat)
@@ -15,6 +15,16 @@ fn Source.is_printed_into(self, out: Path) -> Bool {
   @is_at(out)
     and io.stat_no_follow(out)?.kind is some(:link)
     and (@is_at("/dev/stdout") or @is_at("/dev/stderr"))
+}
+
+// Reading stops at the size that a file had at the start, unless it has to be read as a stream.
+// Standard input does, if some of it has been read already or it's open for writing too.
+pub fn Source.would_read_back(self, out: Path) -> Bool {
+  match @stat.kind {
+    :file => @is_stdin and Stdin.stat_file() is :stream and @is_printed_into(out)
+    :pipe => @is_at(out)
+    else => false
+  }
 }
 
 // A file that's saved all or nothing. It has an `original` if it's also the input.

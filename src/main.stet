@@ -27,6 +27,8 @@ Options is cli.Cli {
 // Keeps a failure to read apart from a failure to write, which has another exit code.
 type Unreadable { error: io.Error }
 
+type ReadsOwnOutput {}
+
 fn shorten(edit stream: Stream, file: Path?, emit: fn([u8]) fails io.Error) {
   proved require stream.is_in_step(), stream.input() == []
   claim never uses files except [files.read, emit]
@@ -72,7 +74,7 @@ fn shorten(edit stream: Stream, file: Path?, emit: fn([u8]) fails io.Error) {
 fn find_source(file: Path?) -> Source? {
   path = file else "/dev/stdin"
   stat = io.stat(path) catch error { fail Unreadable { error } }
-  Source { path, stat: try stat }
+  Source { path, stat: try stat, is_stdin: file is none }
 }
 
 fn run(options: Options) -> Savings {
@@ -82,8 +84,13 @@ fn run(options: Options) -> Savings {
 
   var stream = Stream.new(options.svg, options.space_flags)
   file = options.files.first()?.path()
+  source = find_source(file)
+  if source is some(input) and input.would_read_back(options.out?.path() else "/dev/stdout") {
+    fail ReadsOwnOutput {}
+  }
+
   if options.out?.path() is some(out) {
-    saving = Destination.new(out, find_source(file))
+    saving = Destination.new(out, source)
     io.save_or_print(out, add => saving.fill(() => shorten(edit stream, file, add)))
   } else {
     // This isn't buffered, so each path comes out as soon as its line has come in.
@@ -176,6 +183,7 @@ fn main() -> u8 {
     return match failure {
       Refusal(refusal) => io.report(1, "shorten: {describe(refusal)}")
       Unreadable(unreadable) => io.report(2, "shorten: {unreadable.error}")
+      ReadsOwnOutput(_) => io.report(2, "shorten: the output would be read back as input")
       io.Error(error) => io.report(3, "shorten: the output was lost: {error}")
     }
   }
