@@ -318,22 +318,36 @@ test "--space-flags lengthens no path, and counts the arcs that it had to leave"
     stdout = "{tight}M0 0a5 5 0 0 1 9 9\n"
     stderr = "51 -> 50 bytes, saved 1 (1.9%); too little saved to space the flags of 2 arcs\n"
     expect run_command("--space-flags", input: input) == CommandResult { stdout, stderr }
-    expect run_command("--space-flags -q", input: input) == CommandResult { stdout }
+    expect run_command("--space-flags -q", input: input) == CommandResult { stdout, stderr }
   })
 }
 
-test "a file that --space-flags makes no smaller is left, and its arcs are counted" with scenarios {
+test "a file that gets no smaller is only saved if --space-flags parts some flags" with scenarios {
   with_tool(() => {
     (tight, even) = (`<path d="M0 0a5 5 0 019 9"/>`, `<path d="M 0 0 a5 5 0 019 9"/>`)
     write_file("a.svg", tight)
     write_file("b.svg", even)
     stderr = lines([
       "a.svg: 28 -> 28 bytes, saved nothing; too little saved to space the flags of 1 arc",
-      "b.svg: 30 -> 30 bytes, saved nothing; too little saved to space the flags of 1 arc",
-      "total: 58 -> 58 bytes, saved nothing; too little saved to space the flags of 2 arcs",
+      "b.svg: 30 -> 30 bytes, saved nothing",
+      "total: 58 -> 58 bytes, saved nothing; too little saved to space the flags of 1 arc",
     ])
     expect run_command("--svg --space-flags --in-place a.svg b.svg") == CommandResult { stderr }
-    expect read_file("a.svg") == tight and read_file("b.svg") == even
+    expect read_file("a.svg") == tight and read_file("b.svg") == `<path d="M0 0a5 5 0 0 1 9 9"/>`
+
+    write_file("a.svg", `<svg><path d="M 0,0 a5 5 0 019 9"/></svg>`)
+    expect run_command("--svg --space-flags --in-place a.svg")
+      == CommandResult { stderr: "a.svg: 41 -> 41 bytes, saved nothing\n" }
+    expect read_file("a.svg") == `<svg><path d="M0 0a5 5 0 0 1 9 9"/></svg>`
+  })
+}
+
+test "--quiet doesn't hide that flags stayed together" with scenarios {
+  with_tool(() => {
+    tight = "M0 0a5 5 0 019 9\n"
+    stderr = "17 -> 17 bytes, saved nothing; too little saved to space the flags of 1 arc\n"
+    expect run_command("--space-flags --quiet", input: tight)
+      == CommandResult { stdout: tight, stderr }
   })
 }
 
