@@ -448,3 +448,47 @@ test "every command that replaces its input reports any change, until the save's
     expect lost <= 3
   })
 }
+
+// `joined` counts the arcs whose flags it can't pay to part.
+table Sample   | path: Str                        | joined: Int {
+  shortest     | "M1 2"                           | 0
+  respelled    | "M1,2"                           | 0
+  shorter      | "M 1 2"                          | 0
+  apart        | "M0,0a5 5 0 0 1 9 9"             | 0
+  tight        | "M0,0a5 5 0 019 9"               | 1
+  a_byte_short | "M 0 0a5 5 0 019 9"              | 1
+  even         | "M 0 0 a5 5 0 019 9"             | 0
+  ample        | "M 0 0 a 5 5 0 019 9"            | 0
+  two_arcs     | "M 0 0 a5 5 0 019 9 5 5 0 019 9" | 2
+}
+
+type Samples = List<Sample> where it.size > 0  // An empty document is refused.
+
+test "a saved file has the flags that are printed, and any left together are always reported" (
+  samples: Samples,
+  is_svg: Bool,
+) with scenarios {
+  input = samples.map(x => if is_svg { "<path d='{x.path}'/>" } else { "{x.path}\n" }).join("")
+  options = if is_svg { "--space-flags --svg" } else { "--space-flags" }
+  joined = samples.sum(x => x.joined)
+  with_tool(() => {
+    printed = run_command(options, input: input)
+    expect printed.stdout.count("019") == joined and printed.stdout.size <= input.size
+
+    stderr = if joined > 0 { printed.stderr } else { "" }
+    expect run_command("{options} -q", input: input) == CommandResult { ..printed, stderr }
+    expect run_command("{options} -q -o new", input: input) == CommandResult { stderr }
+    expect read_file("new") == printed.stdout
+
+    is_better = printed.stdout.size < input.size or joined < input.count("019")
+    write_file("a", input)
+    write_file("b", if is_svg { dot } else { icon })
+    expect run_command("{options} -q --in-place a b")
+      == CommandResult { stderr: if joined > 0 { "a: {stderr}" } else { "" } }
+    expect read_file("a") == if is_better { printed.stdout } else { input }
+
+    // A second run has nothing to save, so it needs no room.
+    main_host().edit_disk(disk => { disk.free_bytes = 0 })
+    expect run_command("{options} --in-place a").exit_code == 0
+  })
+}
