@@ -1,12 +1,7 @@
 # Notes
 
 ## Open questions about the spec
-- **May `--space-flags` make a path or a file longer?** `M0 0a5 5 0 019 9` has no saving to pay for
-  two spaces, and nor has any file that was already shortened. The ticket gives up "a little of the
-  saving" and doesn't lift rules 4 and 8, so those win: such flags stay together, the savings line
-  says so, and an older editor still can't read them. Shortening the original export does work.
-- **Should `--in-place` save a file whose flags come apart at exactly the same size?** Today it's
-  left alone like any file that gets no smaller, and the savings line says that its flags stayed.
+None.
 
 ## Rules that must always hold
 1. Every endpoint and curve control point keeps exactly its value, to the 40th place. Nothing is
@@ -65,7 +60,7 @@
 - To keep rule 6, a path with more than 64 KB of output after such an arc is decided 64 KB at a
   time. Each stretch's flags are parted if the path, up to that stretch's end, still saves a byte.
 - A savings line ends with the count of arcs whose flags are still together, if there are any. They
-  aren't an error, so the exit code is 0 and `--quiet` drops the count.
+  aren't an error, so the exit code is 0. `--quiet` keeps such an input's line, but never the total.
 
 ### With `--svg`
 - A path is the value of `d`, in either kind of quote, on an element named exactly `path` or
@@ -94,7 +89,8 @@
 - A file keeps its permissions, apart from any set-user-ID or set-group-ID bit, and a symbolic link
   stays a link. Its other hard links keep the old contents.
 - A file can't be saved unless the user may write both it and its folder.
-- A file that would get no smaller isn't touched, so it succeeds even where it couldn't be saved.
+- A result of the same size is saved if `--space-flags` leaves fewer arcs with their flags together.
+  Any other file that gets no smaller isn't touched, so it succeeds even where it couldn't be saved.
 - Each file that succeeds gets a savings line that starts with its name, with any control characters
   escaped. If several were named, a `total: ` line sums those that succeeded, even if none did.
 - It's a wrong option with `--out`, with `-`, with an empty name or with no file, and so are several

@@ -20,9 +20,9 @@ A document that ends with an `svg` element still open is refused too, as an unfi
 |-|-|
 | `--svg` | Reads a whole document, and shortens the `d` of each `path` or `svg:path`. |
 | `--space-flags` | Keeps an arc's two flags apart, [for older editors](#older-editors). |
-| `--in-place FILE...` | Replaces each file, all or nothing, keeping its permissions and any symbolic link. A file that fails, or would get no smaller, stays as it was, and the rest are still done. |
+| `--in-place FILE...` | Replaces each file, all or nothing, keeping its permissions and any symbolic link. A file that fails, or would get neither smaller nor any flags spaced, stays as it was, and the rest are still done. |
 | `--out FILE` | Saves one result, all or nothing. That may be the input file, and then, as with `--in-place`, it isn't replaced if it changes during the run. |
-| `--quiet` | Drops the savings, which go to standard error, but no errors. |
+| `--quiet` | Drops the savings, which go to standard error, but no errors, and not the line of an input whose flags stayed together. |
 
 Without `--in-place` it reads one file, or else standard input, and prints the result unless you
 pass `--out`.
@@ -39,7 +39,7 @@ The option writes `a5 5 0 0 1 9 9`, which costs up to two bytes an arc.
 **Run it on your exports, and not on files that are already shortened.** Flags that came apart
 always stay apart. But no path ever gets longer, so those that came together are only parted if
 their path saves enough to pay for the spaces, which a very long path has to do 64 KB at a time. The
-savings line counts any that weren't:
+savings line counts any that weren't, even with `--quiet`:
 
     $ echo 'M0 0a5 5 0 019 9' | tmp/shorten --space-flags
     M0 0a5 5 0 019 9
@@ -124,7 +124,8 @@ those jobs to markup.stet, as the program does. For any document, wherever its c
 - Its savings count the bytes that were taken in and passed on, and no chunk makes it loop forever.
 
 `--in-place` prints nothing to standard output. While it works on a file, it changes no other. It
-saves that file at most once, all or nothing, and only after a trial run has found a saving.
+saves that file at most once, all or nothing, and only after a trial run has counted fewer bytes, or
+as many bytes and fewer arcs with their flags together.
 Without `--in-place`, the only file that can change is the one that `--out` names.
 
 ### Where the proofs stop

@@ -13,7 +13,7 @@ data Options {
   space_flags: Bool,            // keep arc flags apart for older editors, but lengthen no path
   in_place: Bool,               // replace each file with its result, all or nothing
   out: cli.FileOrDash?,         // save the result there, all or nothing, and don't print it
-  quiet: Bool,                  // don't report the savings
+  quiet: Bool,                  // don't report the savings, unless flags stayed together
 }
   where in_place or files.size <= 1, "several files need --in-place",
     not in_place or out is none, "--in-place can't be used with --out",
@@ -23,6 +23,9 @@ data Options {
 Options is cli.Cli {
   files as "FILE", out as "-o --out FILE", quiet as "-q --quiet"
 }
+
+// Flags that stayed together are always reported, since an older editor can't open the result.
+fn Options.should_report(self, saved: Savings) -> Bool { not @quiet or saved.joined_arcs_out > 0 }
 
 // Keeps a failure to read apart from a failure to write, which has another exit code.
 type Unreadable { error: io.Error }
@@ -117,13 +120,17 @@ fn savings_from(path: Path, options: Options, emit: fn([u8]) fails io.Error) -> 
   stream.savings()
 }
 
-// A dry run comes first, so that nothing is written for a file that's refused or gets no smaller.
+// A dry run comes first, so that nothing is written for a file that's refused or gains nothing.
 fn replace_file(path: Path, options: Options) -> Savings {
-  // It changes nothing but this file, by one atomic save, and only if that makes it smaller.
+  // It changes nothing but this file, by one atomic save, which never makes it grow. It has to get
+  // smaller, or have fewer arcs with their flags together.
   claim never uses files except [files.read, io.save_with]
   claim io.save_with.calls.size <= 1
   claim before io.save_with(target, _, _) {
-    target == path and last savings_from returned trial and trial.bytes_out < trial.bytes_in
+    target == path
+      and last savings_from returned trial
+      and trial.bytes_out <= trial.bytes_in
+      and (trial.bytes_out < trial.bytes_in or trial.joined_arcs_out < trial.joined_arcs_in)
   }
 
   saving = Destination { path, original: Source { path, stat: stat_regular_file(path) } }
@@ -132,7 +139,7 @@ fn replace_file(path: Path, options: Options) -> Savings {
     fail failure
   }
 
-  if saved.bytes_out >= saved.bytes_in { return saved.forgone() }
+  if not saved.is_worth_saving() { return saved.forgone() }
 
   io.save_with(path, add => saving.fill(() => {
     if savings_from(path, options, add) != saved { fail io.error(path, :changed) }
@@ -161,7 +168,7 @@ fn run_in_place(options: Options) -> u8 {
     }
 
     total.add(saved)
-    if not options.quiet { io.print_error("{name}: {saved.summary()}") }
+    if options.should_report(saved) { io.print_error("{name}: {saved.summary()}") }
   }
 
   if options.files.size > 1 and not options.quiet { io.print_error("total: {total.summary()}") }
@@ -188,6 +195,6 @@ fn main() -> u8 {
     }
   }
 
-  if not options.quiet { io.print_error(saved.summary()) }
+  if options.should_report(saved) { io.print_error(saved.summary()) }
   0
 }

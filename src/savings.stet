@@ -16,6 +16,10 @@ pub fn Savings.add_arcs(edit self, other: Savings) {
   @joined_arcs_out += other.joined_arcs_out
 }
 
+pub fn Savings.is_worth_saving(self) -> Bool {
+  @bytes_out < @bytes_in or (@bytes_out == @bytes_in and @joined_arcs_out < @joined_arcs_in)
+}
+
 // What to report if the input is left as it was.
 pub fn Savings.forgone(self) -> Savings {
   Savings { ..self, bytes_out: @bytes_in, joined_arcs_out: @joined_arcs_in }
