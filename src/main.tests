@@ -492,3 +492,14 @@ test "a saved file has the flags that are printed, and any left together are alw
     expect run_command("{options} --in-place a").exit_code == 0
   })
 }
+
+test "a file whose folder can't be synced is reported as replaced" with scenarios {
+  command = each("--in-place a.svg", "--out a.svg a.svg")
+  with_documents(() => {
+    main_host().edit_disk(disk => { disk.syncs_before_failure = 1 })
+    stderr = "shorten: a.svg: the file was replaced and may not have reached the disk: "
+      + "the system reported an error\n"
+    expect run_command("--svg {command}") == CommandResult { exit_code: 3, stderr }
+    expect read_file("a.svg") == short_square
+  })
+}
