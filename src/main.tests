@@ -1,7 +1,7 @@
 // These tests run the real main on a simulated machine.
 import sim
 import server/scenarios { CommandResult, check_all_or_nothing, read_file, run_command }
-import server/scenarios { check_concurrent, main_host, start_command, write_file }
+import server/scenarios { check_concurrent, main_host, remove_file, start_command, write_file }
 
 const icon = "M 12,2 L 12,22 C 12,22 20.50,18 20.50,12 C 20.50,6 12,2 12,2 Z\n"
 const short_icon = "M12 2V22s8.5-4 8.5-10S12 2 12 2Z\n"
@@ -501,5 +501,39 @@ test "a file whose folder can't be synced is reported as replaced" with scenario
       + "the system reported an error\n"
     expect run_command("--svg {command}") == CommandResult { exit_code: 3, stderr }
     expect read_file("a.svg") == short_square
+  })
+}
+
+test "whichever disk call fails, the message tells what became of the file" with scenarios {
+  (command, before): (Str, Text?) = each(
+    ("--in-place saved", square),
+    ("--out saved saved", square),
+    ("--out saved a.svg", dot),
+    ("--out saved a.svg", none),
+  )
+  later_failures = each(0, 20)
+  with_documents(() => {
+    for call in 0..=60 {
+      remove_file("saved")
+      if before is some(text) { write_file("saved", text) }
+      failing_calls = [call] + List.filled(later_failures, 0)
+      main_host().edit_disk(disk => { disk.failing_calls = failing_calls })
+      outcome = run_command("--svg -q {command}")
+      unused = main_host().edit_disk(disk => replace(edit disk.failing_calls, []))
+      if call == 60 { expect unused.size == failing_calls.size }  // So no call was left out.
+
+      after = read_file("saved")
+      if outcome.exit_code == 0 {
+        expect after == short_square
+      } else if outcome.stderr.contains("was replaced") {
+        expect outcome.exit_code == 3 and after == short_square
+      } else if outcome.stderr.contains("may have been replaced") {
+        // Only a disk that goes on failing can keep the run from finding out.
+        expect outcome.exit_code == 3 and later_failures > 0
+        expect after == short_square or after == before
+      } else {
+        expect after == before
+      }
+    }
   })
 }
