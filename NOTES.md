@@ -15,6 +15,7 @@ None.
    image is.
 7. Outside the paths' `d` values, every byte of a document is kept, in order.
 8. No file grows, and a crash or a refusal never leaves a file half replaced.
+9. A file that's reported as refused or not saved hasn't been changed by the run.
 
 ## Other rules
 - Without `--space-flags`, an arc's flags run together: `a5 5 0 0 1 9 9` is written `a5 5 0 019 9`.
@@ -43,6 +44,9 @@ None.
 - Output that's added to the input file, as by `shorten < f >> f`, isn't read: the run stops where
   the file ended. If that's standard input, and is partly read or open for writing, the run exits
   with 2 before it writes anything. So it does if the input and the output are one pipe.
+- If a save fails once the new file has its name, the message says that the file was replaced and
+  may not have reached the disk, even if the name was free. If the disk can't even show that, it
+  says "may have been replaced". Either way the exit code is 3, and the file has no savings line.
 - A run with `--out` or `--in-place` that's interrupted or killed leaves a hidden `.saving~` file
   beside its output, which the next run that saves there removes.
 - A refusal's column counts bytes, and for a range or a precision it's just past the number or the

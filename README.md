@@ -20,7 +20,7 @@ A document that ends with an `svg` element still open is refused too, as an unfi
 |-|-|
 | `--svg` | Reads a whole document, and shortens the `d` of each `path` or `svg:path`. |
 | `--space-flags` | Keeps an arc's two flags apart, [for older editors](#older-editors). |
-| `--in-place FILE...` | Replaces each file, all or nothing, keeping its permissions and any symbolic link. A file that fails, or would get neither smaller nor any flags spaced, stays as it was, and the rest are still done. |
+| `--in-place FILE...` | Replaces each file, all or nothing, keeping its permissions and any symbolic link. A file that's refused, can't be saved, or would get neither smaller nor any flags spaced, stays as it was, and the rest are still done. |
 | `--out FILE` | Saves one result, all or nothing. That may be the input file, and then, as with `--in-place`, it isn't replaced if it changes during the run. |
 | `--quiet` | Drops the savings, which go to standard error, but no errors, and not the line of an input whose flags stayed together. |
 
@@ -29,7 +29,8 @@ pass `--out`.
 
 It exits with 1 for a refused path or document, 2 for a wrong option, unreadable input or output
 that would be read back as input, and 3 for output that was lost or couldn't be saved. For several
-files, it exits with the highest of those.
+files, it exits with the highest of those. If the disk fails just after a file has been replaced,
+that's 3 too, and the message says that it was replaced and may not have reached the disk.
 
 ## Older editors
 Use `--space-flags` if an editor or an importer opens your exports but not the shortened files. Some

@@ -1,6 +1,7 @@
 // Looks at the file that a run writes to, which may be the one that it reads.
 
 import io
+import system
 
 // The input, as it was before any of it was read.
 pub data Source { path: Path, stat: io.Stat, is_stdin: Bool = false }
@@ -28,7 +29,13 @@ pub fn Source.would_read_back(self, out: Path) -> Bool {
 }
 
 // A file that's saved all or nothing. It has an `original` if it's also the input.
-pub data Destination { path: Path, original: Source? }
+pub data Destination { path: Path, original: Source?, stage: Stage = :filling }
+
+// Once the new contents are ready, they may take the name of the file that had it, if any did.
+pub type Stage = filling | replacing(io.Stat?)
+
+// A save failed too late to leave the file as it was.
+pub data Replaced { path: Path, reason: system.FsError, is_certain: Bool }
 
 pub fn Destination.new(path: Path, input: Source?) -> Destination {
   is_input = input is some(source)
@@ -47,11 +54,22 @@ pub fn Destination.fail_if_changed(self) {
 
 // Runs the part of a save that writes the new contents. A change outranks any other failure, which
 // it may well have caused.
-pub fn Destination.fill<E>(self, write: fn() fails E) fails E | io.Error {
+pub fn Destination.fill<E>(edit self, write: fn() fails E) fails E | io.Error {
   write() catch failure {
     @fail_if_changed()
     fail failure
   }
 
+  previous = io.stat(@path)
   @fail_if_changed()
+  @stage = :replacing(previous)
+}
+
+// A save's error doesn't say whether it came before the rename or after, so this looks.
+pub fn Destination.fail_if_replaced(self, reason: system.FsError) {
+  :replacing(previous) = @stage else return
+  found = io.stat(@path) catch _ { fail Replaced { path: @path, reason, is_certain: false } }
+  current = found else return
+  if previous is some(file) and file.is_same_file(current) { return }
+  fail Replaced { path: @path, reason, is_certain: true }
 }

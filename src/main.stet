@@ -1,7 +1,7 @@
 import cli
 import io
 import system
-import ./destination { Destination, Source }
+import ./destination { Destination, Replaced, Source }
 import ./savings { Savings }
 import ./shortener { Refusal }
 import ./stream { Stream }
@@ -93,8 +93,14 @@ fn run(options: Options) -> Savings {
   }
 
   if options.out?.path() is some(out) {
-    saving = Destination.new(out, source)
-    io.save_or_print(out, add => saving.fill(() => shorten(edit stream, file, add)))
+    var saving = Destination.new(out, source)
+    io.save_or_print(
+      out,
+      add => saving.fill(() => shorten(edit stream, file, add)),
+    ) catch io.Error(error) {
+      saving.fail_if_replaced(error.reason)
+      fail error
+    }
   } else {
     // This isn't buffered, so each path comes out as soon as its line has come in.
     shorten(edit stream, file, bytes => io.write_stdout(bytes))
@@ -133,7 +139,7 @@ fn replace_file(path: Path, options: Options) -> Savings {
       and (trial.bytes_out < trial.bytes_in or trial.joined_arcs_out < trial.joined_arcs_in)
   }
 
-  saving = Destination { path, original: Source { path, stat: stat_regular_file(path) } }
+  var saving = Destination { path, original: Source { path, stat: stat_regular_file(path) } }
   saved = savings_from(path, options, _ => {}) catch failure {
     saving.fail_if_changed()
     fail failure
@@ -143,7 +149,10 @@ fn replace_file(path: Path, options: Options) -> Savings {
 
   io.save_with(path, add => saving.fill(() => {
     if savings_from(path, options, add) != saved { fail io.error(path, :changed) }
-  }))
+  })) catch io.Error(error) {
+    saving.fail_if_replaced(error.reason)
+    fail error
+  }
 
   saved
 }
@@ -161,6 +170,7 @@ fn run_in_place(options: Options) -> u8 {
         Refusal(refusal) => io.report(1, "shorten: {name}: {describe(refusal)}")
         Unreadable(unreadable) => io.report(2, "shorten: {name}: {unreadable.error.reason}")
         io.Error(error) => io.report(3, "shorten: {name}: couldn't be saved: {error.reason}")
+        Replaced(replaced) => io.report(3, "shorten: {describe_replaced(replaced)}")
       }
 
       exit_code = max(exit_code, code)
@@ -179,6 +189,12 @@ fn describe(refusal: Refusal) -> LogLine {
   "line {refusal.line}, column {refusal.column}: {system.unquoted_line(refusal.reason)}"
 }
 
+fn describe_replaced(replaced: Replaced) -> LogLine {
+  name = system.unquoted_line(replaced.path.display())
+  was: LogLine = if replaced.is_certain { "was" } else { "may have been" }
+  "{name}: the file {was} replaced and may not have reached the disk: {replaced.reason}"
+}
+
 fn main() -> u8 {
   claim never uses files except [run, run_in_place]
   claim before run_in_place(given) { given.in_place }
@@ -192,6 +208,7 @@ fn main() -> u8 {
       Unreadable(unreadable) => io.report(2, "shorten: {unreadable.error}")
       ReadsOwnOutput(_) => io.report(2, "shorten: the output would be read back as input")
       io.Error(error) => io.report(3, "shorten: the output was lost: {error}")
+      Replaced(replaced) => io.report(3, "shorten: {describe_replaced(replaced)}")
     }
   }
 
