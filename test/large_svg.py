@@ -33,8 +33,10 @@ check(
     ["--svg", "--space-flags"],
 )
 
-# With --in-place, a file of 100 MB is whole after a kill, and is never held in memory.
+# With --in-place, a file of over 100 MB is whole after a kill, and is never held in memory. Nor
+# are the svg elements that are open.
 image = b"<image href='" + b"iVBORw0K" * 12_500_000 + b"'/>"
+image = b"<svg>" * 3_000_000 + image + b"</svg>" * 3_000_000
 long, short = b"<path d='M 1 1'/>" + image, b"<path d='M1 1'/>" + image
 command = [os.environ["PROGRAM"], "--svg", "--in-place", "--quiet", "large.svg"]
 
