@@ -1,7 +1,8 @@
 # Notes
 
 ## Open questions about the spec
-None.
+- **Should `attributeName="&#100;"` count as animating a path?** XML reads that as `d`. The ticket
+  says "exactly the value `d`", and that every other input keeps its answer, so today it doesn't.
 
 ## Rules that must always hold
 1. Every endpoint and curve control point keeps exactly its value, to the 40th place. Nothing is
@@ -75,7 +76,7 @@ None.
   or LF, with any number of leading zeros. Any other `&`, even `&#XA;`, is refused at its own
   column, as it is on a line.
 - A document animates a path if any element has an `attributeName` whose value is written exactly
-  `d`, in either kind of quote, so not `&#100;` or a `d` with spaces. It's refused at the closing quote.
+  `d`, in either kind of quote. It's refused at that value's closing quote.
 - A document can't end with an `svg` or `svg:svg` element still open. Nested ones count, and a tag
   that ends in `/>` closes itself. An end tag of either name closes one of either, and is ignored if
   none is open. Other elements needn't be closed.

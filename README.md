@@ -30,7 +30,7 @@ pass `--out`.
 It exits with 1 for a refused path or document, 2 for a wrong option, unreadable input or output
 that would be read back as input, and 3 for output that was lost or couldn't be saved. For several
 files, it exits with the highest of those. If the disk fails just after a file has been replaced,
-that's 3 too, and the message says that it was replaced and may not have reached the disk.
+that's 3 too, but the message says that it was replaced and may not have reached the disk.
 
 ## Older editors
 Use `--space-flags` if an editor or an importer opens your exports but not the shortened files. Some
@@ -81,6 +81,7 @@ refused, as a malformed one is:
 | markup.stet | finds the paths in a document, a byte at a time |
 | document.stet | gives each of those paths to a shortener, and copies the rest |
 | stream.stet | lets main.stet read lines or a document with one loop |
+| destination.stet | tells whether the output is the input, whether that changed, and whether a failed save replaced it |
 
 On one core it reads about 100 MB of icons a second, or 150 MB of maps. A single path of 5 GB took
 31 seconds, in under 1 MB of memory. A document of 2 GB took 21 seconds, in under 2 MB. In place it
@@ -115,12 +116,14 @@ The first two are claimed on `Shortener.feed` and `finish`, and rest on a claim 
 | writer | Its bytes read back as the commands that it was given. So a separator or a letter is only left out where that changes nothing. |
 
 ### Documents and files
-**Finding a document's paths and its bad markup is only tested,** and so is telling which character
-references stand for a space. That's because picture.stet, the definition of a document, leaves
-those jobs to markup.stet, as the program does. For any document, wherever its chunks end:
+**Finding a document's paths and its bad markup is only tested,** and so is finding its animations
+and svg tags, and telling which character references stand for a space. That's because picture.stet,
+the definition of a document, leaves those jobs to markup.stet, as the program does. For any
+document, wherever its chunks end:
 - **Every byte outside the paths that were found is kept, in order, and each of those paths draws
   exactly what it did.**
-- It's refused if a bad path or bad markup was found, and for nothing else.
+- It's refused if a bad path, bad markup or an animated path was found, or if the svg tags that were
+  found leave one open, and for nothing else.
 - Output is held back until there's more than 64 KB of it, or the whole document has been accepted.
 - Its savings count the bytes that were taken in and passed on, and no chunk makes it loop forever.
 
@@ -151,13 +154,17 @@ Without `--in-place`, the only file that can change is the one that `--out` name
 - Which arcs have their flags apart with `--space-flags`, and the count of the others. A reader that
   takes flags for numbers reads the output, and a path with no arc comes out as it does without it.
 - That an exponent is only written where it saves a byte, or is free and comes before a zero.
-- That a document's paths and bad markup are found, and that each path comes out as it would alone
-  on a line. A separate, plain reader cuts the paths out of generated and damaged documents.
+- That a document's paths, animations, svg tags and bad markup are found, and that each path comes
+  out as it would alone on a line. A separate, plain reader cuts the paths out of generated and
+  damaged documents, and out of exports that are cut off at each byte.
 - A refusal's line, column and reason, and what's printed before it: just the earlier bare paths,
   or nothing of a short document.
 - That damaged input causes no panic.
 - The lines that report the savings, the exit codes, and `--out` and `--in-place` under crashes.
-- That `--in-place` keeps permissions and links, and the time of a file that gets no smaller, and
-  what it does when another run or an export changes the same file.
+- That `--in-place` keeps permissions and links, and the time of a file that it has no need to save.
+- What `--in-place` and `--out` do when an export changes the file, and two `--in-place` runs at once.
+- That a file that's reported as refused or not saved is as it was, whichever disk call fails.
+- That a run doesn't read its own output. It tells which files its standard streams are by
+  /dev/stdin, /dev/stdout and /dev/stderr, and can't see through a pipe, as in `cat f | shorten >> f`.
 - Constant memory on inputs of 100 MB, including one path, one number, one run of ties, zeros or
   arcs, and one name, comment, character reference or embedded image.
