@@ -69,6 +69,15 @@ refused, as a malformed one is:
     $ echo 'M0 0 L5' | tmp/shorten
     shorten: line 1, column 8: expected a number
 
+## Limits to know about
+- A path of `d="none"` isn't in the notation, so it refuses its whole document.
+- Every value is kept exactly, but a viewer that adds in 32-bit floats rounds each offset. On long
+  paths with large coordinates, such as a map's, the drawing can drift in such a viewer.
+- A terminal cuts a pasted line at 4,095 bytes, without warning, so read a long path from a file.
+- `shorten k | shorten -o k` saves whatever the pipe gave, even nothing, if the first run stops
+  early. Use `shorten --in-place k` instead.
+- If you change a file's permissions with `chmod` while it's being saved, the save undoes that.
+
 ## How it works
 | In src/ | Its job |
 |-|-|
