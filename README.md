@@ -90,7 +90,8 @@ refused, as a malformed one is:
 | markup.stet | finds the paths in a document, a byte at a time |
 | document.stet | gives each of those paths to a shortener, and copies the rest |
 | stream.stet | lets main.stet read lines or a document with one loop |
-| destination.stet | tells whether the output is the input, whether that changed, and whether a failed save replaced it |
+| source.stet | looks at the input file, and tells whether the output goes there too |
+| destination.stet | saves a file unless the input changed, and tells whether a failed save replaced it |
 
 On one core it reads about 100 MB of icons a second, or 150 MB of maps. A single path of 5 GB took
 31 seconds, in under 1 MB of memory. A document of 2 GB took 21 seconds, in under 2 MB. In place it

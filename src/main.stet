@@ -1,9 +1,10 @@
 import cli
 import io
 import system
-import ./destination { Destination, Replaced, Source }
+import ./destination { Destination, Replaced }
 import ./savings { Savings }
 import ./shortener { Refusal }
+import ./source { Source, Unreadable }
 import ./stream { Stream }
 
 // Shortens drawing paths, in an SVG document or one on each line, without changing any coordinate.
@@ -26,9 +27,6 @@ Options is cli.Cli {
 
 // Flags that stayed together are always reported, since an older editor can't open the result.
 fn Options.should_report(self, saved: Savings) -> Bool { not @quiet or saved.joined_arcs_out > 0 }
-
-// Keeps a failure to read apart from a failure to write, which has another exit code.
-type Unreadable { error: io.Error }
 
 type ReadsOwnOutput {}
 
@@ -74,91 +72,57 @@ fn shorten(edit stream: Stream, file: Path?, emit: fn([u8]) fails io.Error) {
   stream.drain(emit)
 }
 
-fn find_source(file: Path?) -> Source? {
-  path = file else "/dev/stdin"
-  stat = io.stat(path) catch error { fail Unreadable { error } }
-  Source { path, stat: try stat, is_stdin: file is none }
+fn savings_from(file: Path?, options: Options, emit: fn([u8]) fails io.Error) -> Savings {
+  var stream = Stream.new(options.svg, options.space_flags)
+  shorten(edit stream, file, emit)
+  stream.savings()
 }
 
 fn run(options: Options) -> Savings {
   // The limits allow any file that's named to be edited, but this only ever saves to --out.
-  claim never uses files except [files.read, io.save_or_print]
+  claim never uses files except [files.read, io.save_or_print, io.save_with]
   claim before io.save_or_print(path, _) { path == options.out?.path() }
+  claim before io.save_with(path, _, _) { path == options.out?.path() }
 
-  var stream = Stream.new(options.svg, options.space_flags)
-  file = options.files.first()?.path()
-  source = find_source(file)
-  if source is some(input) and input.would_read_back(options.out?.path() else "/dev/stdout") {
-    fail ReadsOwnOutput {}
-  }
+  (file, out) = (options.files.first()?.path(), options.out?.path())
+  input = Source.find(file)
+  if input is some(found) and found.would_read_back(out) { fail ReadsOwnOutput {} }
 
-  if options.out?.path() is some(out) {
-    var saving = Destination.new(out, source)
-    io.save_or_print(
-      out,
-      add => saving.fill(() => shorten(edit stream, file, add)),
-    ) catch io.Error(error) {
-      saving.fail_if_replaced(error.reason)
-      fail error
-    }
-  } else {
-    // This isn't buffered, so each path comes out as soon as its line has come in.
-    shorten(edit stream, file, bytes => io.write_stdout(bytes))
-  }
+  // This isn't buffered, so each path comes out as soon as its line has come in.
+  path = out else return savings_from(file, options, bytes => io.write_stdout(bytes))
 
-  stream.savings()
-}
-
-fn stat_regular_file(path: Path) -> io.Stat {
-  {
-    stat = io.stat(path) else fail io.error(path, :missing)
-    if stat.kind is :folder { fail io.error(path, :is_folder) }
-    if stat.kind is not :file { fail io.error(path, :not_file) }
-    stat
-  } catch error {
-    fail Unreadable { error }
-  }
-}
-
-fn savings_from(path: Path, options: Options, emit: fn([u8]) fails io.Error) -> Savings {
-  var stream = Stream.new(options.svg, options.space_flags)
-  shorten(edit stream, path, emit)
-  stream.savings()
+  var saved = Savings {}
+  Destination.out(path, input).save(add => { saved = savings_from(file, options, add) })
+  saved
 }
 
 // A dry run comes first, so that nothing is written for a file that's refused or gains nothing.
 fn replace_file(path: Path, options: Options) -> Savings {
   // It changes nothing but this file, by one atomic save, which never makes it grow. It has to get
   // smaller, or have fewer arcs with their flags together.
-  claim never uses files except [files.read, io.save_with]
-  claim io.save_with.calls.size <= 1
+  claim never uses files except [files.read, io.save_with, io.save_or_print]
+  claim io.save_with.calls.size <= 1, io.save_or_print never called
   claim before io.save_with(target, _, _) {
     target == path
-      and last savings_from returned trial
-      and trial.bytes_out <= trial.bytes_in
-      and (trial.bytes_out < trial.bytes_in or trial.joined_arcs_out < trial.joined_arcs_in)
+      and last savings_from returned dry_run
+      and dry_run.bytes_out <= dry_run.bytes_in
+      and (dry_run.bytes_out < dry_run.bytes_in or dry_run.joined_arcs_out < dry_run.joined_arcs_in)
   }
 
-  var saving = Destination { path, original: Source { path, stat: stat_regular_file(path) } }
-  saved = savings_from(path, options, _ => {}) catch failure {
-    saving.fail_if_changed()
-    fail failure
-  }
-
+  file = Destination.in_place(Source.find_regular_file(path))
+  saved = file.blame_any_change(() => savings_from(path, options, _ => {}))
   if not saved.is_worth_saving() { return saved.forgone() }
 
-  io.save_with(path, add => saving.fill(() => {
+  file.save(add => {
     if savings_from(path, options, add) != saved { fail io.error(path, :changed) }
-  })) catch io.Error(error) {
-    saving.fail_if_replaced(error.reason)
-    fail error
-  }
+  })
 
   saved
 }
 
 fn run_in_place(options: Options) -> u8 {
-  claim never uses Stdout
+  claim never uses Stdout except [io.save_or_print]
+  claim io.save_or_print never called
   claim never uses files except [replace_file]
 
   var total = Savings {}, exit_code: u8 = 0
