@@ -92,6 +92,7 @@ refused, as a malformed one is:
 | stream.stet | lets main.stet read lines or a document with one loop |
 | source.stet | looks at the input file, and tells whether the output goes there too |
 | destination.stet | saves a file unless the input changed, and tells whether a failed save replaced it |
+| failure.stet | gives each failure its message and its exit code |
 
 On one core it reads about 100 MB of icons a second, or 150 MB of maps. A single path of 5 GB took
 31 seconds, in under 1 MB of memory. A document of 2 GB took 21 seconds, in under 2 MB. In place it

@@ -1,10 +1,11 @@
 import cli
 import io
 import system
-import ./destination { Destination, Replaced }
+import ./destination { Destination }
+import ./failure
 import ./savings { Savings }
 import ./shortener { Refusal }
-import ./source { Source, Unreadable }
+import ./source { ReadsOwnOutput, Source, Unreadable }
 import ./stream { Stream }
 
 // Shortens drawing paths, in an SVG document or one on each line, without changing any coordinate.
@@ -27,8 +28,6 @@ Options is cli.Cli {
 
 // Flags that stayed together are always reported, since an older editor can't open the result.
 fn Options.should_report(self, saved: Savings) -> Bool { not @quiet or saved.joined_arcs_out > 0 }
-
-type ReadsOwnOutput {}
 
 fn shorten(edit stream: Stream, file: Path?, emit: fn([u8]) fails io.Error) {
   proved require stream.is_in_step(), stream.input() == []
@@ -129,34 +128,17 @@ fn run_in_place(options: Options) -> u8 {
   for file in options.files {
     name = system.unquoted_line(file.text())
     path = file.path() else panic("the options don't allow - with --in-place")
-    saved = replace_file(path, options) catch failure {
-      code = match failure {
-        Refusal(refusal) => io.report(1, "shorten: {name}: {describe(refusal)}")
-        Unreadable(unreadable) => io.report(2, "shorten: {name}: {unreadable.error.reason}")
-        io.Error(error) => io.report(3, "shorten: {name}: couldn't be saved: {error.reason}")
-        Replaced(replaced) => io.report(3, "shorten: {describe_replaced(replaced)}")
-      }
+    code = failure.exit_code_of(name, () => {
+      saved = replace_file(path, options)
+      total.add(saved)
+      if options.should_report(saved) { io.print_error("{name}: {saved.summary()}") }
+    })
 
-      exit_code = max(exit_code, code)
-      continue
-    }
-
-    total.add(saved)
-    if options.should_report(saved) { io.print_error("{name}: {saved.summary()}") }
+    exit_code = max(exit_code, code)
   }
 
   if options.files.size > 1 and not options.quiet { io.print_error("total: {total.summary()}") }
   exit_code
-}
-
-fn describe(refusal: Refusal) -> LogLine {
-  "line {refusal.line}, column {refusal.column}: {system.unquoted_line(refusal.reason)}"
-}
-
-fn describe_replaced(replaced: Replaced) -> LogLine {
-  name = system.unquoted_line(replaced.path.display())
-  was: LogLine = if replaced.is_certain { "was" } else { "may have been" }
-  "{name}: the file {was} replaced and may not have reached the disk: {replaced.reason}"
 }
 
 fn main() -> u8 {
@@ -166,16 +148,8 @@ fn main() -> u8 {
   options = cli.read<Options>("shorten") catch e { return cli.report(e) }
   if options.in_place { return run_in_place(options) }
 
-  saved = run(options) catch failure {
-    return match failure {
-      Refusal(refusal) => io.report(1, "shorten: {describe(refusal)}")
-      Unreadable(unreadable) => io.report(2, "shorten: {unreadable.error}")
-      ReadsOwnOutput(_) => io.report(2, "shorten: the output would be read back as input")
-      io.Error(error) => io.report(3, "shorten: the output was lost: {error}")
-      Replaced(replaced) => io.report(3, "shorten: {describe_replaced(replaced)}")
-    }
-  }
-
-  if options.should_report(saved) { io.print_error(saved.summary()) }
-  0
+  failure.exit_code_of(none, () => {
+    saved = run(options)
+    if options.should_report(saved) { io.print_error(saved.summary()) }
+  })
 }

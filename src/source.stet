@@ -8,6 +8,8 @@ pub data Source { path: Path, stat: io.Stat, is_stdin: Bool }
 // Keeps a failure to read apart from a failure to write, which has another exit code.
 pub data Unreadable { error: io.Error }
 
+pub data ReadsOwnOutput {}
+
 // Looks at standard input if there's no file. Returns none if there's nothing by that name.
 pub fn Source.find(file: Path?) -> Source? {
   path = file else "/dev/stdin"
