@@ -190,13 +190,13 @@ pub fn Chooser.end_path(edit self, edit output: Writer) {
   output.end_path()
 }
 
-// How many bytes `output` would hold if the path ended here, counting its newline.
+// How long `output`'s text would be if the path ended here, counting its newline.
 pub fn Chooser.size_if_ended(self, output: Writer) -> Int {
   proved require @can_write_to(output)
 
   var ending = copy self, rest = output.fork()
   ending.end_path(edit rest)
-  output.settled().size + rest.bytes().size
+  rest.text_size()
 }
 
 // Writes the first `count` moves, so that they imply `following`. A tie that nothing breaks goes to

@@ -165,7 +165,7 @@ fn Document.end_path(edit self) {
   @collect_path()
   proof picture.read_join(Reader {}, @before_path, @path.passed_on())
   proof picture.read_in_its_place(Reader { ..reader, path: [] }, reader.path, @path.passed_on())
-  @savings.add_arcs(@path.savings)
+  @savings.add_arcs(@path.savings())
   @path = Shortener.new(@path.space_flags)
 }
 

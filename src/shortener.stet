@@ -20,33 +20,33 @@ pub const max_held_bytes = 1 << 16
 
 // Flags that came apart can stay so without making a path longer. Parting those that came together
 // may cost more than the path saves. So from such an arc on, the path is also written with all its
-// flags apart, on trial. `start` is the offset in the output where that writer's bytes would go.
-type Trial { chooser: Chooser, writer: Writer, start: Int, parted_arcs: Int = 0 }
+// flags apart, on trial.
+type Trial { chooser: Chooser, writer: Writer, parted_arcs: Int = 0 }
 
 pub type Shortener {
   pub readonly space_flags: Bool,
-  pub readonly savings: Savings = Savings {},
   scanner: Scanner = Scanner.new(),
   pen: Pen = Pen.new(),
   chooser: Chooser = Chooser.new(),
   writer: Writer = Writer.new(),
   trial: Trial? = none,
+  joined_arcs_in: Int = 0,
+  joined_arcs_out: Int = 0,
   line: Int = 1,
-  line_start: Int = 0,
-  output_line_start: Int = 0,
-  ready_size: Size = 0,  // how many of the writer's bytes can be passed on
+  line_start: Int = 0,  // this and the next are offsets in the input
+  chunk_start: Int = 0,
+  output_line_start: Int = 0,  // this and the next are offsets in the output
+  ready_end: Size = 0,
   pub readonly input: ProofOnly<List<u8>> = proof_only([]),
 }
 
 // All the output that's ready, including what has been passed on.
-pub spec fn Shortener.output(self) -> [u8] {
-  @writer.discarded + @writer.bytes().first_items(@ready_size)
-}
+pub spec fn Shortener.output(self) -> [u8] { @writer.text().first_items(@ready_end) }
 
 pub spec fn Shortener.passed_on(self) -> [u8] { @writer.discarded }
 
 pub spec fn Shortener.has_real_savings(self) -> Bool {
-  @savings.bytes_in == @input.size and @savings.bytes_out == @passed_on().size
+  @savings().bytes_in == @input.size and @savings().bytes_out == @passed_on().size
 }
 
 // This holds until a refusal, or the end of the input.
@@ -62,6 +62,15 @@ pub fn Shortener.new(space_flags: Bool = false) -> Shortener {
   claim result.is_in_step(), result.input == [], result.output() == []
 
   Shortener { space_flags }
+}
+
+pub fn Shortener.savings(self) -> Savings {
+  Savings {
+    bytes_in: @chunk_start,
+    bytes_out: @writer.discarded_size,
+    joined_arcs_in: @joined_arcs_in,
+    joined_arcs_out: @joined_arcs_out,
+  }
 }
 
 // Takes the next chunk of input. After a refusal, only `drain` may be called.
@@ -89,13 +98,17 @@ pub fn Shortener.feed(edit self, chunk: [u8]) fails Refusal {
       pen.OutOfRange(_) => "a point is 10 billion or more from the origin"
     }
 
-    fail Refusal { line: @line, column: @savings.bytes_in + at - @line_start + 1, reason }
+    fail Refusal { line: @line, column: @chunk_start + at - @line_start + 1, reason }
   }
 
-  @savings.bytes_in += chunk.size
+  @chunk_start += chunk.size
   @input = proof_only(@input + chunk)
-  if @writer.bytes().size - @ready_size > max_held_bytes {
-    @ready_size = if @trial is some(trial) { @size_before(trial) } else { @writer.settled().size }
+  if @writer.text_size() - @ready_end > max_held_bytes {
+    @ready_end = if @trial is some(trial) {
+      trial.writer.discarded_size
+    } else {
+      @writer.settled_size()
+    }
   }
 }
 
@@ -138,9 +151,9 @@ fn Shortener.shorten(edit self, chunk: [u8], edit at: Size) {
         proof any_forms_will_do(written, waiting, @writer.items[..@writer.items.size - 1], so_far)
         @pen = Pen.new()
         @line += 1
-        @line_start = @savings.bytes_in + at
-        @ready_size = @writer.bytes().size
-        @output_line_start = @savings.bytes_out + @ready_size
+        @line_start = @chunk_start + at
+        @output_line_start = @writer.text_size()
+        @ready_end = @writer.text_size()
         prove @has_kept_all()
       }
     }
@@ -166,11 +179,8 @@ fn Shortener.safe_spacing(self) -> Spacing {
   if @space_flags and not @scanner.operands.has_joined_flags { :apart } else { :joined }
 }
 
-// How many of the writer's bytes don't depend on the trial.
-fn Shortener.size_before(self, trial: Trial) -> Int { trial.start - @savings.bytes_out }
-
 fn Shortener.is_trial_full(self) -> Bool {
-  @trial is some(trial) and @writer.bytes().size - @size_before(trial) > max_held_bytes
+  @trial is some(trial) and @writer.text_size() - trial.writer.discarded_size > max_held_bytes
 }
 
 fn Shortener.add_to_trial(edit self, move: Move) {
@@ -179,8 +189,7 @@ fn Shortener.add_to_trial(edit self, move: Move) {
 
   is_joined_arc = move.verb is :arc and @scanner.operands.has_joined_flags
   if is_joined_arc and @trial is none {
-    start = @savings.bytes_out + @writer.settled().size
-    @trial = Trial { chooser: @chooser, writer: @writer.fork(), start }
+    @trial = Trial { chooser: @chooser, writer: @writer.fork() }
   }
 
   if edit @trial is some(trial) {
@@ -196,24 +205,24 @@ fn Shortener.add_to_trial(edit self, move: Move) {
 fn Shortener.end_trial(edit self, at: Size, drafted: ProofOnly<List<Item>>) {
   proved require @has_drafted(drafted), @trial is not none
   claim @has_drafted(drafted), @trial is none
-  claim @passed_on() == (old self).passed_on(), @savings.bytes_in == old @savings.bytes_in
+  claim @passed_on() == (old self).passed_on(), @chunk_start == old @chunk_start
 
   trial = @trial.take() else panic("there's a trial to end")
-  @savings.joined_arcs_in += trial.parted_arcs
+  @joined_arcs_in += trial.parted_arcs
 
   // Partway through a path, the two ends count a newline and the limit doesn't. That leaves a byte
   // spare, which is the most that the input can gain from running on into its next move.
-  limit = @output_line_start + (@savings.bytes_in + at - @line_start)
-  end_apart = trial.start + trial.chooser.size_if_ended(trial.writer)
-  end_as_given = @savings.bytes_out + @chooser.size_if_ended(@writer)
+  limit = @output_line_start + (@chunk_start + at - @line_start)
+  end_apart = trial.chooser.size_if_ended(trial.writer)
+  end_as_given = @chooser.size_if_ended(@writer)
 
   // With no saving, a trial could only fit by settling a long run of ties better. A second run must
   // change nothing, so that doesn't count.
   if end_apart <= limit and end_as_given < limit {
-    @writer.adopt(trial.writer, @size_before(trial))
+    @writer.adopt(trial.writer)
     @chooser = trial.chooser
   } else {
-    @savings.joined_arcs_out += trial.parted_arcs
+    @joined_arcs_out += trial.parted_arcs
   }
 }
 
@@ -228,7 +237,7 @@ pub fn Shortener.finish(edit self) fails Refusal {
   claim @passed_on() == (old self).passed_on()
 
   spec whole = @input
-  if @line_start == @savings.bytes_in {
+  if @line_start == @chunk_start {
     proof line_is_ended(whole, @scanner.reader)
     proof same_after_a_newline(whole, @writer.text(), @scanner.reader.items, @writer.items)
     return
@@ -237,8 +246,8 @@ pub fn Shortener.finish(edit self) fails Refusal {
   // The newline that ends the path is neither counted nor passed on.
   @feed("\n")
   proof line_is_ended(@input, @scanner.reader)
-  @savings.bytes_in -= 1
-  @ready_size -= 1
+  @chunk_start -= 1
+  @ready_end -= 1
   @input = proof_only(whole)
   prove @output() + ['\n'] == @writer.text()
 }
@@ -249,8 +258,7 @@ pub fn Shortener.drain<E>(edit self, emit: fn([u8]) fails E) fails E {
   claim if succeeds and (old self).has_real_savings() { @has_real_savings() }
   claim if succeeds and (old self).is_in_step() { @is_in_step() }
 
-  emit(@writer.bytes()[..@ready_size])
-  @savings.bytes_out += @ready_size
-  @writer.discard(@ready_size)
-  @ready_size = 0
+  size = @ready_end - @writer.discarded_size
+  emit(@writer.bytes()[..size])
+  @writer.discard(size)
 }

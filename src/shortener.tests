@@ -12,8 +12,8 @@ fn shorten_in_chunks(input: [u8], chunk_size: Int, space_flags: Bool = false) ->
 
   stream.finish()
   stream.drain(bytes => output.extend(bytes))
-  arcs = if space_flags { stream.savings } else { Savings {} }
-  expect stream.savings == Savings { ..arcs, bytes_in: input.size, bytes_out: output.size }
+  arcs = if space_flags { stream.savings() } else { Savings {} }
+  expect stream.savings() == Savings { ..arcs, bytes_in: input.size, bytes_out: output.size }
   output.utf8_lossy()
 }
 

@@ -58,7 +58,7 @@ pub fn Stream.new(is_svg: Bool, space_flags: Bool) -> Stream {
 
 pub fn Stream.savings(self) -> Savings {
   match self {
-    :lines(lines) => lines.savings
+    :lines(lines) => lines.savings()
     :document(svg) => svg.savings
   }
 }

@@ -164,12 +164,14 @@ pub type Writer {
   implied: Letter? = none,
   tail: Tail = :open,
   unsettled_size: Size = 0,  // of the last command, if its end may still change
+  pub readonly discarded_size: Int = 0,
   pub readonly discarded: ProofOnly<List<u8>> = proof_only([]),
   pub readonly items: ProofOnly<List<Item>> = proof_only([]),  // all that it was given to write
 }
   // The bytes read back as exactly those commands, with every letter that was left out. A reader
   // would supply `implied` next.
   claim reads_as(@discarded + @output, @tail, Reader { items: @items, letter: @implied })
+  claim @discarded_size == @discarded.size
   claim @unsettled_size <= min(@output.size, max_command_size)
   claim if @tail is :hundreds {
     @unsettled_size >= 2
@@ -204,6 +206,11 @@ pub fn Writer.bytes(self) -> [u8] { @output }
 // The bytes of the commands that no later one can change.
 pub fn Writer.settled(self) -> [u8] { @output[..@output.size - @unsettled_size] }
 
+// These two count from the start of the text, and so include what has been discarded.
+pub fn Writer.text_size(self) -> Int { @discarded_size + @output.size }
+
+pub fn Writer.settled_size(self) -> Int { @text_size() - @unsettled_size }
+
 // Forgets the first bytes, once they've been passed on.
 pub fn Writer.discard(edit self, count: Size) {
   require count <= @settled().size
@@ -212,6 +219,7 @@ pub fn Writer.discard(edit self, count: Size) {
 
   spec first = @output
   @output.remove_range(0, count)
+  @discarded_size += count
   @discarded = proof_only(@discarded + first[..count])
 }
 
@@ -224,17 +232,25 @@ pub fn Writer.fork(self) -> Writer {
     implied: @implied,
     tail: @tail,
     unsettled_size: @unsettled_size,
+    discarded_size: @settled_size(),
     discarded: proof_only(@discarded + @settled()),
     items: @items,
   }
 }
 
-// Replaces all but the first `kept` bytes with those of a fork that was made there.
-pub fn Writer.adopt(edit self, fork: Writer, kept: Size) {
-  proved require kept <= @bytes().size, fork.discarded == @discarded + @bytes()[..kept]
-  claim @items == fork.items, @discarded == old @discarded, @settled().size >= kept
+// Whether the fork's text is the same as this one's, up to the first byte that the fork holds.
+pub spec fn Writer.can_adopt(self, fork: Writer) -> Bool {
+  kept = fork.discarded.size - @discarded.size
+  0 <= kept <= @settled().size and fork.discarded == @discarded + @bytes()[..kept]
+}
 
-  @output.truncate(kept)
+// Replaces all that came after a fork was made with the fork's own bytes.
+pub fn Writer.adopt(edit self, fork: Writer) {
+  proved require @can_adopt(fork)
+  claim @items == fork.items, @discarded == old @discarded
+  claim @discarded.size + @settled().size >= fork.discarded.size
+
+  @output.truncate(fork.discarded_size - @discarded_size)
   @output.extend(fork.output)
   @implied = fork.implied
   @tail = fork.tail

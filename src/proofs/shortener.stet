@@ -29,15 +29,12 @@ spec fn is_draft(choices: Chooser, output: Writer, items: [Item]) -> Bool {
 
 // Whether the trial goes on from some of the settled bytes, and from all that are ready.
 spec fn Shortener.can_adopt(self, trial: Trial) -> Bool {
-  kept = trial.start - @writer.discarded.size
-  @ready_size <= kept <= @writer.settled().size
-    and trial.writer.discarded == @writer.discarded + @writer.bytes()[..kept]
+  @ready_end <= trial.writer.discarded.size and @writer.can_adopt(trial.writer)
 }
 
 spec fn Shortener.has_drafted(self, items: [Item]) -> Bool {
   is_draft(@chooser, @writer, items)
-    and @ready_size <= @writer.settled().size
-    and @savings.bytes_out == @writer.discarded.size
+    and @writer.discarded.size <= @ready_end <= @writer.discarded.size + @writer.settled().size
     and @has_sound_trial(items)
 }
 
@@ -54,7 +51,7 @@ spec fn Shortener.has_kept_all(self) -> Bool {
   @scanner.is_in_step()
     and @has_drafted(items)
     and (if @trial is some(trial) {
-      @writer.text().size - trial.start <= max_held_bytes
+      @writer.text().size - trial.writer.discarded.size <= max_held_bytes
     } else {
       true
     })
@@ -64,7 +61,7 @@ spec fn Shortener.has_kept_all(self) -> Bool {
       or (@chooser.waiting().size == 0
         and @writer.is_at_line_start()
         and @writer.text().last() == (if items.size == 0 { none } else { some(u8('\n')) })
-        and @ready_size == @writer.bytes().size))
+        and @ready_end == @writer.text().size))
 }
 
 // Whether the move draws the last of the items, and all the others have been drafted.
