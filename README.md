@@ -86,6 +86,7 @@ refused, as a malformed one is:
 | chooser.stet | picks the shortest form, looking up to 16 moves ahead to break ties |
 | writer.stet | drops the letters and separators that aren't needed |
 | spelling.stet | writes a number as digits.stet's decimal, or with an exponent in place of its zeros |
+| draft.stet | pairs a chooser with a writer, as one version of the output |
 | shortener.stet | joins those into a stream, and tries whether a path can pay to part its flags |
 | markup.stet | finds the paths in a document, a byte at a time |
 | document.stet | gives each of those paths to a shortener, and copies the rest |

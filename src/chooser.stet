@@ -190,15 +190,6 @@ pub fn Chooser.end_path(edit self, edit output: Writer) {
   output.end_path()
 }
 
-// How long `output`'s text would be if the path ended here, counting its newline.
-pub fn Chooser.size_if_ended(self, output: Writer) -> Int {
-  proved require @can_write_to(output)
-
-  var ending = copy self, rest = output.fork()
-  ending.end_path(edit rest)
-  rest.text_size()
-}
-
 // Writes the first `count` moves, so that they imply `following`. A tie that nothing breaks goes to
 // the input's own letter, so running out of lookahead can't make a path longer than it was.
 fn Chooser.decide(edit self, count: Size, following: Letter?, edit output: Writer) {

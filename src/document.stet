@@ -2,6 +2,7 @@
 
 part proofs/document
 
+import ./draft
 import ./drawing
 import ./markup { Place }
 import ./picture { Reader }
@@ -76,7 +77,7 @@ pub fn Document.feed(edit self, chunk: [u8]) fails Refusal {
   @collect_path()
 
   // Output is held back up to this size, so that a short document is never partly written.
-  if @bytes.size > shortener.max_held_bytes { @ready_size = @bytes.size }
+  if @bytes.size > draft.max_held_bytes { @ready_size = @bytes.size }
 }
 
 fn Document.take_run(edit self, run: [u8]) {

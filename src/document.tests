@@ -91,7 +91,7 @@ test "a long path, comment or value is passed on before it ends" {
   for count in 1..=30 {
     stream.feed(chunk)
     stream.drain(bytes => output.extend(bytes))
-    expect output.size >= count * chunk.size - 2 * shortener.max_held_bytes
+    expect output.size >= count * chunk.size - 2 * draft.max_held_bytes
   }
 
   stream.feed(end)

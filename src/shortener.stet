@@ -2,33 +2,28 @@
 
 part proofs/shortener
 
-import ./chooser { Chooser }
-import ./command { Letter }
+import ./draft { Draft, max_held_bytes }
 import ./drawing { Drawing }
 import ./notation { Item, Reader }
 import ./number
 import ./pen { Move, Pen }
 import ./savings { Savings }
 import ./scanner { Scanner }
-import ./writer { Spacing, Writer }
+import ./writer { Spacing }
 
 // The column counts bytes from 1, and is where the problem showed, which may be just after it.
 pub data Refusal { line: Int, column: Int, reason: Text }
 
-// An unfinished path is held back up to this size, so that a short one is never partly written.
-pub const max_held_bytes = 1 << 16
-
 // Flags that came apart can stay so without making a path longer. Parting those that came together
 // may cost more than the path saves. So from such an arc on, the path is also written with all its
 // flags apart, on trial.
-type Trial { chooser: Chooser, writer: Writer, parted_arcs: Int = 0 }
+type Trial { draft: Draft, parted_arcs: Int = 0 }
 
 pub type Shortener {
   pub readonly space_flags: Bool,
   scanner: Scanner = Scanner.new(),
   pen: Pen = Pen.new(),
-  chooser: Chooser = Chooser.new(),
-  writer: Writer = Writer.new(),
+  draft: Draft = Draft {},
   trial: Trial? = none,
   joined_arcs_in: Int = 0,
   joined_arcs_out: Int = 0,
@@ -41,9 +36,9 @@ pub type Shortener {
 }
 
 // All the output that's ready, including what has been passed on.
-pub spec fn Shortener.output(self) -> [u8] { @writer.text().first_items(@ready_end) }
+pub spec fn Shortener.output(self) -> [u8] { @draft.writer.text().first_items(@ready_end) }
 
-pub spec fn Shortener.passed_on(self) -> [u8] { @writer.discarded }
+pub spec fn Shortener.passed_on(self) -> [u8] { @draft.writer.discarded }
 
 pub spec fn Shortener.has_real_savings(self) -> Bool {
   @savings().bytes_in == @input.size and @savings().bytes_out == @passed_on().size
@@ -67,7 +62,7 @@ pub fn Shortener.new(space_flags: Bool = false) -> Shortener {
 pub fn Shortener.savings(self) -> Savings {
   Savings {
     bytes_in: @chunk_start,
-    bytes_out: @writer.discarded_size,
+    bytes_out: @draft.writer.discarded_size,
     joined_arcs_in: @joined_arcs_in,
     joined_arcs_out: @joined_arcs_out,
   }
@@ -85,7 +80,7 @@ pub fn Shortener.feed(edit self, chunk: [u8]) fails Refusal {
   // No input makes it loop forever, or hold back more and more.
   claim terminates
   claim if succeeds {
-    @chooser.waiting().size < 16 and @writer.text().size - @output().size <= 65_536
+    @draft.chooser.waiting().size < 16 and @draft.writer.text().size - @output().size <= 65_536
   }
 
   proof notation.read_join(Reader {}, @input, chunk)
@@ -103,11 +98,11 @@ pub fn Shortener.feed(edit self, chunk: [u8]) fails Refusal {
 
   @chunk_start += chunk.size
   @input = proof_only(@input + chunk)
-  if @writer.text_size() - @ready_end > max_held_bytes {
+  if @draft.writer.text_size() - @ready_end > max_held_bytes {
     @ready_end = if @trial is some(trial) {
-      trial.writer.discarded_size
+      trial.draft.writer.discarded_size
     } else {
-      @writer.settled_size()
+      @draft.writer.settled_size()
     }
   }
 }
@@ -146,14 +141,12 @@ fn Shortener.shorten(edit self, chunk: [u8], edit at: Size) {
       }
       :end_of_path => {
         if @trial is not none { @end_trial(at, proof_only(before)) }
-        spec (written, waiting) = (@writer.items, @chooser.waiting())
-        @chooser.end_path(edit @writer)
-        proof any_forms_will_do(written, waiting, @writer.items[..@writer.items.size - 1], so_far)
+        @draft.end_path(proof_only(before))
         @pen = Pen.new()
         @line += 1
         @line_start = @chunk_start + at
-        @output_line_start = @writer.text_size()
-        @ready_end = @writer.text_size()
+        @output_line_start = @draft.writer.text_size()
+        @ready_end = @draft.writer.text_size()
         prove @has_kept_all()
       }
     }
@@ -167,11 +160,7 @@ inline fn Shortener.add_move(edit self, move: Move) {
   claim @has_drafted(@scanner.reader.items), @passed_on() == (old self).passed_on()
 
   if @space_flags { @add_to_trial(move) }
-
-  spec (written, moves) = (@writer.items, @chooser.waiting() + [move])
-  spec next = drawing.draw(@scanner.reader.items) else Drawing {}
-  @chooser.add(move, @scanner.letter, @safe_spacing(), edit @writer)
-  proof the_rest_wait(written, moves, @writer.items, @chooser.waiting(), next)
+  @draft.add(move, @scanner.letter, @safe_spacing(), proof_only(@scanner.reader.items))
 }
 
 // The spacing for the command that was just read, which can't make its path longer.
@@ -180,7 +169,8 @@ fn Shortener.safe_spacing(self) -> Spacing {
 }
 
 fn Shortener.is_trial_full(self) -> Bool {
-  @trial is some(trial) and @writer.text_size() - trial.writer.discarded_size > max_held_bytes
+  @trial is some(trial)
+    and @draft.writer.text_size() - trial.draft.writer.discarded_size > max_held_bytes
 }
 
 fn Shortener.add_to_trial(edit self, move: Move) {
@@ -188,15 +178,10 @@ fn Shortener.add_to_trial(edit self, move: Move) {
   claim @has_sound_trial(@scanner.reader.items)
 
   is_joined_arc = move.verb is :arc and @scanner.operands.has_joined_flags
-  if is_joined_arc and @trial is none {
-    @trial = Trial { chooser: @chooser, writer: @writer.fork() }
-  }
+  if is_joined_arc and @trial is none { @trial = Trial { draft: @draft.fork() } }
 
   if edit @trial is some(trial) {
-    spec (written, moves) = (trial.writer.items, trial.chooser.waiting() + [move])
-    spec next = drawing.draw(@scanner.reader.items) else Drawing {}
-    trial.chooser.add(move, @scanner.letter, :apart, edit trial.writer)
-    proof the_rest_wait(written, moves, trial.writer.items, trial.chooser.waiting(), next)
+    trial.draft.add(move, @scanner.letter, :apart, proof_only(@scanner.reader.items))
     trial.parted_arcs += Int(is_joined_arc)
   }
 }
@@ -213,14 +198,13 @@ fn Shortener.end_trial(edit self, at: Size, drafted: ProofOnly<List<Item>>) {
   // Partway through a path, the two ends count a newline and the limit doesn't. That leaves a byte
   // spare, which is the most that the input can gain from running on into its next move.
   limit = @output_line_start + (@chunk_start + at - @line_start)
-  end_apart = trial.chooser.size_if_ended(trial.writer)
-  end_as_given = @chooser.size_if_ended(@writer)
+  end_apart = trial.draft.size_if_ended()
+  end_as_given = @draft.size_if_ended()
 
   // With no saving, a trial could only fit by settling a long run of ties better. A second run must
   // change nothing, so that doesn't count.
   if end_apart <= limit and end_as_given < limit {
-    @writer.adopt(trial.writer)
-    @chooser = trial.chooser
+    @draft.adopt(trial.draft)
   } else {
     @joined_arcs_out += trial.parted_arcs
   }
@@ -239,7 +223,12 @@ pub fn Shortener.finish(edit self) fails Refusal {
   spec whole = @input
   if @line_start == @chunk_start {
     proof line_is_ended(whole, @scanner.reader)
-    proof same_after_a_newline(whole, @writer.text(), @scanner.reader.items, @writer.items)
+    proof same_after_a_newline(
+      whole,
+      @draft.writer.text(),
+      @scanner.reader.items,
+      @draft.writer.items,
+    )
     return
   }
 
@@ -249,7 +238,7 @@ pub fn Shortener.finish(edit self) fails Refusal {
   @chunk_start -= 1
   @ready_end -= 1
   @input = proof_only(whole)
-  prove @output() + ['\n'] == @writer.text()
+  prove @output() + ['\n'] == @draft.writer.text()
 }
 
 // Passes on the output that's ready.
@@ -258,7 +247,7 @@ pub fn Shortener.drain<E>(edit self, emit: fn([u8]) fails E) fails E {
   claim if succeeds and (old self).has_real_savings() { @has_real_savings() }
   claim if succeeds and (old self).is_in_step() { @is_in_step() }
 
-  size = @ready_end - @writer.discarded_size
-  emit(@writer.bytes()[..size])
-  @writer.discard(size)
+  size = @ready_end - @draft.writer.discarded_size
+  emit(@draft.writer.bytes()[..size])
+  @draft.writer.discard(size)
 }

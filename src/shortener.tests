@@ -1,5 +1,6 @@
 import big { Integer }
 import random
+import ./chooser
 import ./model { Stroke }
 import ./speller { Style }
 
@@ -70,7 +71,7 @@ test "a long path is passed on before it ends" {
   for _ in 0..20 {
     stream.feed(chunk)
     stream.drain(bytes => passed_on += bytes.size)
-    expect stream.writer.bytes().size <= max_held_bytes
+    expect stream.draft.writer.bytes().size <= max_held_bytes
   }
 
   expect passed_on > 100_000
