@@ -87,7 +87,8 @@ refused, as a malformed one is:
 | writer.stet | drops the letters and separators that aren't needed |
 | spelling.stet | writes a number as digits.stet's decimal, or with an exponent in place of its zeros |
 | draft.stet | pairs a chooser with a writer, as one version of the output |
-| shortener.stet | joins those into a stream, and tries whether a path can pay to part its flags |
+| spacer.stet | keeps a second, spaced draft for `--space-flags`, and adopts it if the path can pay |
+| shortener.stet | joins those into a stream |
 | markup.stet | finds the paths in a document, a byte at a time |
 | document.stet | gives each of those paths to a shortener, and copies the rest |
 | stream.stet | lets main.stet read lines or a document with one loop |
@@ -97,7 +98,7 @@ refused, as a malformed one is:
 
 On one core it reads about 100 MB of icons a second, or 150 MB of maps. A single path of 5 GB took
 31 seconds, in under 1 MB of memory. A document of 2 GB took 21 seconds, in under 2 MB. In place it
-took 41, since a trial run comes first to see whether the file gets smaller.
+took 41, since a dry run comes first to see whether the file gets smaller.
 
 ## What's proved
 The proofs compare the program with a plain definition, which shares none of its tables or
@@ -114,7 +115,7 @@ Input is read a chunk at a time. For any input of bare paths, wherever its chunk
 - **An input is refused if it's malformed or past a limit in NOTES.md, and for nothing else.**
 - The two sizes in the savings are the counts of the bytes that were taken in and passed on.
 - No chunk makes it loop forever. After each one it holds back fewer than 16 moves, and at most
-  64 KB of output. That leaves out a second draft that `--space-flags` may keep, whose size is only
+  64 KB of output. That leaves out the spaced draft that `--space-flags` may keep, whose size is only
   tested.
 
 The first two are claimed on `Shortener.feed` and `finish`, and rest on a claim for each stage:
@@ -140,7 +141,7 @@ document, wherever its chunks end:
 - Its savings count the bytes that were taken in and passed on, and no chunk makes it loop forever.
 
 `--in-place` prints nothing to standard output. While it works on a file, it changes no other. It
-saves that file at most once, all or nothing, and only after a trial run has counted fewer bytes, or
+saves that file at most once, all or nothing, and only after a dry run has counted fewer bytes, or
 as many bytes and fewer arcs with their flags together.
 Without `--in-place`, the only file that can change is the one that `--out` names.
 
@@ -162,7 +163,7 @@ Without `--in-place`, the only file that can change is the one that `--out` name
 - That no spelling is shorter, against an exhaustive search. The exception is a run of ties
   that each depend on the next, which can cost a byte for every 16 moves in it.
 - That a path or a document never gets longer, and that a second run changes nothing. Before it
-  replaces a file, `--in-place` also checks that the sizes are those of its trial run.
+  replaces a file, `--in-place` also checks that the sizes are those of its dry run.
 - Which arcs have their flags apart with `--space-flags`, and the count of the others. A reader that
   takes flags for numbers reads the output, and a path with no arc comes out as it does without it.
 - That an exponent is only written where it saves a byte, or is free and comes before a zero.

@@ -167,7 +167,7 @@ fn Document.end_path(edit self) {
   proof picture.read_join(Reader {}, @before_path, @path.passed_on())
   proof picture.read_in_its_place(Reader { ..reader, path: [] }, reader.path, @path.passed_on())
   @savings.add_arcs(@path.savings())
-  @path = Shortener.new(@path.space_flags)
+  @path = Shortener.new(@path.spaces_flags())
 }
 
 fn Document.collect_path(edit self) {

@@ -37,6 +37,14 @@ pub spec fn Draft.awaits(self, move: Move, items: [Item]) -> Bool {
     and move.draws(before, after)
 }
 
+// Whether a path has just ended, so that no move waits and every byte is settled.
+pub spec fn Draft.is_between_paths(self) -> Bool {
+  @chooser.waiting().size == 0
+    and @writer.is_at_line_start()
+    and @writer.bytes().last() == '\n'
+    and @writer.settled() == @writer.bytes()
+}
+
 // `items` is all that has been read, up to and including this move.
 pub inline fn Draft.add(
   edit self,
@@ -55,11 +63,10 @@ pub inline fn Draft.add(
 }
 
 // `items` is all that has been read before the end of this path.
-pub fn Draft.end_path(edit self, items: ProofOnly<List<Item>>) {
+pub inline fn Draft.end_path(edit self, items: ProofOnly<List<Item>>) {
   proved require @draws(items)
   claim @draws(items + [:end_of_path]), @writer.continues(old @writer)
-  claim @chooser.waiting().size == 0, @writer.is_at_line_start(), @writer.bytes().last() == '\n'
-  claim @writer.settled() == @writer.bytes()
+  claim @is_between_paths()
 
   spec (written, waiting) = (@writer.items, @chooser.waiting())
   spec so_far = drawing.draw(items) else Drawing {}

@@ -6,32 +6,23 @@ import ./draft { Draft, max_held_bytes }
 import ./drawing { Drawing }
 import ./notation { Item, Reader }
 import ./number
-import ./pen { Move, Pen }
+import ./pen { Pen }
 import ./savings { Savings }
 import ./scanner { Scanner }
-import ./writer { Spacing }
+import ./spacer { Spacer }
 
 // The column counts bytes from 1, and is where the problem showed, which may be just after it.
 pub data Refusal { line: Int, column: Int, reason: Text }
 
-// Flags that came apart can stay so without making a path longer. Parting those that came together
-// may cost more than the path saves. So from such an arc on, the path is also written with all its
-// flags apart, on trial.
-type Trial { draft: Draft, parted_arcs: Int = 0 }
-
 pub type Shortener {
-  pub readonly space_flags: Bool,
   scanner: Scanner = Scanner.new(),
   pen: Pen = Pen.new(),
   draft: Draft = Draft {},
-  trial: Trial? = none,
-  joined_arcs_in: Int = 0,
-  joined_arcs_out: Int = 0,
+  spacer: Spacer,
   line: Int = 1,
-  line_start: Int = 0,  // this and the next are offsets in the input
-  chunk_start: Int = 0,
-  output_line_start: Int = 0,  // this and the next are offsets in the output
-  ready_end: Size = 0,
+  line_start: Size = 0,  // this and the next are offsets in the input
+  chunk_start: Size = 0,
+  ready_end: Size = 0,  // the offset in the output up to which it can be passed on
   pub readonly input: ProofOnly<List<u8>> = proof_only([]),
 }
 
@@ -56,15 +47,17 @@ pub spec fn Shortener.is_in_step(self) -> Bool {
 pub fn Shortener.new(space_flags: Bool = false) -> Shortener {
   claim result.is_in_step(), result.input == [], result.output() == []
 
-  Shortener { space_flags }
+  Shortener { spacer: Spacer.new(space_flags) }
 }
+
+pub fn Shortener.spaces_flags(self) -> Bool { @spacer.space_flags }
 
 pub fn Shortener.savings(self) -> Savings {
   Savings {
     bytes_in: @chunk_start,
     bytes_out: @draft.writer.discarded_size,
-    joined_arcs_in: @joined_arcs_in,
-    joined_arcs_out: @joined_arcs_out,
+    joined_arcs_in: @spacer.joined_arcs_in,
+    joined_arcs_out: @spacer.joined_arcs_out,
   }
 }
 
@@ -99,11 +92,7 @@ pub fn Shortener.feed(edit self, chunk: [u8]) fails Refusal {
   @chunk_start += chunk.size
   @input = proof_only(@input + chunk)
   if @draft.writer.text_size() - @ready_end > max_held_bytes {
-    @ready_end = if @trial is some(trial) {
-      trial.draft.writer.discarded_size
-    } else {
-      @draft.writer.settled_size()
-    }
+    @ready_end = @spacer.final_size(@draft)
   }
 }
 
@@ -126,6 +115,7 @@ fn Shortener.shorten(edit self, chunk: [u8], edit at: Size) {
 
     spec so_far = drawing.draw(before) else Drawing {}
     prove @scanner.reader.items[..before.size] == before
+    line_size = @chunk_start + at - @line_start  // as far as it has been read
     match event {
       :command => {
         spec start = @pen
@@ -136,77 +126,26 @@ fn Shortener.shorten(edit self, chunk: [u8], edit at: Size) {
 
         move = @pen.trace(@scanner.letter, @scanner.operands)
         proof pen.moves_as_drawn(start, so_far, @scanner.letter, @scanner.operands, move, @pen)
-        @add_move(move)
-        if @is_trial_full() { @end_trial(at, proof_only(@scanner.reader.items)) }
+        @spacer.add(
+          move,
+          @scanner.letter,
+          @scanner.operands.has_joined_flags,
+          line_size,
+          edit @draft,
+          proof_only(@scanner.reader.items),
+        )
       }
       :end_of_path => {
-        if @trial is not none { @end_trial(at, proof_only(before)) }
-        @draft.end_path(proof_only(before))
+        @spacer.end_path(line_size, edit @draft, proof_only(before))
         @pen = Pen.new()
         @line += 1
         @line_start = @chunk_start + at
-        @output_line_start = @draft.writer.text_size()
         @ready_end = @draft.writer.text_size()
         prove @has_kept_all()
       }
     }
 
     spec before = @scanner.reader.items
-  }
-}
-
-inline fn Shortener.add_move(edit self, move: Move) {
-  proved require @awaits(move, @scanner.reader.items)
-  claim @has_drafted(@scanner.reader.items), @passed_on() == (old self).passed_on()
-
-  if @space_flags { @add_to_trial(move) }
-  @draft.add(move, @scanner.letter, @safe_spacing(), proof_only(@scanner.reader.items))
-}
-
-// The spacing for the command that was just read, which can't make its path longer.
-fn Shortener.safe_spacing(self) -> Spacing {
-  if @space_flags and not @scanner.operands.has_joined_flags { :apart } else { :joined }
-}
-
-fn Shortener.is_trial_full(self) -> Bool {
-  @trial is some(trial)
-    and @draft.writer.text_size() - trial.draft.writer.discarded_size > max_held_bytes
-}
-
-fn Shortener.add_to_trial(edit self, move: Move) {
-  proved require @awaits(move, @scanner.reader.items), @space_flags
-  claim @has_sound_trial(@scanner.reader.items)
-
-  is_joined_arc = move.verb is :arc and @scanner.operands.has_joined_flags
-  if is_joined_arc and @trial is none { @trial = Trial { draft: @draft.fork() } }
-
-  if edit @trial is some(trial) {
-    trial.draft.add(move, @scanner.letter, :apart, proof_only(@scanner.reader.items))
-    trial.parted_arcs += Int(is_joined_arc)
-  }
-}
-
-// Keeps the trial if the path can pay for it, having been read up to `at` in this chunk.
-fn Shortener.end_trial(edit self, at: Size, drafted: ProofOnly<List<Item>>) {
-  proved require @has_drafted(drafted), @trial is not none
-  claim @has_drafted(drafted), @trial is none
-  claim @passed_on() == (old self).passed_on(), @chunk_start == old @chunk_start
-
-  trial = @trial.take() else panic("there's a trial to end")
-  @joined_arcs_in += trial.parted_arcs
-
-  // Partway through a path, the two ends count a newline and the limit doesn't. That leaves a byte
-  // spare, which is the most that the input can gain from running on into its next move.
-  limit = @output_line_start + (@chunk_start + at - @line_start)
-  end_apart = trial.draft.size_if_ended()
-  end_as_given = @draft.size_if_ended()
-
-  // With no saving, a trial could only fit by settling a long run of ties better. A second run must
-  // change nothing, so that doesn't count.
-  if end_apart <= limit and end_as_given < limit {
-    @draft.adopt(trial.draft)
-  } else {
-    @joined_arcs_out += trial.parted_arcs
   }
 }
 

@@ -442,7 +442,7 @@ test "one path doesn't pay for another's spaces" {
   expect space(loose + tight + loose) == "M0 0a5 5 0 0 1 9 9\n{tight}M0 0a5 5 0 0 1 9 9\n"
 }
 
-test "hundreds just before a trial can still take an exponent" {
+test "hundreds just before a stretch can still take an exponent" {
   start = "M9 9a5 5 0 0 1 1 1e2.5.5.0"
   expect space("{start} 011 1") == "{start} 011 1"
   expect space("{start} 011 1.0") == "{start} 0 1 1 1"
@@ -470,7 +470,7 @@ test "a long path's flags are parted for as long as it can pay, however it's cut
   (start, joined, apart) = ("M1e-9 1e-9h1z", "a5 5 0 019 9z", "a5 5 0 0 1 9 9z")
   chunk_size = each(1000, 1_000_000)
 
-  // A trial takes this many arcs, each with the `z` before it.
+  // A stretch takes this many arcs, each with the `z` before it.
   count = max_held_bytes / joined.size + 1
   for parted in 1..=2 {
     for spare in 0..=1 {
@@ -482,11 +482,11 @@ test "a long path's flags are parted for as long as it can pay, however it's cut
   }
 }
 
-test "a trial leaves a byte for the input to gain by running on into its next move" {
+test "a stretch leaves a byte for the input to gain by running on into its next move" {
   joined = "a5 5 0 019 9z"
   count = max_held_bytes / joined.size
 
-  // The trial ends after the first `h`, whose point would be the last byte that it needs.
+  // The stretch ends after the first `h`, whose point would be the last byte that it needs.
   input = "{" ".repeat(2 * count - 1)}M1e-9 1e-9h1z{joined.repeat(count)}h123..5"
   expect space_in_chunks(input, 1000) == input.trim().replace("..", " .")
 }

@@ -2,36 +2,12 @@ part of shortener
 
 spec fn ends_a_line(text: [u8]) -> Bool { text.size == 0 or text.last() == '\n' }
 
-// Whether the trial goes on from some of the settled bytes, and from all that are ready.
-spec fn Shortener.can_adopt(self, trial: Trial) -> Bool {
-  @ready_end <= trial.draft.writer.discarded.size and @draft.writer.can_adopt(trial.draft.writer)
-}
-
-spec fn Shortener.has_drafted(self, items: [Item]) -> Bool {
-  @draft.draws(items)
-    and @draft.writer.discarded.size
-      <= @ready_end
-      <= @draft.writer.discarded.size + @draft.writer.settled().size
-    and @has_sound_trial(items)
-}
-
-spec fn Shortener.has_sound_trial(self, items: [Item]) -> Bool {
-  trial = @trial else return true
-  @space_flags
-    and not notation.is_path_start(items)
-    and trial.draft.draws(items)
-    and @can_adopt(trial)
-}
-
 spec fn Shortener.has_kept_all(self) -> Bool {
   items = @scanner.reader.items
   @scanner.is_in_step()
-    and @has_drafted(items)
-    and (if @trial is some(trial) {
-      @draft.writer.text().size - trial.draft.writer.discarded.size <= max_held_bytes
-    } else {
-      true
-    })
+    and @spacer.has_drafted(@draft, items)
+    and @spacer.holds_little(@draft)
+    and @passed_on().size <= @ready_end <= @spacer.final_text(@draft).size
     and drawing.draw(items) is some(so_far)
     and @pen.is_at(so_far)
     and (not notation.is_path_start(items)
@@ -39,11 +15,6 @@ spec fn Shortener.has_kept_all(self) -> Bool {
         and @draft.writer.is_at_line_start()
         and @draft.writer.text().last() == (if items.size == 0 { none } else { some(u8('\n')) })
         and @ready_end == @draft.writer.text().size))
-}
-
-// Whether the move draws the last of the items, and all the others have been drafted.
-spec fn Shortener.awaits(self, move: Move, items: [Item]) -> Bool {
-  @draft.awaits(move, items) and @has_drafted(items[..items.size - 1])
 }
 
 proof fn line_is_ended(text: [u8], reader: Reader) {
