@@ -15,24 +15,59 @@ pub table Mistake | message: Str {
 
 const byte_order_mark: [u8] = [0xef, 0xbb, 0xbf]
 const cdata_keyword = "CDATA["
-const svg_prefix = "svg:"
-const svg_name = "svg:svg"
-const path_name = "path"
-const target_name = "attributeName"  // says which attribute an animation changes
+const animation_key = "attributeName"  // its value is the attribute that an animation changes
 
 // The subset is the part of a DOCTYPE that's between its brackets.
 pub type Scope = content | subset
 
 pub type Tag = start | end
 pub type Element = path | svg | other
-pub type Attribute = path_data | target(Element, matched: u8) | other(Element)
+pub type Attribute = path_data | animation_key(Element, matched: u8) | other(Element)
 pub type Quote = u8 where it == '"' or it == '\''
+
+// As much of an element's name as has been read. `svg` and `path` may each have the prefix `svg:`.
+pub type Name =
+  | empty
+  | s
+  | sv
+  | svg
+  | prefix
+  | prefix_s
+  | prefix_sv
+  | prefix_svg
+  | p
+  | pa
+  | pat
+  | path
+  | other
+
+table longer_name(name: Name, byte: u8) -> Name {
+  :empty            | 's' => :s
+  :s                | 'v' => :sv
+  :sv               | 'g' => :svg
+  :svg              | ':' => :prefix
+  :prefix           | 's' => :prefix_s
+  :prefix_s         | 'v' => :prefix_sv
+  :prefix_sv        | 'g' => :prefix_svg
+  :empty or :prefix | 'p' => :p
+  :p                | 'a' => :pa
+  :pa               | 't' => :pat
+  :pat              | 'h' => :path
+  _                 | _   => :other
+}
+
+table element_named(name: Name) -> Element {
+  :svg or :prefix_svg => :svg
+  :path               => :path
+  else                => :other
+}
 
 // How much of a character reference has been read. A larger code than a space's is refused at once.
 pub type Reference = ampersand | hash | decimal(Code) | hexadecimal(Code)
 pub type Code = u8 where it <= ' '
 
-// What the bytes so far have led to. `matched` counts the bytes of a fixed word or a closing mark.
+// What the bytes so far have led to. `matched` always counts the bytes of the fixed word that has
+// the same name as its case.
 pub type Place =
   | byte_order_mark(matched: u8)
   | before_first_tag
@@ -40,23 +75,22 @@ pub type Place =
   | after_angle(Scope)  // <
   | after_bang(Scope)   // <!
   | after_dash(Scope)   // <!-
-  | comment(Scope, matched: u8)
-  | instruction(Scope, matched: u8)
+  | comment(Scope, dashes: u8)
+  | instruction(Scope, is_after_question_mark: Bool)
   | cdata_keyword(matched: u8)
-  | cdata(matched: u8)
+  | cdata(brackets: u8)
   | declaration
   | literal(Scope, Quote)
+  | element_name(Tag, Name)
   | end_tag(Element)
-  | svg_name(Tag, matched: u8)
-  | path_name(matched: u8)
-  | other_name
   | tag(Element)
   | after_slash(Element)
   | attribute_name(Attribute)
   | before_equals(Attribute)
   | before_value(Attribute)
   | value(Element, Quote)
-  | target(Element, Quote, matched: u8)
+  | animation_value(Element, Quote)    // attributeName="
+  | animation_value_d(Element, Quote)  // attributeName="d
   | path(Quote)
   | reference(Quote, Reference)
   | refused(Mistake)
@@ -79,8 +113,8 @@ pub fn Place.svgs_opened_by(self, byte: u8) -> Int {
   if byte != '>' { return 0 }
 
   match self {
-    :svg_name(:start, matched) if is_svg_name(matched) => 1
-    :svg_name(:end, matched) if is_svg_name(matched) => -1
+    :element_name(:start, name) if element_named(name) is :svg => 1
+    :element_name(:end, name) if element_named(name) is :svg => -1
     :tag(:svg) => 1
     :end_tag(:svg) => -1
     else => 0
@@ -99,39 +133,39 @@ pub fn Place.then(self, byte: u8) -> Place {
     :text(:subset) => in_declaration(:subset, byte)
 
     :after_angle(scope) if byte == '!' => :after_bang(scope)
-    :after_angle(scope) if byte == '?' => :instruction(scope, 0)
+    :after_angle(scope) if byte == '?' => :instruction(scope, false)
     :after_angle(:content) => at_tag_start(byte)
     :after_angle(:subset) => in_declaration(:subset, byte)
     :after_bang(:content) if byte == '[' => :cdata_keyword(0)
     :after_bang(scope) => if byte == '-' { :after_dash(scope) } else { in_declaration(scope, byte) }
     :after_dash(scope) => if byte == '-' { :comment(scope, 0) } else { in_declaration(scope, byte) }
 
-    :comment(scope, 2) | :instruction(scope, 1) if byte == '>' => :text(scope)
-    :comment(scope, matched) => :comment(scope, count_last_two(matched, byte == '-'))
-    :instruction(scope, _) => :instruction(scope, u8(byte == '?'))
+    :comment(scope, 2) | :instruction(scope, true) if byte == '>' => :text(scope)
+    :comment(scope, dashes) => :comment(scope, count_last_two(dashes, byte == '-'))
+    :instruction(scope, _) => :instruction(scope, byte == '?')
     :cdata_keyword(matched) => in_cdata_keyword(matched, byte)
     :cdata(2) if byte == '>' => :text(:content)
-    :cdata(matched) => :cdata(count_last_two(matched, byte == ']'))
+    :cdata(brackets) => :cdata(count_last_two(brackets, byte == ']'))
     :declaration => in_declaration(:content, byte)
     :literal(:content, quote) => if byte == quote { :declaration } else { self }
     :literal(:subset, quote) => if byte == quote { :text(:subset) } else { self }
 
+    :element_name(tag, name) => in_element_name(tag, name, byte)
     :end_tag(element) => in_end_tag(element, byte)
-    :svg_name(tag, matched) => in_svg_name(tag, matched, byte)
-    :path_name(matched) => in_path_name(matched, byte)
-    :other_name => in_other_name(byte)
     :tag(element) | :after_slash(element) => in_tag(element, byte)
     :attribute_name(attribute) if byte == '=' or ends_name(byte) => before_equals(attribute, byte)
     :attribute_name(:path_data) => :attribute_name(:other(:path))
-    :attribute_name(:target(element, matched)) => in_target_name(element, matched, byte)
+    :attribute_name(:animation_key(element, matched)) => in_animation_key(element, matched, byte)
     :attribute_name(:other(_)) => self
     :before_equals(attribute) => before_equals(attribute, byte)
     :before_value(attribute) => before_value(attribute, byte)
 
     // A morph needs the same letters in each of its shapes, so its path can't be respelled.
-    :target(element, quote, 0) if byte == 'd' => :target(element, quote, 1)
-    :target(_, quote, 1) if byte == quote => :refused(:animated_path)
-    :target(element, quote, _) | :value(element, quote) => {
+    :animation_value(element, quote) if byte == 'd' => :animation_value_d(element, quote)
+    :animation_value_d(_, quote) if byte == quote => :refused(:animated_path)
+    :animation_value(element, quote)
+        | :animation_value_d(element, quote)
+        | :value(element, quote) => {
       if byte == quote { :tag(element) } else { :value(element, quote) }
     }
 
@@ -178,8 +212,8 @@ fn is_space(byte: u8) -> Bool { byte is ' ' | '\t' | '\r' | '\n' }
 fn ends_name(byte: u8) -> Bool { is_space(byte) or byte is '/' | '>' }
 
 // A longer run of dashes or brackets closes just as two do.
-fn count_last_two(matched: u8, is_another: Bool) -> u8 {
-  if not is_another { 0 } else if matched == 0 { 1 } else { 2 }
+fn count_last_two(count: u8, is_another: Bool) -> u8 {
+  if not is_another { 0 } else if count == 0 { 1 } else { 2 }
 }
 
 fn in_byte_order_mark(matched: u8, byte: u8) -> Place {
@@ -219,38 +253,18 @@ fn in_cdata_keyword(matched: u8, byte: u8) -> Place {
 }
 
 fn at_tag_start(byte: u8) -> Place {
-  if byte == '/' { return :svg_name(:end, 0) }
+  if byte == '/' { return :element_name(:end, :empty) }
   if is_space(byte) { return :text(:content) }
-  in_svg_name(:start, 0, byte)
+  in_element_name(:start, :empty, byte)
 }
 
-fn is_svg_name(matched: u8) -> Bool { matched == "svg".size or matched == svg_name.size }
+fn in_element_name(tag: Tag, name: Name, byte: u8) -> Place {
+  if not ends_name(byte) { return :element_name(tag, longer_name(name, byte)) }
 
-// Every element's name starts here, since a path's may have the same prefix.
-fn in_svg_name(tag: Tag, matched: u8, byte: u8) -> Place {
-  if svg_name.get(matched) == byte { return :svg_name(tag, matched + 1) }
-
-  is_svg = is_svg_name(matched) and ends_name(byte)
-  if tag is :end {
-    return in_end_tag(if is_svg { :svg } else { :other }, byte)
+  match tag {
+    :start => in_tag(element_named(name), byte)
+    :end => in_end_tag(element_named(name), byte)
   }
-
-  if is_svg { return in_tag(:svg, byte) }
-  if matched == 0 or matched == svg_prefix.size { return in_path_name(0, byte) }
-  in_other_name(byte)
-}
-
-fn in_path_name(matched: u8, byte: u8) -> Place {
-  if path_name.get(matched) == byte { return :path_name(matched + 1) }
-  if matched == path_name.size and ends_name(byte) {
-    in_tag(:path, byte)
-  } else {
-    in_other_name(byte)
-  }
-}
-
-fn in_other_name(byte: u8) -> Place {
-  if ends_name(byte) { in_tag(:other, byte) } else { :other_name }
 }
 
 fn in_end_tag(element: Element, byte: u8) -> Place {
@@ -263,12 +277,12 @@ fn in_tag(element: Element, byte: u8) -> Place {
   if is_space(byte) { return :tag(element) }
   if byte == '=' { return :before_value(:other(element)) }
   if element is :path and byte == 'd' { return :attribute_name(:path_data) }
-  in_target_name(element, 0, byte)
+  in_animation_key(element, 0, byte)
 }
 
-fn in_target_name(element: Element, matched: u8, byte: u8) -> Place {
-  if target_name.get(matched) != byte { return :attribute_name(:other(element)) }
-  :attribute_name(:target(element, matched + 1))
+fn in_animation_key(element: Element, matched: u8, byte: u8) -> Place {
+  if animation_key.get(matched) != byte { return :attribute_name(:other(element)) }
+  :attribute_name(:animation_key(element, matched + 1))
 }
 
 fn before_equals(attribute: Attribute, byte: u8) -> Place {
@@ -282,8 +296,9 @@ fn before_value(attribute: Attribute, byte: u8) -> Place {
   quote = Quote.of(byte) else return :refused(:no_value)
   match attribute {
     :path_data => :path(quote)
-    :target(element, matched) if matched == target_name.size => :target(element, quote, 0)
-    :target(element, _) | :other(element) => :value(element, quote)
+    :animation_key(element, matched) if matched == animation_key.size =>
+      :animation_value(element, quote)
+    :animation_key(element, _) | :other(element) => :value(element, quote)
   }
 }
 
