@@ -4,15 +4,14 @@ part proofs/document
 
 import ./draft
 import ./drawing
-import ./markup { Place }
+import ./markup { Progress }
 import ./picture { Reader }
 import ./savings { Savings }
 import ./shortener { Refusal, Shortener }
 
 pub type Document {
   pub readonly savings: Savings = Savings {},
-  place: Place = markup.start,
-  open_svgs: Int = 0,
+  progress: Progress = Progress.new(),
   path: Shortener,  // each path has a new one, as if it were alone on a line
   bytes: List<u8> = [],
   ready_size: Size = 0,  // how many of those bytes can be passed on
@@ -67,7 +66,7 @@ pub fn Document.feed(edit self, chunk: [u8]) fails Refusal {
     decreases chunk.size - at
     invariant at <= chunk.size, @is_in_step(), @input == old @input + chunk[..at]
 
-    size = @place.run_size(chunk[at..])
+    size = @progress.place.run_size(chunk[at..])
     spec end = at + max(size, 1)
     proof picture.read_join(Reader {}, @input + chunk[at..end], chunk[end..])
     if size == 0 { @take_byte(chunk[at]) } else { @take_run(chunk[at..at + size]) }
@@ -81,12 +80,14 @@ pub fn Document.feed(edit self, chunk: [u8]) fails Refusal {
 }
 
 fn Document.take_run(edit self, run: [u8]) {
-  proved require @is_in_step(), @place.is_kept_by(run), @place is not :reference(_, _)
+  proved require @is_in_step(),
+    @progress.place.is_kept_by(run),
+    @progress.place is not :reference(_, _)
   claim if succeeds { @is_in_step() and @input == old @input + run }
   claim fails == (picture.so_far(old @input + run) is none)
 
   spec reader = picture.so_far(@input) else Reader {}
-  if @place.is_in_path() {
+  if @progress.place.is_in_path() {
     proof picture.read_inside_path(reader, run)
     @feed_path(run)
   } else {
@@ -108,22 +109,22 @@ fn Document.take_byte(edit self, byte: u8) {
   spec reader = picture.so_far(@input) else Reader {}
   prove picture.so_far(@input + [byte]) == reader.then(byte)
   offset = @savings.bytes_in
-  next = @place.then(byte)
-  if next is :refused(mistake) {
+  next = @progress.then(byte)
+  if next.place is :refused(mistake) {
     fail @refusal(
       if mistake is :bad_reference { @reference_start } else { offset },
       mistake.message,
     )
   }
 
-  if not @place.is_in_path() {
+  if not @progress.place.is_in_path() {
     @bytes.push(byte)
     @path_start = offset + 1
     prove picture.so_far(@before_path + [byte]) == reader.then(byte)
     @before_path = proof_only(@before_path + [byte])
-  } else if next.is_in_path() {
+  } else if next.place.is_in_path() {
     // Every byte of a reference becomes a space, so that the path's columns match the input's.
-    @feed_path([if @place is :path(_) and byte is not '\n' | '&' { byte } else { ' ' }])
+    @feed_path([if @progress.place is :path(_) and byte is not '\n' | '&' { byte } else { ' ' }])
     if byte == '&' { @reference_start = offset }
   } else {
     @end_path()
@@ -132,8 +133,7 @@ fn Document.take_byte(edit self, byte: u8) {
     @before_path = proof_only(@passed_on + @bytes)
   }
 
-  @open_svgs = max(@open_svgs + @place.svgs_opened_by(byte), 0)  // A spare end tag is ignored.
-  @place = next
+  @progress = next
   @savings.bytes_in += 1
   @input = proof_only(@input + [byte])
   if byte == '\n' { (@line, @line_start) = (@line + 1, offset + 1) }
@@ -146,7 +146,7 @@ fn Document.feed_path(edit self, text: [u8]) {
 }
 
 fn Document.end_path(edit self) {
-  proved require @is_in_step(), @place is :path(_)
+  proved require @is_in_step(), @progress.place is :path(_)
 
   spec reader = picture.so_far(old @input) else Reader {}
   claim fails == (drawing.of(reader.path) is none)
@@ -197,7 +197,7 @@ pub fn Document.finish(edit self) fails Refusal {
   claim if succeeds { picture.of(@output()) == picture.of(@input) }
   claim @input == old @input, @has_real_savings(), succeeds or @ready_size == old @ready_size
 
-  if @place.mistake_at_end(@open_svgs) is some(mistake) {
+  if @progress.mistake_at_end() is some(mistake) {
     fail @refusal(@savings.bytes_in, mistake.message)
   }
 

@@ -97,16 +97,26 @@ pub type Place =
 
 pub const start = Place.byte_order_mark(0)
 
-pub fn Place.is_in_path(self) -> Bool { self is :path(_) | :reference(_, _) }
+// How far a document has been read.
+pub type Progress { pub readonly place: Place = start, pub readonly open_svgs: Int = 0 }
+
+pub fn Progress.new() -> Progress { Progress {} }
+
+pub inline fn Progress.then(self, byte: u8) -> Progress {
+  open_svgs = max(@open_svgs + @place.svgs_opened_by(byte), 0)  // A spare end tag is ignored.
+  Progress { place: @place.then(byte), open_svgs }
+}
 
 // Returns why a document can't end here.
-pub fn Place.mistake_at_end(self, open_svgs: Int) -> Mistake? {
-  match self {
-    :text(:content) => if open_svgs == 0 { none } else { :open_svg }
+pub fn Progress.mistake_at_end(self) -> Mistake? {
+  match @place {
+    :text(:content) => if @open_svgs == 0 { none } else { :open_svg }
     :byte_order_mark(_) | :before_first_tag => :no_first_tag
     else => :unfinished
   }
 }
+
+pub fn Place.is_in_path(self) -> Bool { self is :path(_) | :reference(_, _) }
 
 // Returns 1 if this byte opens an svg element, and -1 if it closes one. `<svg/>` does neither.
 pub fn Place.svgs_opened_by(self, byte: u8) -> Int {
@@ -121,7 +131,7 @@ pub fn Place.svgs_opened_by(self, byte: u8) -> Int {
   }
 }
 
-pub fn Place.then(self, byte: u8) -> Place {
+pub inline fn Place.then(self, byte: u8) -> Place {
   claim never panics
 
   if byte == 0 and self is not :reference(_, _) { return :refused(:zero_byte) }

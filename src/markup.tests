@@ -1,18 +1,20 @@
 // Returns the paths' values as they're written, or the first mistake and its offset.
 fn find(text: [u8]) -> Text {
-  var place = start, found = ""
+  var progress = Progress.new(), found = ""
   for at, byte in text {
-    next = place.then(byte)
-    if next is :refused(mistake) { return "{mistake.name} at {at}" }
-    if place.is_in_path() {
-      found.add(if next.is_in_path() { "{Char(byte)}" } else { ")" })
+    was_in_path = progress.place.is_in_path()
+    progress = progress.then(byte)
+    if progress.place is :refused(mistake) { return "{mistake.name} at {at}" }
+
+    is_in_path = progress.place.is_in_path()
+    if was_in_path {
+      found.add(if is_in_path { "{Char(byte)}" } else { ")" })
     }
 
-    if next.is_in_path() and not place.is_in_path() { found.add("(") }
-    place = next
+    if is_in_path and not was_in_path { found.add("(") }
   }
 
-  if place.mistake_at_end(0) is some(mistake) { "{mistake.name} at the end" } else { found }
+  if progress.mistake_at_end() is some(mistake) { "{mistake.name} at the end" } else { found }
 }
 
 test "a path is the d of a path or an svg:path, however it's spaced and quoted" {
@@ -118,6 +120,14 @@ test find {
   "<a b c=''>"          => "no_value at 5"
   "<a b= c>"            => "no_value at 6"
   "<path d=>"           => "no_value at 8"
+}
+
+test "a document can't end with an svg element open" {
+  (name, other_name) = (each("svg", "svg:svg"), each("svg", "svg:svg"))
+  for open in ["<{name}>", "<{name} a=''><{name}></{other_name}>", "</{other_name}><{name}>"] {
+    expect find(open) == "open_svg at the end"
+    expect find("{open}<{name}/></{other_name}>") == ""
+  }
 }
 
 test "markup can't have a zero byte, or stop partway" {
