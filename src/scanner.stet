@@ -35,10 +35,10 @@ pub type State =
   | exponent_sign
   | exponent
 
-pub type Class = space | comma | newline | bit | digit | sign | point | e | move | letter | other
+type Class = space | comma | newline | bit | digit | sign | point | e | move | letter | other
 
 // `repeat` and `end_number` leave their byte to be read again in the next state.
-pub type Action =
+type Action =
   | go(State)
   | refuse(Mistake)
   | take_letter
@@ -52,7 +52,7 @@ pub type Action =
   | take_flag
   | end_path
 
-pub table class_of(byte: u8) -> Class {
+table class_of(byte: u8) -> Class {
   ' ' or '\t' or '\r' => :space
   ','                 => :comma
   '\n'                => :newline
@@ -65,7 +65,7 @@ pub table class_of(byte: u8) -> Class {
   else                => if command.letter_of(byte) is none { :other } else { :letter }
 }
 
-pub table rule(state: State, class: Class) -> Action {
+table rule(state: State, class: Class) -> Action {
   // Inside a number. A sign or a second point ends it, as a separator would.
   :sign or :whole                    | :bit or :digit => :take_whole_digit
   :bare_point or :fraction           | :bit or :digit => :take_fraction_digit

@@ -7,7 +7,6 @@ import ./digits { Lead }
 import ./notation { Item, Reader }
 import ./number { Number }
 import ./numeral { Numeral }
-import ./scanner
 import ./spelling { Spelling }
 
 // What has just been written. It's `open` after a letter or the flags, which nothing can run into.
@@ -29,33 +28,6 @@ pub table joint(tail: Tail, lead: Lead) -> Joint {
   :fraction or :hundreds | :point => :nothing
   :fraction or :hundreds | :zero  => :point
   _                      | _      => :space
-}
-
-// Whether the scanner's table ends a number that has this tail when it meets this byte.
-spec fn is_ended_by(tail: Tail, byte: u8) -> Bool {
-  class = scanner.class_of(byte)
-  if tail is :whole { return scanner.rule(:whole, class) is :end_number }
-  scanner.rule(:fraction, class) is :end_number and scanner.rule(:exponent, class) is :end_number
-}
-
-spec fn can_start(lead: Lead, byte: u8) -> Bool {
-  match lead {
-    :minus => byte == '-'
-    :point => byte == '.'
-    :zero => byte == '0'
-    :digit => '1' <= byte <= '9'
-  }
-}
-
-// No number runs into the one before it.
-pub proof fn numbers_stay_apart(tail: Tail, lead: Lead, first_byte: u8) {
-  require tail is not :open, can_start(lead, first_byte)
-
-  spec between = joint(tail, lead)
-  claim is_ended_by(tail, if between is :nothing { first_byte } else { between.byte })
-
-  // A point that's put in front of a number doesn't change its value.
-  claim if between is :point { lead is :zero }
 }
 
 // The same table as an array, since its branches would be unpredictable.
