@@ -37,6 +37,9 @@ fn Savings.size_summary(self) -> Text {
 
   // The share is rounded down, so that it never overstates what was saved.
   tenths = Int(i128(saved.abs()) * 1000 / @bytes_in)
+
+  // No input is known to grow, but that's only tested. If a bug ever makes one, this has to say so,
+  // and not call it a saving.
   change = if saved > 0 { "saved" } else { "grew by" }
   "{sizes}, {change} {saved.abs().with_commas()} ({tenths / 10}.{tenths % 10}%)"
 }
