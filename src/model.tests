@@ -7,7 +7,8 @@ import big { Integer }
 // arc, `shape` has the radii, the rotation and the flags.
 pub data Stroke { kind: u8, shape: List<Integer>, points: List<Integer> }
 
-pub data Spelling { letter: u8, numbers: List<Integer> }
+// One way to write a stroke.
+pub data Phrase { letter: u8, numbers: List<Integer> }
 
 pub const max_places = 40
 
@@ -90,7 +91,7 @@ pub fn read_words(text: Str, visit: fn(Word), knows_flags: Bool = true) -> List<
       }
     }
 
-    strokes.push(stroke_after(strokes, Spelling { letter, numbers }))
+    strokes.push(stroke_after(strokes, Phrase { letter, numbers }))
   }
 
   strokes
@@ -111,12 +112,12 @@ fn mirrored_after(strokes: [Stroke], kind: u8) -> List<Integer> {
   pen
 }
 
-pub fn stroke_after(strokes: [Stroke], spelling: Spelling) -> Stroke {
+pub fn stroke_after(strokes: [Stroke], phrase: Phrase) -> Stroke {
   pen = pen_after(strokes)
-  capital = spelling.letter.upper_ascii()
-  shape = copy spelling.numbers.first_items(if capital == 'A' { 5 } else { 0 })
-  var given = copy spelling.numbers[shape.size..]
-  if spelling.letter != capital {
+  capital = phrase.letter.upper_ascii()
+  shape = copy phrase.numbers.first_items(if capital == 'A' { 5 } else { 0 })
+  var given = copy phrase.numbers[shape.size..]
+  if phrase.letter != capital {
     for index in 0..given.size {
       given[index] = given[index].add(pen[if capital == 'V' { 1 } else { index % 2 }])
     }
@@ -136,9 +137,9 @@ pub fn stroke_after(strokes: [Stroke], spelling: Spelling) -> Stroke {
 }
 
 // Tries all twenty letters, and keeps those that draw the stroke.
-pub fn spellings_after(strokes: [Stroke], stroke: Stroke) -> List<Spelling> {
+pub fn phrases_after(strokes: [Stroke], stroke: Stroke) -> List<Phrase> {
   pen = pen_after(strokes)
-  var found = List<Spelling>()
+  var found = List<Phrase>()
   for letter in "MLHVCSQTAZmlhvcsqtaz".bytes {
     capital = letter.upper_ascii()
     if capital == 'Z' and strokes.is_empty() { continue }
@@ -149,8 +150,8 @@ pub fn spellings_after(strokes: [Stroke], stroke: Stroke) -> List<Spelling> {
 
     if capital == 'H' { _ = numbers.pop() }
     if numbers.size < operand_count(capital) { continue }
-    spelling = Spelling { letter, numbers: copy numbers.last_items(operand_count(capital)) }
-    if stroke_after(strokes, spelling) == stroke { found.push(spelling) }
+    phrase = Phrase { letter, numbers: copy numbers.last_items(operand_count(capital)) }
+    if stroke_after(strokes, phrase) == stroke { found.push(phrase) }
   }
 
   found
@@ -197,20 +198,20 @@ pub fn number_words(value: Integer) -> List<Text> {
   best.values()
 }
 
-pub fn Spelling.loose_text(self) -> Text {
+pub fn Phrase.loose_text(self) -> Text {
   "{Char(@letter)}{@numbers.map(value => number_text(value)).join(" ")}"
 }
 
 // The size of the shortest words, each after a letter or a space.
-pub fn Spelling.short_size(self) -> Int {
+pub fn Phrase.short_size(self) -> Int {
   @numbers.sum(value => 1 + number_words(value).map(word => word.size).sorted()[0])
 }
 
 // A start of a path, with its last letter, and its last number unless a letter or a flag came
 // later.
-type Draft { text: Text, letter: u8, last_number: Text, ends_in_flag: Bool = false }
+type Prefix { text: Text, letter: u8, last_number: Text, ends_in_flag: Bool = false }
 
-fn Draft.then(self, word: Str, is_flag_word: Bool, space_flags: Bool) -> Draft {
+fn Prefix.then(self, word: Str, is_flag_word: Bool, space_flags: Bool) -> Prefix {
   runs_on = if space_flags and @ends_in_flag {
     word[0] == '-'
   } else {
@@ -218,7 +219,7 @@ fn Draft.then(self, word: Str, is_flag_word: Bool, space_flags: Bool) -> Draft {
   }
 
   text = "{@text}{if runs_on { "" } else { " " }}{word}"
-  Draft {
+  Prefix {
     text,
     letter: @letter,
     last_number: if is_flag_word { "" } else { word },
@@ -226,12 +227,12 @@ fn Draft.then(self, word: Str, is_flag_word: Bool, space_flags: Bool) -> Draft {
   }
 }
 
-// Keeps the shortest of the drafts that can go on in the same ways.
-fn shortest_drafts(drafts: [Draft]) -> List<Draft> {
-  var best = Map<(u8, Bool), Draft>()
-  for draft in drafts {
-    edit kept = best.get_or_insert((draft.letter, takes_point(draft.last_number)), draft)
-    if draft.text.size < kept.text.size { kept = draft }
+// Keeps the shortest of the prefixes that can go on in the same ways.
+fn shortest_prefixes(prefixes: [Prefix]) -> List<Prefix> {
+  var best = Map<(u8, Bool), Prefix>()
+  for prefix in prefixes {
+    edit kept = best.get_or_insert((prefix.letter, takes_point(prefix.last_number)), prefix)
+    if prefix.text.size < kept.text.size { kept = prefix }
   }
 
   best.values()
@@ -239,29 +240,33 @@ fn shortest_drafts(drafts: [Draft]) -> List<Draft> {
 
 // Searches every letter, with and without writing it, and every way to write each number.
 pub fn shortest_text(strokes: [Stroke], space_flags: Bool = false) -> Text {
-  var drafts: List<Draft> = [Draft { text: "", letter: 0, last_number: "" }]
+  var prefixes: List<Prefix> = [Prefix { text: "", letter: 0, last_number: "" }]
   for count, stroke in strokes {
-    var longer = List<Draft>()
-    for spelling in spellings_after(strokes[..count], stroke) {
-      letter = spelling.letter
-      var open =
-        drafts.map(draft => Draft { text: "{draft.text}{Char(letter)}", letter, last_number: "" })
-      for draft in drafts {
-        if repeated(draft.letter) == letter and stroke.kind != 'Z' {
-          open.push(Draft { ..draft, letter })
+    var longer = List<Prefix>()
+    for phrase in phrases_after(strokes[..count], stroke) {
+      letter = phrase.letter
+      var open = prefixes.map(prefix => Prefix {
+        text: "{prefix.text}{Char(letter)}",
+        letter,
+        last_number: "",
+      })
+
+      for prefix in prefixes {
+        if repeated(prefix.letter) == letter and stroke.kind != 'Z' {
+          open.push(Prefix { ..prefix, letter })
         }
       }
 
-      for index, value in spelling.numbers {
+      for index, value in phrase.numbers {
         words: List<Text> = if is_flag(letter, index) {
           [number_text(value)]
         } else {
           number_words(value)
         }
 
-        open = shortest_drafts(
+        open = shortest_prefixes(
           open.flat_map(
-            draft => words.map(word => draft.then(word, is_flag(letter, index), space_flags))
+            prefix => words.map(word => prefix.then(word, is_flag(letter, index), space_flags))
           )
         )
       }
@@ -269,20 +274,20 @@ pub fn shortest_text(strokes: [Stroke], space_flags: Bool = false) -> Text {
       longer.append(open)
     }
 
-    drafts = shortest_drafts(longer)
+    prefixes = shortest_prefixes(longer)
   }
 
-  shortest = drafts.min_by(draft => draft.text.size) else panic("every stroke has a spelling")
+  shortest = prefixes.min_by(prefix => prefix.text.size) else panic("every stroke has a spelling")
   shortest.text
 }
 
 // Makes a command from the numbers that `next_number` gives.
-pub fn spelling_with(letter: u8, next_number: fn() -> Integer) -> Spelling {
+pub fn phrase_with(letter: u8, next_number: fn() -> Integer) -> Phrase {
   var numbers = List<Integer>()
   for index in 0..operand_count(letter.upper_ascii()) {
     value = next_number()
     numbers.push(if not is_flag(letter, index) { value } else { decimal(Int(value.sign() > 0)) })
   }
 
-  Spelling { letter, numbers }
+  Phrase { letter, numbers }
 }

@@ -125,7 +125,7 @@ fn all_actions() -> [[Action; 256]; State.all.size] {
 const exponent_limit = 100_000_000_000_000_000
 
 // The number that's being read, which is `digits` times ten to the power of `shift` and `exponent`.
-type Numeral {
+type PendingNumber {
   is_negative: Bool = false,
   digits: Significand = Significand {},
   shift: Int = 0,
@@ -133,7 +133,7 @@ type Numeral {
   exponent: Int = 0,
 }
 
-fn Numeral.add_digit(edit self, byte: u8) {
+fn PendingNumber.add_digit(edit self, byte: u8) {
   if not @digits.is_full() {
     @digits = @digits.then(byte - '0')
   } else if byte == '0' {
@@ -143,12 +143,12 @@ fn Numeral.add_digit(edit self, byte: u8) {
   }
 }
 
-fn Numeral.add_exponent_digit(edit self, byte: u8) {
+fn PendingNumber.add_exponent_digit(edit self, byte: u8) {
   if @exponent >= exponent_limit { fail Mistake.too_many_digits }
   @exponent = @exponent * 10 + (byte - '0')
 }
 
-fn Numeral.value(self) -> Number {
+fn PendingNumber.value(self) -> Number {
   exponent = if @is_exponent_negative { -@exponent } else { @exponent }
   number.from_digits(@is_negative, @digits, @shift + exponent)
 }
@@ -163,7 +163,7 @@ pub type Scanner {
   slot: Slot = 0,
   has_first_flag: Bool = false,
   is_after_flag: Bool = false,
-  numeral: Numeral = Numeral {},
+  pending: PendingNumber = PendingNumber {},
   pub readonly reader: ProofOnly<Reader> = proof_only(Reader {}),
 }
 
@@ -281,32 +281,32 @@ inline fn Scanner.follow_table(edit self, byte: u8, edit at: Size) -> Event? {
       return none
     }
     :take_sign => {
-      @numeral.is_negative = byte == '-'
+      @pending.is_negative = byte == '-'
       @state = :sign
     }
     :take_whole_digit => {
-      proof add_digit_to(@numeral, @reader.numeral, byte)
-      @numeral.add_digit(byte)
+      proof add_digit_to(@pending, @reader.numeral, byte)
+      @pending.add_digit(byte)
       @state = :whole
     }
     :take_fraction_digit => {
-      proof add_digit_to(@numeral, @reader.numeral, byte)
-      @numeral.add_digit(byte)
-      @numeral.shift -= 1
+      proof add_digit_to(@pending, @reader.numeral, byte)
+      @pending.add_digit(byte)
+      @pending.shift -= 1
       @state = :fraction
     }
     :take_exponent_sign => {
-      @numeral.is_exponent_negative = byte == '-'
+      @pending.is_exponent_negative = byte == '-'
       @state = :exponent_sign
     }
     :take_exponent_digit => {
-      @numeral.add_exponent_digit(byte)
+      @pending.add_exponent_digit(byte)
       @state = :exponent
     }
     :end_number => {
-      proof has_its_value(@numeral, @reader.numeral, @state)
-      @add_number(@numeral.value())
-      @numeral = Numeral {}
+      proof has_its_value(@pending, @reader.numeral, @state)
+      @add_number(@pending.value())
+      @pending = PendingNumber {}
       return if @state is :complete { :command } else { none }
     }
     :take_flag => @add_flag(byte == '1')
@@ -336,7 +336,7 @@ fn Scanner.add_number(edit self, value: Number) {
   proved require is_in_command(@state), not is_at_flag(@state), @has_place_of(@reader)
   claim (old @reader).add(value.units()) == @reader, @has_place_of(@reader)
   claim @state is :complete | :between_flags | :between_numbers, not @has_just_repeated()
-  claim @letter == old @letter, @numeral == old @numeral
+  claim @letter == old @letter, @pending == old @pending
   claim @reports(if @state is :complete { :command } else { none }, old @reader.items)
 
   @reader = proof_only(@reader.add(value.units()) else @reader)

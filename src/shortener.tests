@@ -142,9 +142,7 @@ fn draw_path(
 ) -> List<Stroke> {
   var strokes = List<Stroke>(), letter: u8 = 'M'
   for _ in 0..count {
-    strokes.push(
-      model.stroke_after(strokes, model.spelling_with(letter, () => grid.draw(edit rng)))
-    )
+    strokes.push(model.stroke_after(strokes, model.phrase_with(letter, () => grid.draw(edit rng))))
     if rng.below(2) == 0 { letter = letters[rng.below(letters.size)] }
   }
 
@@ -155,8 +153,8 @@ fn draw_path(
 fn any_text(edit rng: random.Rng, strokes: [Stroke]) -> Text {
   var text = ""
   for count, stroke in strokes {
-    spellings = model.spellings_after(strokes[..count], stroke)
-    text.add(spellings[rng.below(spellings.size)].loose_text())
+    phrases = model.phrases_after(strokes[..count], stroke)
+    text.add(phrases[rng.below(phrases.size)].loose_text())
   }
 
   text
@@ -242,12 +240,12 @@ test "a number of any size is as short as can be, whatever is on either side" {
 test "any 17 digits are kept, down to 1e-24 and beside any other number" (seed: Int, style: Style) {
   var rng = random.new(seed), strokes = List<Stroke>()
   for letter in "MLcSAqTlHvZ".bytes {
-    spelling = model.spelling_with(letter, () => {
+    phrase = model.phrase_with(letter, () => {
       digits = 10.pow(16) + rng.below(9 * 10.pow(16))
       model.decimal(digits * (1 - 2 * rng.below(2)), rng.below(32) - 24 - 16)
     })
 
-    strokes.push(model.stroke_after(strokes, spelling))
+    strokes.push(model.stroke_after(strokes, phrase))
   }
 
   check_path(edit rng, strokes, style)
@@ -269,9 +267,9 @@ fn draw_tied_path(edit rng: random.Rng, count: Int) -> List<Stroke> {
   var strokes = List<Stroke>()
   while strokes.size < count {
     letter = if strokes.is_empty() { 'M' } else { letters[rng.below(letters.size)] }
-    spelling = model.spelling_with(letter, () => model.decimal(rng.below(13) - 6, exponent))
-    stroke = model.stroke_after(strokes, spelling)
-    sizes = model.spellings_after(strokes, stroke).map(form => form.short_size()).sorted()
+    phrase = model.phrase_with(letter, () => model.decimal(rng.below(13) - 6, exponent))
+    stroke = model.stroke_after(strokes, phrase)
+    sizes = model.phrases_after(strokes, stroke).map(form => form.short_size()).sorted()
     if sizes[0] == sizes[1] or rng.below(100) == 0 { strokes.push(stroke) }
   }
 
@@ -298,8 +296,8 @@ fn draw_loose_ties(edit rng: random.Rng, count: Int) -> List<Stroke> {
   var strokes = List<Stroke>()
   for index in 0..count {
     letter = if index == 0 { 'M' } else { letters[rng.below(letters.size)] }
-    spelling = model.spelling_with(letter, () => model.decimal(index * 10 / count))
-    strokes.push(model.stroke_after(strokes, spelling))
+    phrase = model.phrase_with(letter, () => model.decimal(index * 10 / count))
+    strokes.push(model.stroke_after(strokes, phrase))
   }
 
   strokes
@@ -311,8 +309,8 @@ test "a few strokes get their shortest spelling, however many ties come first" (
     var strokes = draw_loose_ties(edit rng, count)
     letter = "hvlt"[rng.below(4)]
     for _ in 0..4 {
-      spelling = model.spelling_with(letter, () => model.decimal(rng.below(30) - 20))
-      strokes.push(model.stroke_after(strokes, spelling))
+      phrase = model.phrase_with(letter, () => model.decimal(rng.below(30) - 20))
+      strokes.push(model.stroke_after(strokes, phrase))
     }
 
     check_path(edit rng, strokes, :tidy)
@@ -341,8 +339,8 @@ test "near the limits, a path is kept exactly, or refused if it's past them" (
   while strokes.size < 8 {
     letters = if strokes.is_empty() { "Mm" } else { "MLHVCSQTAZmlhvcsqtaz" }
     letter = letters[rng.below(letters.size)]
-    spelling = model.spelling_with(letter, () => draw_near_limit(edit rng))
-    stroke = model.stroke_after(strokes, spelling)
+    phrase = model.phrase_with(letter, () => draw_near_limit(edit rng))
+    stroke = model.stroke_after(strokes, phrase)
     if stroke.is_in_range() {
       strokes.push(stroke)
     } else {

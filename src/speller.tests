@@ -2,7 +2,7 @@
 
 import big { Integer }
 import random
-import ./model { Spelling, Stroke }
+import ./model { Phrase, Stroke }
 
 // A `tidy` path has no optional byte but its letters, so it's hard to shorten. A `terse` one is the
 // same, but may have exponents.
@@ -63,17 +63,17 @@ fn Speller.add_word(edit self, edit rng: random.Rng, word: Str) {
   @text.add(word)
 }
 
-fn Speller.add(edit self, edit rng: random.Rng, spelling: Spelling) {
-  is_implied = model.repeated(@letter) == spelling.letter and not spelling.numbers.is_empty()
+fn Speller.add(edit self, edit rng: random.Rng, phrase: Phrase) {
+  is_implied = model.repeated(@letter) == phrase.letter and not phrase.numbers.is_empty()
   if not is_implied or rng.below(4) == 0 {
     @add_spaces(edit rng)
-    @text.push_char(Char(spelling.letter))
+    @text.push_char(Char(phrase.letter))
     @last_number = ""
   }
 
-  @letter = spelling.letter
-  for index, value in spelling.numbers {
-    is_flag = model.is_flag(spelling.letter, index)
+  @letter = phrase.letter
+  for index, value in phrase.numbers {
+    is_flag = model.is_flag(phrase.letter, index)
     word = number_text(edit rng, value, if is_flag { :tidy } else { @style })
     @add_word(edit rng, word)
     @last_number = if is_flag { "" } else { word }
@@ -84,8 +84,8 @@ fn Speller.add(edit self, edit rng: random.Rng, spelling: Spelling) {
 pub fn any_text(edit rng: random.Rng, strokes: [Stroke], style: Style) -> Text {
   var speller = Speller { style }
   for count, stroke in strokes {
-    spellings = model.spellings_after(strokes[..count], stroke)
-    speller.add(edit rng, spellings[rng.below(spellings.size)])
+    phrases = model.phrases_after(strokes[..count], stroke)
+    speller.add(edit rng, phrases[rng.below(phrases.size)])
   }
 
   speller.add_spaces(edit rng)

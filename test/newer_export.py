@@ -27,7 +27,7 @@ def overwrite():
 
 def is_halfway():
     try:
-        return any(0 < os.path.getsize(draft) < len(short) / 2 for draft in glob.glob(".*.saving~"))
+        return any(0 < os.path.getsize(name) < len(short) / 2 for name in glob.glob(".*.saving~"))
     except FileNotFoundError:
         return False  # It has just been renamed.
 

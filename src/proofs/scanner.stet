@@ -5,14 +5,14 @@ spec fn is_in_command(state: State) -> Bool { state is not :path_start | :closed
 spec fn is_at_flag(state: State) -> Bool { state is :before_flag | :between_flags }
 
 // Whether the digits that are kept, and the zeros that there was no room for, are the text's.
-spec fn Numeral.has_digits_of(self, text: numeral.Numeral) -> Bool {
+spec fn PendingNumber.has_digits_of(self, text: numeral.Numeral) -> Bool {
   zeros = @shift + text.fraction.size
   (zeros == 0 or (zeros > 0 and @digits.is_full()))
     and numeral.is_digits(text.digits())
     and numeral.value_of(text.digits()) == @digits.value() * pow10(zeros)
 }
 
-spec fn Numeral.stands_for(self, text: numeral.Numeral, state: State) -> Bool {
+spec fn PendingNumber.stands_for(self, text: numeral.Numeral, state: State) -> Bool {
   has_digits = text.digits().size > 0
   is_before_exponent = text.exponent.size == 0 and not text.is_exponent_negative
   @has_digits_of(text)
@@ -29,7 +29,7 @@ spec fn Numeral.stands_for(self, text: numeral.Numeral, state: State) -> Bool {
       :exponent_mark => text.part is :exponent_mark and has_digits and is_before_exponent
       :exponent_sign | :exponent =>
         text.part is :exponent and has_digits and (text.exponent.size > 0) == (state is :exponent)
-      else => text == numeral.Numeral {} and self == Numeral {}
+      else => text == numeral.Numeral {} and self == PendingNumber {}
     }
 }
 
@@ -64,7 +64,7 @@ spec fn Scanner.has_place_of(self, reader: Reader) -> Bool {
 }
 
 spec fn Scanner.agrees_with(self, reader: Reader) -> Bool {
-  @has_place_of(reader) and @numeral.stands_for(reader.numeral, @state)
+  @has_place_of(reader) and @pending.stands_for(reader.numeral, @state)
 }
 
 // Just after `repeat`, which is only right if the next byte isn't a letter or a newline.
@@ -97,7 +97,7 @@ proof fn letters_agree(byte: u8) {
     letters[byte] == notation.letter_of(byte)
 }
 
-proof fn add_digit_to(kept: Numeral, text: numeral.Numeral, byte: u8) {
+proof fn add_digit_to(kept: PendingNumber, text: numeral.Numeral, byte: u8) {
   require kept.has_digits_of(text), '0' <= byte <= '9'
 
   spec longer = text.digits() + [byte]
@@ -115,7 +115,7 @@ proof fn add_digit_to(kept: Numeral, text: numeral.Numeral, byte: u8) {
   if longer.size <= 52 { pow10_grows(longer.size, 52) }
 }
 
-proof fn has_its_value(kept: Numeral, text: numeral.Numeral, state: State) {
+proof fn has_its_value(kept: PendingNumber, text: numeral.Numeral, state: State) {
   require kept.stands_for(text, state), state is :whole | :fraction | :exponent
 
   spec exponent = if kept.is_exponent_negative { -kept.exponent } else { kept.exponent }
