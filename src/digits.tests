@@ -1,5 +1,5 @@
 import ./model
-import ./numbers { decimal }
+import ./number_helpers { decimal }
 
 fn text_of(value: Number) -> Text {
   var output = List<u8>()
@@ -8,7 +8,7 @@ fn text_of(value: Number) -> Text {
 }
 
 fn check_digits(value: Number) {
-  text = model.number_text(numbers.units_of(value))
+  text = model.number_text(number_helpers.units_of(value))
   digits = Digits(value)
   expect text_of(value) == text
   expect digits.size() == text.size

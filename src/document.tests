@@ -1,5 +1,6 @@
 import random
 import ./markup_model { Span }
+import ./random_text { pick }
 
 fn shorten_in_chunks(input: [u8], chunk_size: Int) -> List<u8> {
   var stream = Document.new(), output = List<u8>()
@@ -166,11 +167,6 @@ fn check_by_hand(edit rng: random.Rng, input: [u8]) {
       panic("it wasn't refused: {input.utf8_lossy()}")
     }
   }
-}
-
-fn pick(edit rng: random.Rng, choices: Str) -> Text {
-  list = choices.split('|').list()
-  list[rng.below(list.size)]
 }
 
 fn draw_path(edit rng: random.Rng) -> Text {

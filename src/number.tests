@@ -1,4 +1,4 @@
-import ./numbers { decimal }
+import ./number_helpers { decimal }
 
 test decimal {
   15, -1    => Number { high: 150_000_000, middle: 0, low: 0 }

@@ -1,7 +1,7 @@
-import ./numbers
+import ./number_helpers
 
 fn decimal_text(value: number.Number) -> Text {
-  units = numbers.units_of(value)
+  units = number_helpers.units_of(value)
   digits = units.abs().decimal().pad_start(41, '0')
   fraction = digits.last_bytes(40).trim_end_chars("0")
   sign = if units.negative { "-" } else { "" }

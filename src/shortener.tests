@@ -149,22 +149,11 @@ fn draw_path(
   strokes
 }
 
-// Writes each stroke with any letter that draws it, so that shorthands have to be found.
-fn any_text(edit rng: random.Rng, strokes: [Stroke]) -> Text {
-  var text = ""
-  for count, stroke in strokes {
-    phrases = model.phrases_after(strokes[..count], stroke)
-    text.add(phrases[rng.below(phrases.size)].loose_text())
-  }
-
-  text
-}
-
 test "the output draws the same points, and no spelling is shorter" (seed: Int, grid: Grid) {
   var rng = random.new(seed)
   for count in [2, 5, 9, chooser.lookahead] {
     strokes = draw_path(edit rng, grid, count)
-    output = shorten_in_chunks(any_text(edit rng, strokes), 1 + rng.below(200))
+    output = shorten_in_chunks(speller.loose_text(edit rng, strokes), 1 + rng.below(200))
     expect model.read_path(output) == strokes
     expect output.size == model.shortest_text(strokes).size
     expect shorten_in_chunks(output, 1000) == output
@@ -409,7 +398,7 @@ test "flags that came apart stay apart, and no such spelling is shorter" (seed: 
   for count in [2, 5, chooser.lookahead] {
     strokes = draw_path(edit rng, grid, count, mostly_arcs)
     shortest = model.shortest_text(strokes, space_flags: true)
-    for input in [shortest, any_text(edit rng, strokes)] {
+    for input in [shortest, speller.loose_text(edit rng, strokes)] {
       output = space_in_chunks(input, 1 + rng.below(200))
       expect model.read_as_older_editor(output) == strokes
       expect output.size == shortest.size

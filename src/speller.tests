@@ -3,12 +3,11 @@
 import big { Integer }
 import random
 import ./model { Phrase, Stroke }
+import ./random_text { pick }
 
 // A `tidy` path has no optional byte but its letters, so it's hard to shorten. A `terse` one is the
 // same, but may have exponents.
 pub type Style = tidy | terse | padded | exponents
-
-fn one_of(edit rng: random.Rng, texts: [Str]) -> Text { texts[rng.below(texts.size)] }
 
 // Now and then there are more than the fast path or the table's digits have room for.
 fn padding(edit rng: random.Rng) -> Text { "0".repeat([0, 0, 0, 1, 2, 7, 16, 60][rng.below(8)]) }
@@ -29,13 +28,13 @@ fn number_text(edit rng: random.Rng, value: Integer, style: Style) -> Text {
   if whole.is_empty() and fraction.is_empty() { whole = "0" }
 
   is_negative = value.negative or (value.is_zero() and rng.below(4) == 0)
-  sign = if is_negative { "-" } else { one_of(edit rng, ["", "", "+"]) }
-  point = if fraction.is_empty() { one_of(edit rng, ["", "", "."]) } else { "." }
+  sign = if is_negative { "-" } else { pick(edit rng, "||+") }
+  point = if fraction.is_empty() { pick(edit rng, "||.") } else { "." }
   decimal = "{sign}{whole}{point}{fraction}"
   if not has_exponent { return decimal }
 
-  mark = one_of(edit rng, ["e", "E"])
-  exponent_sign = if exponent < 0 { "-" } else { one_of(edit rng, ["", "+"]) }
+  mark = pick(edit rng, "e|E")
+  exponent_sign = if exponent < 0 { "-" } else { pick(edit rng, "|+") }
   "{decimal}{mark}{exponent_sign}{padding(edit rng)}{exponent.abs()}"
 }
 
@@ -43,9 +42,7 @@ fn number_text(edit rng: random.Rng, value: Integer, style: Style) -> Text {
 type Speller { style: Style, text: Text = "", letter: u8 = 0, last_number: Text = "" }
 
 fn Speller.add_spaces(edit self, edit rng: random.Rng) {
-  if @style is not :tidy | :terse {
-    @text.add(one_of(edit rng, ["", "", "", " ", " ", "\t", " \r "]))
-  }
+  if @style is not :tidy | :terse { @text.add(pick(edit rng, "||| | |\t| \r ")) }
 }
 
 fn Speller.add_word(edit self, edit rng: random.Rng, word: Str) {
@@ -90,4 +87,16 @@ pub fn any_text(edit rng: random.Rng, strokes: [Stroke], style: Style) -> Text {
 
   speller.add_spaces(edit rng)
   speller.text
+}
+
+// Writes every letter, and a space between numbers. The letter is any that draws the stroke, so
+// that shorthands have to be found.
+pub fn loose_text(edit rng: random.Rng, strokes: [Stroke]) -> Text {
+  var text = ""
+  for count, stroke in strokes {
+    phrases = model.phrases_after(strokes[..count], stroke)
+    text.add(phrases[rng.below(phrases.size)].loose_text())
+  }
+
+  text
 }

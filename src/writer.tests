@@ -1,5 +1,5 @@
 import ./number { Number }
-import ./numbers
+import ./number_helpers
 import ./scanner { Scanner }
 
 // Writes the same commands again.
@@ -70,7 +70,7 @@ table Sample   | digits: Int | exponent: Int {
   minus_half   | -5          | -1
 }
 
-fn Sample.value(self) -> Number { numbers.decimal(@digits, @exponent) }
+fn Sample.value(self) -> Number { number_helpers.decimal(@digits, @exponent) }
 
 data Written {
   letter: Letter,
