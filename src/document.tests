@@ -1,21 +1,11 @@
 import random
+import ./feeder { Feeder, shorten_in_chunks }
 import ./markup_model { Span }
 import ./random_text { pick }
 
-fn shorten_in_chunks(input: [u8], chunk_size: Int) -> List<u8> {
-  var stream = Document.new(), output = List<u8>()
-  for chunk in input.chunks(chunk_size) {
-    stream.feed(chunk)
-    stream.drain(bytes => output.extend(bytes))
-  }
-
-  stream.finish()
-  stream.drain(bytes => output.extend(bytes))
-  expect stream.savings == Savings { bytes_in: input.size, bytes_out: output.size }
-  output
+fn shorten(input: Str) -> Text {
+  shorten_in_chunks(:document, input, each(1, 5, 1000)).utf8_lossy()
 }
-
-fn shorten(input: Str) -> Text { shorten_in_chunks(input, each(1, 5, 1000)).utf8_lossy() }
 
 test "line breaks and references in a path are spaces, and a blank path comes out empty" {
   input = "<svg>\r\n<path\r\n\td = 'M100,100\r\n\tM101,101\nL102\n103'/>\r\n"
@@ -69,36 +59,32 @@ test problem_in {
 }
 
 test "none of a refused document is passed on, up to 64 KB of output" {
-  var stream = Document.new(), output = List<u8>()
-  stream.feed("<svg>\n")
+  var feeder = Feeder.new(:document)
+  feeder.feed("<svg>\n")
   for _ in 0..(65_536 - "<svg>\n".size) / "<path d=''/>\n".size {
-    stream.feed("<path d='     '/>\n")
-    stream.drain(bytes => output.extend(bytes))
+    feeder.feed("<path d='     '/>\n")
   }
 
-  stream.feed(" ".repeat(65_536 - stream.bytes.size))
-  stream.drain(bytes => output.extend(bytes))
-  expect stream.feed("<a b>") fails Refusal { .. }
-  stream.drain(bytes => output.extend(bytes))
-  expect output.is_empty()
+  :document(svg) = feeder.stream else panic("it was made for a document")
+  feeder.feed(" ".repeat(65_536 - svg.bytes.size))
+  expect feeder.feed("<a b>") fails Refusal { .. }
+  expect feeder.output.is_empty()
 }
 
 test "a long path, comment or value is passed on before it ends" {
   // The ninth place keeps every absolute form longer, so the path is already as short as can be.
   (start, end) = each(("<path d='M1e-9 1e-9", "'/>"), ("<!--", "-->"), ("<image href='", "'/>"))
-  var stream = Document.new(), output = List<u8>()
+  var feeder = Feeder.new(:document)
   chunk = "h1.2345678v1.2345678".repeat(500)
-  stream.feed(start)
+  feeder.feed(start)
   for count in 1..=30 {
-    stream.feed(chunk)
-    stream.drain(bytes => output.extend(bytes))
-    expect output.size >= count * chunk.size - 2 * draft.max_held_bytes
+    feeder.feed(chunk)
+    expect feeder.output.size >= count * chunk.size - 2 * draft.max_held_bytes
   }
 
-  stream.feed(end)
-  stream.finish()
-  stream.drain(bytes => output.extend(bytes))
-  expect output.utf8_lossy() == start + chunk.repeat(30) + end
+  feeder.feed(end)
+  feeder.finish()
+  expect feeder.output.utf8_lossy() == start + chunk.repeat(30) + end
 }
 
 // A reason is only known for a path. The table above has the others.
@@ -154,11 +140,11 @@ fn check_by_hand(edit rng: random.Rng, input: [u8]) {
   chunk_size = 1 + rng.below([3, 300][rng.below(2)])
   match by_hand(input) {
     :output(output) => {
-      expect shorten_in_chunks(input, chunk_size) == output
-      expect output.size <= input.size and shorten_in_chunks(output, 1000) == output
+      expect shorten_in_chunks(:document, input, chunk_size) == output
+      expect output.size <= input.size and shorten_in_chunks(:document, output, 1000) == output
     }
     :refused(line, column, reason) => {
-      _ = shorten_in_chunks(input, chunk_size) catch refusal {
+      _ = shorten_in_chunks(:document, input, chunk_size) catch refusal {
         expect (refusal.line, refusal.column) == (line, column)
         expect reason is none or reason == refusal.reason
         return

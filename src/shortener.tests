@@ -1,24 +1,11 @@
 import big { Integer }
 import random
 import ./chooser
+import ./feeder { Feeder, shorten_paths }
 import ./model { Stroke }
 import ./speller { Style }
 
-fn shorten_in_chunks(input: [u8], chunk_size: Int, space_flags: Bool = false) -> Text {
-  var stream = Shortener.new(space_flags), output = List<u8>()
-  for chunk in input.chunks(chunk_size) {
-    stream.feed(chunk)
-    stream.drain(bytes => output.extend(bytes))
-  }
-
-  stream.finish()
-  stream.drain(bytes => output.extend(bytes))
-  arcs = if space_flags { stream.savings() } else { Savings {} }
-  expect stream.savings() == Savings { ..arcs, bytes_in: input.size, bytes_out: output.size }
-  output.utf8_lossy()
-}
-
-fn shorten(input: Str) -> Text { shorten_in_chunks(input, each(1, 5, 1000)) }
+fn shorten(input: Str) -> Text { shorten_paths(input, each(1, 5, 1000)) }
 
 test "each line is a path of its own" {
   expect shorten("M 50 50 L 51 51\nm 1 1 l 1 1\n") == "m50 50 1 1\nm1 1 1 1\n"
@@ -65,43 +52,36 @@ test "input that stops in the middle of a command is refused" {
 }
 
 test "a long path is passed on before it ends" {
-  var stream = Shortener.new(), passed_on = 0
+  var feeder = Feeder.new(:paths)
   chunk = "h1.2345678v1.2345678".repeat(500)
-  stream.feed("M100 100")
+  feeder.feed("M100 100")
   for _ in 0..20 {
-    stream.feed(chunk)
-    stream.drain(bytes => passed_on += bytes.size)
-    expect stream.draft.writer.bytes().size <= max_held_bytes
+    feeder.feed(chunk)
+    expect feeder.stream is :lines(lines) and lines.draft.writer.bytes().size <= max_held_bytes
   }
 
-  expect passed_on > 100_000
+  expect feeder.output.size > 100_000
 }
 
 test "a long path is passed on in whole commands, and hundreds can still take an exponent" {
-  var stream = Shortener.new(), output = List<u8>()
+  var feeder = Feeder.new(:paths)
   start = "M1234 1234{"h1v1".repeat(max_held_bytes / 4)}"
-  stream.feed("{start}h100 ")
-  stream.drain(bytes => output.extend(bytes))
-  expect output.utf8_lossy() == start
+  feeder.feed("{start}h100 ")
+  expect feeder.output.utf8_lossy() == start
 
   (rest, end) = each(("h.5", "h1e2.5"), ("h5", "h100 5"), ("", "h100"))
-  stream.feed(rest)
-  stream.finish()
-  stream.drain(bytes => output.extend(bytes))
-  expect output.utf8_lossy() == start + end
+  feeder.feed(rest)
+  feeder.finish()
+  expect feeder.output.utf8_lossy() == start + end
 }
 
 test "none of a refused path is passed on, up to 64 KB of output" {
-  var stream = Shortener.new(), output = List<u8>()
-  stream.feed("M1 1\nM100 100")
-  for _ in 0..(65_536 - "M100 100".size) / 4 {
-    stream.feed("h1v1 ")
-    stream.drain(bytes => output.extend(bytes))
-  }
+  var feeder = Feeder.new(:paths)
+  feeder.feed("M1 1\nM100 100")
+  for _ in 0..(65_536 - "M100 100".size) / 4 { feeder.feed("h1v1 ") }
 
-  expect stream.feed("#") fails Refusal { line: 2, .. }
-  stream.drain(bytes => output.extend(bytes))
-  expect output.utf8_lossy() == "M1 1\n"
+  expect feeder.feed("#") fails Refusal { line: 2, .. }
+  expect feeder.output.utf8_lossy() == "M1 1\n"
 }
 
 // Few values, so that points often line up and forms often tie, or else any count of digits. The
@@ -153,10 +133,10 @@ test "the output draws the same points, and no spelling is shorter" (seed: Int, 
   var rng = random.new(seed)
   for count in [2, 5, 9, chooser.lookahead] {
     strokes = draw_path(edit rng, grid, count)
-    output = shorten_in_chunks(speller.loose_text(edit rng, strokes), 1 + rng.below(200))
+    output = shorten_paths(speller.loose_text(edit rng, strokes), 1 + rng.below(200))
     expect model.read_path(output) == strokes
     expect output.size == model.shortest_text(strokes).size
-    expect shorten_in_chunks(output, 1000) == output
+    expect shorten_paths(output, 1000) == output
   }
 }
 
@@ -164,7 +144,7 @@ test "a long path that's already as short as can be stays so" (seed: Int, grid: 
   var rng = random.new(seed)
   strokes = draw_path(edit rng, grid, 3 * chooser.lookahead)
   shortest = model.shortest_text(strokes)
-  output = shorten_in_chunks(shortest, 1000)
+  output = shorten_paths(shortest, 1000)
   expect model.read_path(output) == strokes
   expect output.size == shortest.size
 }
@@ -178,7 +158,7 @@ test "commas, signs, padding and exponents change nothing" (seed: Int, grid: Gri
 
 fn check_path(edit rng: random.Rng, strokes: [Stroke], style: Style) {
   input = speller.any_text(edit rng, strokes, style)
-  output = shorten_in_chunks(input, 1 + rng.below(200))
+  output = shorten_paths(input, 1 + rng.below(200))
   expect model.read_path(output) == strokes
   expect output.size == model.shortest_text(strokes).size
   expect output.size <= input.size
@@ -217,7 +197,7 @@ test "a number of any size is as short as can be, whatever is on either side" {
           Stroke { kind: 'L', shape: [], points: [after, model.decimal(25, -2)] },
         ]
         shortest = model.shortest_text(strokes)
-        output = shorten_in_chunks(shortest, 1000)
+        output = shorten_paths(shortest, 1000)
         expect model.read_path(output) == strokes[..]
         expect output.size == shortest.size
         check_exponents(output)
@@ -244,7 +224,7 @@ test "a number can have 40 places after any whole part, and is told so if it has
   whole = each("", "-") + "9".repeat(each(0..=10))
   for places in 1..=60 {
     path = "M{whole}.{"9".repeat(places)}-1"
-    outcome = shorten_in_chunks(path, 1000) catch refusal { refusal.reason }
+    outcome = shorten_paths(path, 1000) catch refusal { refusal.reason }
     expect if places <= 40 { outcome == path } else { outcome.contains("40 decimal places") }
   }
 }
@@ -271,10 +251,10 @@ test "runs of ties lose no move, cost at most a byte each, and lengthen nothing"
   strokes = draw_tied_path(edit rng, runs * chooser.lookahead + 2)
   shortest = model.shortest_text(strokes)
   for input in [shortest, speller.any_text(edit rng, strokes, :tidy)] {
-    output = shorten_in_chunks(input, 1000)
+    output = shorten_paths(input, 1000)
     expect model.read_path(output) == strokes
     expect output.size <= min(input.size, shortest.size + runs)
-    expect shorten_in_chunks(output, 1000) == output
+    expect shorten_paths(output, 1000) == output
   }
 }
 
@@ -334,7 +314,7 @@ test "near the limits, a path is kept exactly, or refused if it's past them" (
       strokes.push(stroke)
     } else {
       input = speller.any_text(edit rng, strokes + [stroke], style)
-      expect shorten_in_chunks(input, 1 + rng.below(200)) fails Refusal { line: 1, .. }
+      expect shorten_paths(input, 1 + rng.below(200)) fails Refusal { line: 1, .. }
     }
   }
 
@@ -356,15 +336,10 @@ test "a stray byte is refused where it is, after just the paths before it" (
   at = rng.below(bad.size + 1)
   input = "{good}{bad[..at]}#{bad[at..]}\n{good}"
 
-  var stream = Shortener.new(), output = List<u8>(), refusal: Refusal? = none
-  for chunk in input.bytes.chunks(1 + rng.below(200)) {
-    stream.feed(chunk) catch found { refusal = found }
-    stream.drain(bytes => output.extend(bytes))
-    if refusal is not none { break }
-  }
-
+  var feeder = Feeder.new(:paths), refusal: Refusal? = none
+  feeder.feed_in_chunks(input, 1 + rng.below(200)) catch found { refusal = found }
   expect refusal?.line == lines.size + 1 and refusal?.column == at + 1
-  expect output.utf8_lossy() == shorten_in_chunks(good, 1000)
+  expect feeder.output.utf8_lossy() == shorten_paths(good, 1000)
 }
 
 // The proofs say what's refused and what's kept, but not that nothing panics.
@@ -378,16 +353,16 @@ test "a damaged path is refused, or else shortened for good" (seed: Int, grid: G
     input.insert(at, bytes[rng.below(bytes.size)])
   }
 
-  output = shorten_in_chunks(input, 1 + rng.below(200)) catch _ { return }
-  expect shorten_in_chunks(output, 1000) == output
+  output = shorten_paths(input, 1 + rng.below(200)) catch _ { return }
+  expect shorten_paths(output, 1000) == output
   expect output.size <= input.size
 }
 
 // Shortens with `space_flags`, and checks the rules that hold for every input.
 fn space_in_chunks(input: Str, chunk_size: Int) -> Text {
-  output = shorten_in_chunks(input, chunk_size, space_flags: true)
+  output = shorten_paths(input, chunk_size, mode: :spaced_paths)
   expect output.size <= input.size
-  expect shorten_in_chunks(output, 1000, space_flags: true) == output
+  expect shorten_paths(output, 1000, mode: :spaced_paths) == output
   output
 }
 
@@ -409,7 +384,7 @@ test "flags that came apart stay apart, and no such spelling is shorter" (seed: 
 test "spacing flags changes no path that has no arc" (seed: Int, grid: Grid, style: Style) {
   var rng = random.new(seed)
   input = speller.any_text(edit rng, draw_path(edit rng, grid, 20, "MLHVCSQTZmlhvcsqtz"), style)
-  expect space_in_chunks(input, 1 + rng.below(200)) == shorten_in_chunks(input, 1000)
+  expect space_in_chunks(input, 1 + rng.below(200)) == shorten_paths(input, 1000)
 }
 
 fn space(input: Str) -> Text { space_in_chunks(input, each(1, 5, 1000)) }
@@ -448,7 +423,7 @@ test "flags are apart unless that would lengthen the path" (seed: Int, grid: Gri
       expect model.read_as_older_editor(output) == strokes
       expect output.size == apart.size
     } else if input.starts_with(joined) {
-      expect output == shorten_in_chunks(input, 1000)
+      expect output == shorten_paths(input, 1000)
     }
   }
 }
