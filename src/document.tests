@@ -55,6 +55,8 @@ test problem_in {
   "\n M0 0"                     => "2:2 a document has to start with <"
   "<!--\n\n\u{0}-->"            => "3:1 a document can't have a zero byte"
   "<svg\nwidth=24>"             => "2:7 expected the attribute's value, in quotes"
+  "<set\nattributeName='d'/>"   => "2:17 the document animates a path"
+  "<svg><svg></svg>\n"          => "2:1 the document ends with an svg element still open"
   "<svg>\n<path d=\"M 1 1\"/><path d=\"M 2 2" => "2:32 the document ends inside a tag, a comment or the like"
 }
 
@@ -87,7 +89,7 @@ test "a long path, comment or value is passed on before it ends" {
   expect feeder.output.utf8_lossy() == start + chunk.repeat(30) + end
 }
 
-// A reason is only known for a path. The table above has the others.
+// A reason is only known for a path. The table for `problem_in` has the others.
 type Outcome = output(List<u8>) | refused(line: Int, column: Int, reason: Text?)
 
 fn refused_at(input: [u8], offset: Int, reason: Text?) -> Outcome {
