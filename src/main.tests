@@ -232,34 +232,6 @@ test "two runs can shorten the same file at once" with scenarios {
   )
 }
 
-test "a file that's exported again during a run is kept, until the save's last steps"
-    with scenarios {
-  with_documents(() => {
-    var lost = 0
-    for operation in 1..=30 {
-      write_file("a.svg", square)
-      (outcome, export) = sim.pause_at_file_operation(
-        operation,
-        1m,
-        () => run_command("--svg --in-place a.svg"),
-        _ => write_file("a.svg", dot),
-      )
-
-      if operation == 30 { expect export is none }  // So no operation was left out.
-      if outcome.exit_code != 0 {
-        expect read_file("a.svg") == dot
-      } else if read_file("a.svg") == short_square {
-        lost += Int(export is not none)
-      } else {
-        expect read_file("a.svg") == if operation == 1 { short_dot } else { dot }
-      }
-    }
-
-    // The new file is written, synced and renamed after the last look at the old one.
-    expect lost <= 3
-  })
-}
-
 test "--space-flags keeps an arc's flags apart" with scenarios {
   (input, stdout) = each(
     ("M 0,0 A 5,5 0 0 1 9,9\n", "M0 0A5 5 0 0 1 9 9\n"),
@@ -427,6 +399,14 @@ test "--out onto its input keeps a line that's added meanwhile" with scenarios {
   })
 }
 
+test "an export that lands before --in-place has looked is the one that's shortened"
+    with scenarios {
+  with_tool(() => {
+    expect export_during("--in-place a.svg", 1, dot) == (CommandResult {}, true)
+    expect read_file("a.svg") == short_dot
+  })
+}
+
 test "every command that replaces its input reports any change, until the save's last steps"
     with scenarios {
   command = each("--in-place a.svg", "--out a.svg a.svg", "--out ./a.svg a.svg")
@@ -445,6 +425,7 @@ test "every command that replaces its input reports any change, until the save's
       }
     }
 
+    // The new file is written, synced and renamed after the last look at the old one.
     expect lost <= 3
   })
 }
