@@ -40,6 +40,13 @@ test "it reads a file or standard input" with scenarios {
   })
 }
 
+test "blank lines are kept, and the savings count every byte" with scenarios {
+  with_tool(() => {
+    expect run_command("", input: "M 1 1\r\n\r\n \nM 2 2")
+      == CommandResult { stdout: "M1 1\n\n\nM2 2", stderr: "16 -> 11 bytes, saved 5 (31.2%)\n" }
+  })
+}
+
 test "options that don't go together touch nothing" with scenarios {
   (arguments, problem) = each(
     ("a.svg c.svg", "several files need --in-place"),
@@ -82,6 +89,14 @@ test "a 41st place stops the run after the paths before it" with scenarios {
     stderr = "shorten: line 2, column 7: the number has more than 40 decimal places\n"
     expect run_command("", input: "M0 0\nM1e-41 0\nM1 1\n")
       == CommandResult { exit_code: 1, stdout: "M0 0\n", stderr }
+  })
+}
+
+test "a coordinate can be minus 10 billion, but not plus" with scenarios {
+  with_tool(() => {
+    stderr = "shorten: line 2, column 11: a point is 10 billion or more from the origin\n"
+    expect run_command("", input: "M-10000000000 0\nM9e9 0h1e9\nM 1 1\n")
+      == CommandResult { exit_code: 1, stdout: "M-1e10.0\n", stderr }
   })
 }
 

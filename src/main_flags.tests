@@ -71,6 +71,14 @@ test "--space-flags lengthens no path, and counts the arcs that it had to leave"
   })
 }
 
+test "--space-flags doesn't spend one path's saving on the next" with scenarios {
+  with_tool(() => {
+    stderr = "41 -> 36 bytes, saved 5 (12.1%); too little saved to space the flags of 1 arc\n"
+    expect run_command("--space-flags", input: "M 0.0 0.0 a 5 5 0 019 9\nM0 0a5 5 0 019 9\n")
+      == CommandResult { stdout: "M0 0a5 5 0 0 1 9 9\nM0 0a5 5 0 019 9\n", stderr }
+  })
+}
+
 test "--quiet doesn't hide that flags stayed together" with scenarios {
   with_tool(() => {
     tight = "M0 0a5 5 0 019 9\n"

@@ -93,6 +93,28 @@ test "--in-place exits with the highest code, and --quiet keeps the errors" with
   })
 }
 
+test "a refused or missing input changes no file, and isn't in the total" with scenarios {
+  with_tool(() => {
+    write_file("bad", "M 1 1\nM 2\n")
+    write_file("a", "M 1 1\n")
+    write_file("old", "M 7 7\n")
+    problem = "line 2, column 4: expected a number"
+    stderr = lines([
+      "shorten: bad: {problem}",
+      "shorten: missing: no such file or folder",
+      "a: 6 -> 5 bytes, saved 1 (16.6%)",
+      "total: 6 -> 5 bytes, saved 1 (16.6%)",
+    ])
+    expect run_command("--in-place bad missing a") == CommandResult { exit_code: 2, stderr }
+    expect run_command("bad --out old")
+      == CommandResult { exit_code: 1, stderr: "shorten: {problem}\n" }
+    expect run_command("old")
+      == CommandResult { stdout: "M7 7\n", stderr: "6 -> 5 bytes, saved 1 (16.6%)\n" }
+    expect read_file("bad") == "M 1 1\nM 2\n" and read_file("old") == "M 7 7\n"
+    expect read_file("a") == "M1 1\n"
+  })
+}
+
 test "an export that lands before --in-place has looked is the one that's shortened"
     with scenarios {
   with_tool(() => {

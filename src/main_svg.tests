@@ -45,6 +45,14 @@ test "nothing of a refused document is printed or saved" with scenarios {
   })
 }
 
+test "a path of none refuses its document" with scenarios {
+  with_tool(() => {
+    stderr = "shorten: line 1, column 15: this character isn't part of the notation\n"
+    expect run_command("--svg", input: `<svg><path d="none"/></svg>`)
+      == CommandResult { exit_code: 1, stderr }
+  })
+}
+
 test "a document that animates a path is refused, and stays as it was" with scenarios {
   with_tool(() => {
     input = lines([
@@ -69,6 +77,14 @@ test "what only looks like an animated path is shortened" with scenarios {
       `<path d="M 1 1" data-attributeName="d" id='attributeName="d"'>`
         + `<animate attributeName="display"/><animate attributeName=""/></path></svg>`,
     ])
+    expect run_command("--svg -q", input: input)
+      == CommandResult { stdout: input.replace("M 1 1", "M1 1") }
+  })
+}
+
+test "an animation that spells d as a reference isn't refused" with scenarios {
+  with_tool(() => {
+    input = `<svg><path d="M 1 1"><set attributeName="&#100;"/></path></svg>`
     expect run_command("--svg -q", input: input)
       == CommandResult { stdout: input.replace("M 1 1", "M1 1") }
   })
