@@ -64,6 +64,8 @@ pub fn Document.feed(edit self, chunk: [u8]) fails Refusal {
   var at: Size = 0
   while at < chunk.size {
     decreases chunk.size - at
+
+    // The document has taken in just the start of the chunk, and is still in step.
     invariant at <= chunk.size, @is_in_step(), @input == old @input + chunk[..at]
 
     size = @progress.place.run_size(chunk[at..])
