@@ -29,9 +29,9 @@
 - An exponent has a lower-case `e`, no plus sign and no padding. Of two that are equally short,
   counting separators, it takes the one with no point: `.5 1e-5`, but `.5.1e-9`. If an exponent on
   either of two neighbors would save the same byte, the second has it: `100 1e-4`.
-- After a fraction or an exponent, zero is written `.0`, so that `.5 0 .5` becomes `.5.0.5`. Hundreds
-  before a zero always take an exponent, which is free and may save a byte later: `100 0` becomes
-  `1e2.0`.
+- After a fraction or an exponent, zero is written `.0`, so that `.5 0 .5` becomes `.5.0.5`.
+  Hundreds before a zero always take an exponent, which is free and may save a byte later: `100 0`
+  becomes `1e2.0`.
 
 ### Refusals and savings
 - The first refusal stops its input. The bare paths before it have been printed, though a pipe that
@@ -55,8 +55,8 @@
   with 2 before it writes anything. So it does if the input and the output are one pipe.
 - A save that fails once the new file has its name says "was replaced" even if the name was free,
   or "may have been replaced" if the disk can't show which. Such a file has no savings line.
-- A save that's interrupted or killed leaves a hidden `.saving~` file beside its output. Only a later
-  save of the same file removes that.
+- A save that's interrupted or killed leaves a hidden `.saving~` file beside its output. Only a
+  later save of the same file removes that.
 
 ### With `--space-flags`
 - Flags that are apart have a space before each, and one after the second unless a minus sign comes
@@ -73,7 +73,8 @@
 - Nothing is a path in a comment, a CDATA section, an instruction, the DOCTYPE, text, another
   attribute or an end tag. A `<` before white space is text.
 - In a path, a line break counts as a space, and so does a character reference to a space, tab, CR
-  or LF, with any number of leading zeros. Any other `&`, even `&#XA;`, is refused at its own column.
+  or LF, with any number of leading zeros. Any other `&`, even `&#XA;`, is refused at its own
+  column.
 - An animation is refused at the closing quote of its `attributeName`, on any element and in either
   kind of quote. The value has to be written exactly `d`, so `attributeName="&#100;"` isn't refused,
   although XML reads that as `d`.
