@@ -1,5 +1,5 @@
-// The one way that a file is saved. A save never overwrites an input that has changed since it was
-// read, and if it fails, it tells whether the file was replaced.
+// The one way that a file is saved. A save gives up if it sees that the input which it would
+// replace has changed, and if it fails, it tells whether the file was replaced.
 
 import io
 import system

@@ -120,6 +120,7 @@ fn replace_file(path: Path, options: Options) -> Savings {
 }
 
 fn run_in_place(options: Options) -> u8 {
+  // It prints nothing. Of the two kinds of save, it never makes the one that can.
   claim never uses Stdout except [io.save_or_print]
   claim io.save_or_print never called
   claim never uses files except [replace_file]
